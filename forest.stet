@@ -5,31 +5,46 @@
 // job, or a following job that has a priority itself.
 import ./structures/arena { Arena, Ring, Slot }
 import ./structures/loans { Ledger, Loans }
+import ./structures/ready_queue { ReadyQueue }
 
 pub type Jobs {}
 pub type JobSlot = Slot<Jobs>
+pub type Targets {}
 
-pub type Job<Step: Key + Copy + Owned> {
+// A job is blocked until its input is done. It's in the ready queue exactly while it's `ready`.
+pub type State<Output: Owned> = blocked | ready | running | done(Frozen<Output>)
+
+pub type Job<Step: Key + Copy + Owned, Output: Owned> {
   pub readonly step: Step,
   pub readonly input: JobSlot?,
-  loans: Loans,
-  followers: Ring<Jobs>,  // These are the jobs that have this one as their input.
+  pub readonly state: State<Output> = :blocked,
+  pub waiters: Ring<Targets> = Ring(),  // These are the chains that end here, until it's done.
+  serial: Int,
+  loans: Loans = Loans(),
+  followers: Ring<Jobs> = Ring(),  // These are the jobs that have this one as their input.
 }
 
 pub fn Job.priority(self) -> Int? { @loans.priority() }
 
-pub type Forest<Step: Key + Copy + Owned> {
-  jobs: Arena<Jobs, Job<Step>> = Arena(),
+pub fn Job.output(self) -> Frozen<Output> {
+  :done(output) = @state else panic("only a job that's done is asked for its output")
+  output
+}
+
+pub type Forest<Step: Key + Copy + Owned, Output: Owned> {
+  jobs: Arena<Jobs, Job<Step, Output>> = Arena(),
   by_identity: Map<(JobSlot?, Step), JobSlot> = Map(),
   ledger: Ledger<Jobs> = Ledger(),
+  queue: ReadyQueue<Jobs> = ReadyQueue(),
+  next_serial: Int = 0,
   pub readonly jobs_touched: Int = 0,
 }
 
-pub fn Forest.new() -> Forest<Step> { Forest {} }
+pub fn Forest.new() -> Forest<Step, Output> { Forest {} }
 
 pub fn Forest.size(self) -> Int { @jobs.size() }
 
-pub fn Forest.job(self, slot: JobSlot) -> edit Job<Step> { @jobs.at(slot) }
+pub fn Forest.job(self, slot: JobSlot) -> edit Job<Step, Output> { @jobs.at(slot) }
 
 // Returns the last job of a chain.
 pub fn Forest.find(self, chain: [Step]) -> JobSlot? {
@@ -43,8 +58,8 @@ pub fn Forest.find(self, chain: [Step]) -> JobSlot? {
 pub fn Forest.add_chain(edit self, chain: [Step], priority: Int) -> JobSlot {
   require not chain.is_empty()
 
-  var last = @find_or_add(none, chain[0])
-  for step in chain[1..] { last = @find_or_add(last, step) }
+  var last = @find_or_add(none, chain[0], priority)
+  for step in chain[1..] { last = @find_or_add(last, step, priority) }
   @change_loan(last, none, priority)
   last
 }
@@ -60,27 +75,81 @@ pub fn Forest.change_loan(edit self, start: JobSlot, from: Int?, to: Int?) {
     if taken_back is some(priority) { job.loans = @ledger.take_back(slot, job.loans, priority) }
     if lent is some(priority) { job.loans = @ledger.lend(slot, job.loans, priority) }
     (next, taken_back, lent) = (job.input, before, job.priority())
-    if lent is none { @drop(slot) }
+    match lent {
+      some(priority) => if job.state is :ready and before != priority {
+        @queue.set_priority(slot, priority)
+      }
+      none => _ = @drop_if_unused(slot)
+    }
   }
+}
+
+// Marks the most urgent of the ready jobs as running, or the oldest if several tie.
+pub fn Forest.start(edit self) -> JobSlot? {
+  slot = try @queue.pop()
+  @job(slot).state = :running
+  slot
+}
+
+// Stores a running job's output, which makes its followers ready.
+pub fn Forest.finish(edit self, slot: JobSlot, take output: Output) {
+  @job(slot).state = :done(Frozen.of(output))
+  followers = @job(slot).followers
+  var next = followers.first
+  while next is some(follower) {
+    priority = @job(follower).priority() else panic("a blocked job is kept only while it's needed")
+    @make_ready(follower, priority)
+    next = @jobs.after(followers, follower)
+  }
+
+  @prune(slot)
+}
+
+fn Forest.make_ready(edit self, slot: JobSlot, priority: Int) {
+  edit job = @jobs.at(slot)
+  job.state = :ready
+  @queue.add(slot, priority, job.serial)
 }
 
 fn Forest.follower(self, input: JobSlot?, step: Step) -> JobSlot? {
   try @by_identity.get((input, step))
 }
 
-fn Forest.find_or_add(edit self, input: JobSlot?, step: Step) -> JobSlot {
+fn Forest.find_or_add(edit self, input: JobSlot?, step: Step, priority: Int) -> JobSlot {
   if @follower(input, step) is some(found) { return found }
-  slot = @jobs.add(Job { step, input, loans: Loans(), followers: Ring() })
+  slot = @jobs.add(Job { step, input, serial: @next_serial })
+  @next_serial += 1
   @by_identity[(input, step)] = slot
   if input is some(source) {
     followers = @jobs.link(@job(source).followers, slot)
     @job(source).followers = followers
+    if @job(source).state is not :done(_) { return slot }
   }
 
+  @make_ready(slot, priority)
   slot
 }
 
+// Drops a job that was abandoned as it ran, and the jobs upstream that were kept only for it.
+fn Forest.prune(edit self, start: JobSlot) {
+  var next: JobSlot? = start
+  while next is some(slot) {
+    next = @job(slot).input
+    if not @drop_if_unused(slot) { return }
+  }
+}
+
+// A job that nobody needs is kept while it runs, and so are the jobs upstream of it, since they're
+// its identity. Otherwise a new request wouldn't find it, and would start an identical one.
+fn Forest.drop_if_unused(edit self, slot: JobSlot) -> Bool {
+  job = @job(slot)
+  is_unused = job.priority() is none and job.state is not :running and job.followers.first is none
+  if is_unused { @drop(slot) }
+  is_unused
+}
+
 fn Forest.drop(edit self, slot: JobSlot) {
+  if @job(slot).state is :ready { @queue.remove(slot) }
   if @job(slot).input is some(source) {
     followers = @jobs.unlink(@job(source).followers, slot)
     @job(source).followers = followers

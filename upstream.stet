@@ -3,11 +3,13 @@
 //
 // A request is a list of chains, and a chain is a list of steps, each of which works on the output
 // of the one before. Two jobs are identical if their chains are equal up to and including them.
+//
+// A Pool only decides. It has no threads and no clock, and its caller does the work.
 
 pub module
 
-import ./forest { Forest, JobSlot }
-import ./structures/arena { Arena, Slot }
+import ./forest { Forest, JobSlot, Targets }
+import ./structures/arena { Arena, Ring, Slot }
 
 // A higher number is more urgent.
 pub type Priority = Int
@@ -24,22 +26,43 @@ EmptyChain is Shown {
   fn text(self) -> Text { "chain {@index} of the request has no steps" }
 }
 
+// The right to work on one job. It can't be copied, so no two workers have the same job, and it
+// can't be dropped, so no job is forgotten. Give it back to the pool that it came from.
+pub unique type Run<Step: Key + Copy + Owned, Output: Owned> {
+  job: JobSlot,
+  pub readonly step: Step,
+  pub readonly input: Frozen<Output>?,  // This is none for the first job of a chain.
+} must finish
+
 // What the pool keeps for a live request.
-type Order { serial: Int, priority: Priority, first_target: Slot<Targets>? = none }
+type Order {
+  serial: Int,
+  priority: Priority,
+  first_target: Slot<Targets>? = none,
+  unfinished_chains: u32 = 0,
+  is_unreported: Bool = false,  // It's done, and `next_done` has yet to say so.
+}
+
 type Orders {}
 
 // The last job of one of an order's chains. `next` is for the order's next chain.
-type Target { job: JobSlot, next: Slot<Targets>? = none }
-type Targets {}
+type Target { job: JobSlot, order: Slot<Orders>, next: Slot<Targets>? = none }
 
-pub unique type Pool<Step: Key + Copy + Owned> {
-  forest: Forest<Step> = Forest(),
+pub unique type Pool<Step: Key + Copy + Owned, Output: Owned> {
+  pub readonly idle_workers: Int,
+  forest: Forest<Step, Output> = Forest(),
   orders: Arena<Orders, Order> = Arena(),
   targets: Arena<Targets, Target> = Arena(),
+  unreported: Ring<Orders> = Ring(),
   next_serial: Int = 0,
 }
 
-pub fn Pool.new() -> Pool<Step> { Pool {} }
+// Makes a pool that runs at most `workers` jobs at a time.
+pub fn Pool.new(workers: Int) -> Pool<Step, Output> {
+  require workers >= 1
+
+  Pool { idle_workers: workers }
+}
 
 // Adds a request, which shares every job that the pool already has. A refusal changes nothing.
 pub fn Pool.submit(edit self, chains: [List<Step>], priority: Priority) -> Request
@@ -50,7 +73,7 @@ pub fn Pool.submit(edit self, chains: [List<Step>], priority: Priority) -> Reque
   slot = @orders.add(Order { serial, priority })
   var previous: Slot<Targets>? = none
   for chain in chains {
-    target = @targets.add(Target { job: @forest.add_chain(chain, priority) })
+    target = @add_target(slot, @forest.add_chain(chain, priority))
     match previous {
       some(earlier) => @targets.at(earlier).next = target
       none => @orders.at(slot).first_target = target
@@ -59,6 +82,7 @@ pub fn Pool.submit(edit self, chains: [List<Step>], priority: Priority) -> Reque
     previous = target
   }
 
+  @report_if_done(slot)
   Request { slot, serial }
 }
 
@@ -75,10 +99,11 @@ pub fn Pool.set_priority(edit self, request: Request, priority: Priority) -> Boo
 // it has already left.
 pub fn Pool.cancel(edit self, request: Request) -> Bool {
   if not @is_live(request) { return false }
+  @clear_report(request.slot)
   order = @orders.remove(request.slot)
   var next = order.first_target
   while next is some(slot) {
-    target = @targets.remove(slot)
+    target = @remove_target(slot)
     @forest.change_loan(target.job, order.priority, none)
     next = target.next
   }
@@ -86,7 +111,53 @@ pub fn Pool.cancel(edit self, request: Request) -> Bool {
   true
 }
 
+// Returns the output of each of a request's chains, and then the request leaves, as if canceled.
+// Returns none, and changes nothing, unless the request is live and done.
+pub fn Pool.collect(edit self, request: Request) -> List<Frozen<Output>>? {
+  if not @is_done(request) { return none }
+  outputs = @orders.at(request.slot).last_jobs(@targets).map(job => @forest.job(job).output())
+  _ = @cancel(request)
+  outputs
+}
+
+// Returns a live request that's done. Each is returned once, in the order that they became done.
+pub fn Pool.next_done(edit self) -> Request? {
+  slot = try @unreported.first
+  @clear_report(slot)
+  Request { slot, serial: @orders.at(slot).serial }
+}
+
+// Gives a worker the most urgent job whose input is done, or the oldest if several tie. Returns
+// none if there's no such job, or no idle worker.
+pub fn Pool.start(edit self) -> Run<Step, Output>? {
+  if @idle_workers == 0 { return none }
+  slot = try @forest.start()
+  @idle_workers -= 1
+  job = @forest.job(slot)
+  Run { job: slot, step: job.step, input: job.input.map(input => @forest.job(input).output()) }
+}
+
+// Ends a run. Its output is kept for as long as a live request needs the job.
+pub fn Pool.finish(edit self, take run: Run<Step, Output>, take output: Output) {
+  Run { job, .. } = take run
+  @idle_workers += 1
+  waiters = replace(edit @forest.job(job).waiters, Ring())
+  var next = waiters.first
+  while next is some(target) {
+    order = @targets.at(target).order
+    @orders.at(order).unfinished_chains -= 1
+    @report_if_done(order)
+    next = @targets.after(waiters, target)
+  }
+
+  @forest.finish(job, output)
+}
+
+// A request is live from when it's submitted until it's canceled or collected.
 pub fn Pool.is_live(self, request: Request) -> Bool { @order(request) is not none }
+
+// Says whether a request is ready to be collected.
+pub fn Pool.is_done(self, request: Request) -> Bool { @order(request)?.unfinished_chains == 0 }
 
 // Returns the priority of a chain's last job, or none if no live request needs that job.
 pub fn Pool.priority_of(self, chain: [Step]) -> Priority? {
@@ -103,6 +174,35 @@ pub fn Pool.jobs_touched(self) -> Int { @forest.jobs_touched }
 fn Pool.order(self, request: Request) -> Order? {
   order = try @orders.get(request.slot)
   if order.serial == request.serial { order } else { none }
+}
+
+fn Pool.add_target(edit self, order: Slot<Orders>, last_job: JobSlot) -> Slot<Targets> {
+  slot = @targets.add(Target { job: last_job, order })
+  edit job = @forest.job(last_job)
+  if job.state is not :done(_) {
+    job.waiters = @targets.link(job.waiters, slot)
+    @orders.at(order).unfinished_chains += 1
+  }
+
+  slot
+}
+
+fn Pool.remove_target(edit self, slot: Slot<Targets>) -> Target {
+  edit job = @forest.job(@targets.at(slot).job)
+  if job.state is not :done(_) { job.waiters = @targets.unlink(job.waiters, slot) }
+  @targets.remove(slot)
+}
+
+fn Pool.report_if_done(edit self, slot: Slot<Orders>) {
+  if @orders.at(slot).unfinished_chains > 0 { return }
+  @orders.at(slot).is_unreported = true
+  @unreported = @orders.link(@unreported, slot)
+}
+
+fn Pool.clear_report(edit self, slot: Slot<Orders>) {
+  if not @orders.at(slot).is_unreported { return }
+  @orders.at(slot).is_unreported = false
+  @unreported = @orders.unlink(@unreported, slot)
 }
 
 // Goes through the last jobs of an order's chains.

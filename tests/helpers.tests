@@ -1,7 +1,40 @@
-import upstream { Pool }
+import upstream { Pool, Request, Run }
 
 pub type Step = cutout | red | blue | shadow
-pub type TestPool = Pool<Step>
+
+// A job's output is the list of steps that made it, so a mixed-up input shows in the result.
+pub type Chain = List<Step>
+pub type TestPool = Pool<Step, Chain>
+pub type TestRun = Run<Step, Chain>
 
 pub const night = 0
 pub const editor = 9
+
+pub fn chain_of(run: TestRun) -> Chain {
+  if run.input is some(input) { input.value + [run.step] } else { [run.step] }
+}
+
+pub fn submit(edit pool: TestPool, chains: [Chain], priority: Int) -> Request {
+  pool.submit(chains, priority) catch _ { panic("a chain is empty") }
+}
+
+pub fn start(edit pool: TestPool) -> TestRun { pool.start() else panic("no job could start") }
+
+pub fn finish(edit pool: TestPool, take run: TestRun) {
+  chain = chain_of(run)
+  pool.finish(run, chain)
+}
+
+// Runs jobs one at a time until none can start, and returns their steps.
+pub fn drain(edit pool: TestPool) -> List<Step> {
+  var steps = List<Step>()
+  loop {
+    run = pool.start() else return steps
+    steps.push(run.step)
+    finish(edit pool, run)
+  }
+}
+
+pub fn collect(edit pool: TestPool, request: Request) -> List<Chain>? {
+  (try pool.collect(request)).map(output => output.value)
+}
