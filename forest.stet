@@ -11,13 +11,18 @@ pub type Jobs {}
 pub type JobSlot = Slot<Jobs>
 pub type Targets {}
 
-// A job is blocked until its input is done. It's in the ready queue exactly while it's `ready`.
-pub type State<Output: Owned> = blocked | ready | running | done(Frozen<Output>)
+// A job is blocked until its input is done. It's in the ready queue exactly while it's `ready`,
+// where it holds its last checkpoint. Few jobs have one, so a Box keeps the others small.
+pub type State<Progress: Owned, Output: Owned> =
+  | blocked
+  | ready(Box<Progress>?)
+  | running
+  | done(Frozen<Output>)
 
-pub type Job<Step: Key + Copy + Owned, Output: Owned> {
+pub type Job<Step: Key + Copy + Owned, Progress: Owned, Output: Owned> {
   pub readonly step: Step,
   pub readonly input: JobSlot?,
-  pub readonly state: State<Output> = :blocked,
+  pub readonly state: State<Progress, Output> = :blocked,
   pub waiters: Ring<Targets> = Ring(),  // These are the chains that end here, until it's done.
   serial: Int,
   loans: Loans = Loans(),
@@ -31,8 +36,8 @@ pub fn Job.output(self) -> Frozen<Output> {
   output
 }
 
-pub type Forest<Step: Key + Copy + Owned, Output: Owned> {
-  jobs: Arena<Jobs, Job<Step, Output>> = Arena(),
+pub type Forest<Step: Key + Copy + Owned, Progress: Owned, Output: Owned> {
+  jobs: Arena<Jobs, Job<Step, Progress, Output>> = Arena(),
   by_identity: Map<(JobSlot?, Step), JobSlot> = Map(),
   ledger: Ledger<Jobs> = Ledger(),
   queue: ReadyQueue<Jobs> = ReadyQueue(),
@@ -40,11 +45,11 @@ pub type Forest<Step: Key + Copy + Owned, Output: Owned> {
   pub readonly jobs_touched: Int = 0,
 }
 
-pub fn Forest.new() -> Forest<Step, Output> { Forest {} }
+pub fn Forest.new() -> Forest<Step, Progress, Output> { Forest {} }
 
 pub fn Forest.size(self) -> Int { @jobs.size() }
 
-pub fn Forest.job(self, slot: JobSlot) -> edit Job<Step, Output> { @jobs.at(slot) }
+pub fn Forest.job(self, slot: JobSlot) -> edit Job<Step, Progress, Output> { @jobs.at(slot) }
 
 // Returns the last job of a chain.
 pub fn Forest.find(self, chain: [Step]) -> JobSlot? {
@@ -76,7 +81,7 @@ pub fn Forest.change_loan(edit self, start: JobSlot, from: Int?, to: Int?) {
     if lent is some(priority) { job.loans = @ledger.lend(slot, job.loans, priority) }
     (next, taken_back, lent) = (job.input, before, job.priority())
     match lent {
-      some(priority) => if job.state is :ready and before != priority {
+      some(priority) => if job.state is :ready(_) and before != priority {
         @queue.set_priority(slot, priority)
       }
       none => _ = @drop_if_unused(slot)
@@ -84,11 +89,33 @@ pub fn Forest.change_loan(edit self, start: JobSlot, from: Int?, to: Int?) {
   }
 }
 
-// Marks the most urgent of the ready jobs as running, or the oldest if several tie.
-pub fn Forest.start(edit self) -> JobSlot? {
+// Marks the most urgent of the ready jobs as running, or the oldest if several tie. Returns it
+// with the progress that it has to resume from.
+pub fn Forest.start(edit self) -> (JobSlot, Progress?)? {
   slot = try @queue.pop()
-  @job(slot).state = :running
-  slot
+  :ready(saved) = replace(edit @job(slot).state, :running) else panic("a queued job is ready")
+  match take saved {
+    some(progress) => (slot, some(take progress.value))
+    none => (slot, none)
+  }
+}
+
+// Returns a running job to its place in line, or drops it if nobody needs it any more.
+pub fn Forest.suspend(edit self, slot: JobSlot, take progress: Progress?) {
+  priority = @job(slot).priority() else {
+    @job(slot).state = :blocked  // It's neither running nor queued, so that it can be dropped.
+    return @prune(slot)
+  }
+
+  match take progress {
+    some(saved) => @make_ready(slot, priority, Box.of(saved))
+    none => @make_ready(slot, priority)
+  }
+}
+
+// Says whether more than `count` of the ready jobs have a higher priority than the given one.
+pub fn Forest.has_more_above(self, priority: Int, count: Int) -> Bool {
+  @queue.size() > count and @queue.count_above(priority, count + 1) > count
 }
 
 // Stores a running job's output, which makes its followers ready.
@@ -105,9 +132,9 @@ pub fn Forest.finish(edit self, slot: JobSlot, take output: Output) {
   @prune(slot)
 }
 
-fn Forest.make_ready(edit self, slot: JobSlot, priority: Int) {
+fn Forest.make_ready(edit self, slot: JobSlot, priority: Int, take saved: Box<Progress>? = none) {
   edit job = @jobs.at(slot)
-  job.state = :ready
+  job.state = :ready(saved)
   @queue.add(slot, priority, job.serial)
 }
 
@@ -149,7 +176,7 @@ fn Forest.drop_if_unused(edit self, slot: JobSlot) -> Bool {
 }
 
 fn Forest.drop(edit self, slot: JobSlot) {
-  if @job(slot).state is :ready { @queue.remove(slot) }
+  if @job(slot).state is :ready(_) { @queue.remove(slot) }
   if @job(slot).input is some(source) {
     followers = @jobs.unlink(@job(source).followers, slot)
     @job(source).followers = followers

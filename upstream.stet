@@ -28,11 +28,18 @@ EmptyChain is Shown {
 
 // The right to work on one job. It can't be copied, so no two workers have the same job, and it
 // can't be dropped, so no job is forgotten. Give it back to the pool that it came from.
-pub unique type Run<Step: Key + Copy + Owned, Output: Owned> {
+pub unique type Run<Step: Key + Copy + Owned, Progress: Owned, Output: Owned> {
   job: JobSlot,
   pub readonly step: Step,
   pub readonly input: Frozen<Output>?,  // This is none for the first job of a chain.
+  pub progress: Progress?,  // This is the worker's to change, and is none until it does.
 } must finish
+
+// A checkpoint's answer. After `yielded` or `dropped` the worker is idle, and should call `start`.
+pub type Verdict<Step: Key + Copy + Owned, Progress: Owned, Output: Owned> =
+  | carry_on(Run<Step, Progress, Output>)
+  | yielded
+  | dropped
 
 // What the pool keeps for a live request.
 type Order {
@@ -48,9 +55,9 @@ type Orders {}
 // The last job of one of an order's chains. `next` is for the order's next chain.
 type Target { job: JobSlot, order: Slot<Orders>, next: Slot<Targets>? = none }
 
-pub unique type Pool<Step: Key + Copy + Owned, Output: Owned> {
+pub unique type Pool<Step: Key + Copy + Owned, Progress: Owned, Output: Owned> {
   pub readonly idle_workers: Int,
-  forest: Forest<Step, Output> = Forest(),
+  forest: Forest<Step, Progress, Output> = Forest(),
   orders: Arena<Orders, Order> = Arena(),
   targets: Arena<Targets, Target> = Arena(),
   unreported: Ring<Orders> = Ring(),
@@ -58,7 +65,7 @@ pub unique type Pool<Step: Key + Copy + Owned, Output: Owned> {
 }
 
 // Makes a pool that runs at most `workers` jobs at a time.
-pub fn Pool.new(workers: Int) -> Pool<Step, Output> {
+pub fn Pool.new(workers: Int) -> Pool<Step, Progress, Output> {
   require workers >= 1
 
   Pool { idle_workers: workers }
@@ -129,16 +136,41 @@ pub fn Pool.next_done(edit self) -> Request? {
 
 // Gives a worker the most urgent job whose input is done, or the oldest if several tie. Returns
 // none if there's no such job, or no idle worker.
-pub fn Pool.start(edit self) -> Run<Step, Output>? {
+pub fn Pool.start(edit self) -> Run<Step, Progress, Output>? {
   if @idle_workers == 0 { return none }
-  slot = try @forest.start()
+  (slot, progress) = try @forest.start()
   @idle_workers -= 1
   job = @forest.job(slot)
-  Run { job: slot, step: job.step, input: job.input.map(input => @forest.job(input).output()) }
+  input = job.input.map(source => @forest.job(source).output())
+  Run { job: slot, step: job.step, input, progress }
+}
+
+// Asks whether a run may go on. It yields if there are more urgent jobs ready than the idle workers
+// can take, and a later `start` then returns it with the same `progress`. It's dropped if no live
+// request needs it.
+pub fn Pool.checkpoint(
+  edit self,
+  take run: Run<Step, Progress, Output>,
+) -> Verdict<Step, Progress, Output> {
+  priority = @forest.job(run.job).priority() else {
+    @give_back(run)
+    return :dropped
+  }
+
+  if not @forest.has_more_above(priority, @idle_workers) { return :carry_on(run) }
+  @give_back(run)
+  :yielded
+}
+
+// Yields without being asked to, as a worker does when it shuts down.
+pub fn Pool.give_back(edit self, take run: Run<Step, Progress, Output>) {
+  Run { job, progress, .. } = take run
+  @idle_workers += 1
+  @forest.suspend(job, progress)
 }
 
 // Ends a run. Its output is kept for as long as a live request needs the job.
-pub fn Pool.finish(edit self, take run: Run<Step, Output>, take output: Output) {
+pub fn Pool.finish(edit self, take run: Run<Step, Progress, Output>, take output: Output) {
   Run { job, .. } = take run
   @idle_workers += 1
   waiters = replace(edit @forest.job(job).waiters, Ring())

@@ -4,8 +4,9 @@ pub type Step = cutout | red | blue | shadow
 
 // A job's output is the list of steps that made it, so a mixed-up input shows in the result.
 pub type Chain = List<Step>
-pub type TestPool = Pool<Step, Chain>
-pub type TestRun = Run<Step, Chain>
+pub type TestPool = Pool<Step, Int, Chain>
+pub type TestRun = Run<Step, Int, Chain>
+pub type Outcome = carried_on | yielded | dropped
 
 pub const night = 0
 pub const editor = 9
@@ -23,6 +24,18 @@ pub fn start(edit pool: TestPool) -> TestRun { pool.start() else panic("no job c
 pub fn finish(edit pool: TestPool, take run: TestRun) {
   chain = chain_of(run)
   pool.finish(run, chain)
+}
+
+// Returns the pool's verdict. If that's to carry on, the job is then finished.
+pub fn last_checkpoint(edit pool: TestPool, take run: TestRun) -> Outcome {
+  match pool.checkpoint(run) {
+    :carry_on(same) => {
+      finish(edit pool, same)
+      :carried_on
+    }
+    :yielded => :yielded
+    :dropped => :dropped
+  }
 }
 
 // Runs jobs one at a time until none can start, and returns their steps.
