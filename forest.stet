@@ -59,6 +59,18 @@ pub fn Forest.find(self, chain: [Step]) -> JobSlot? {
   last
 }
 
+// Goes upstream to the first job that isn't blocked, and counts the jobs on the way, with both
+// ends.
+pub fn Forest.first_unblocked(self, start: JobSlot) -> (JobSlot, Size) {
+  var slot = start, count = 1
+  while @job(slot).state is :blocked {
+    slot = @job(slot).input else panic("only its input can block a job")
+    count += 1
+  }
+
+  (slot, count)
+}
+
 // Adds those of a chain's jobs that are missing, lends it a priority, and returns its last job.
 pub fn Forest.add_chain(edit self, chain: [Step], priority: Int) -> JobSlot {
   require not chain.is_empty()

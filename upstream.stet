@@ -41,6 +41,18 @@ pub type Verdict<Step: Key + Copy + Owned, Progress: Owned, Output: Owned> =
   | yielded
   | dropped
 
+// A queued job and a paused one both wait for a worker, but a paused one has saved progress.
+pub type Stage = queued | paused | running
+
+// The job that one of a request's chains is waiting for.
+pub data Wait<Step: Key + Copy + Owned> {
+  chain: Size,  // This is the chain's index in the request.
+  step: Step,
+  stage: Stage,
+  priority: Priority,  // This is above the request's own if a more urgent one needs the job too.
+  jobs_left: Size,     // This counts the job itself, and those after it in the chain.
+}
+
 // What the pool keeps for a live request.
 type Order {
   serial: Int,
@@ -190,6 +202,29 @@ pub fn Pool.is_live(self, request: Request) -> Bool { @order(request) is not non
 
 // Says whether a request is ready to be collected.
 pub fn Pool.is_done(self, request: Request) -> Bool { @order(request)?.unfinished_chains == 0 }
+
+// Returns the first unfinished job of each of a request's chains, so the list is empty once the
+// request is done. Returns none if it has left.
+pub fn Pool.waiting_for(self, request: Request) -> List<Wait<Step>>? {
+  order = try @order(request)
+  var waits = List<Wait<Step>>()
+  for chain, last_job in order.last_jobs(@targets) {
+    (slot, jobs_left) = @forest.first_unblocked(last_job)
+    job = @forest.job(slot)
+    stage: Stage = match job.state {
+      :ready(none) => :queued
+      :ready(some(_)) => :paused
+      :running => :running
+      :done(_) => continue
+      :blocked => panic("the job was found as one that isn't blocked")
+    }
+
+    priority = job.priority() else panic("a live request lends a priority to all of its jobs")
+    waits.push(Wait { chain, step: job.step, stage, priority, jobs_left })
+  }
+
+  waits
+}
 
 // Returns the priority of a chain's last job, or none if no live request needs that job.
 pub fn Pool.priority_of(self, chain: [Step]) -> Priority? {
