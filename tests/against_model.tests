@@ -1,0 +1,195 @@
+import random
+import upstream { Request }
+import ./helpers { Chain, Step, TestPool, TestRun, chain_of, collect, drain, finish, submit }
+import ./model { Model, Order }
+
+type ShortChain = List<Step> where 1 <= it.size <= 4
+type Level = Int where -2 <= it <= 2
+
+// A number picks one of the live requests, or one of the runs.
+type Action =
+  | submit(List<ShortChain>, Level)
+  | on_request(u8, RequestAction)
+  | start
+  | on_run(u8, RunAction)
+  | next_done
+
+type RequestAction = set_priority(Level) | cancel | collect
+type RunAction = checkpoint | give_back | finish
+
+// The pool and the model, side by side.
+type World { pool: TestPool, model: Model, departed: List<Request> = [], ticks: Int = 0 }
+
+fn World.submit(edit self, chains: [Chain], priority: Int) {
+  before = @model
+  touched = @pool.jobs_touched()
+  request = submit(edit @pool, chains, priority)
+  @model.submit(Order { request, chains, priority })
+  @expect_few_touched(before, @pool.jobs_touched() - touched, chains.size)
+}
+
+fn World.on_request(edit self, index: Int, action: RequestAction) {
+  before = @model
+  touched = @pool.jobs_touched()
+  order = before.orders[index]
+  match action {
+    :set_priority(priority) => {
+      expect @pool.set_priority(order.request, priority)
+      @model.orders[index].priority = priority
+    }
+    :cancel => {
+      expect @pool.cancel(order.request)
+      @departed.push(@model.orders.remove(index).request)
+    }
+    :collect => if @model.waiting_for(order).is_empty() {
+      expect collect(edit @pool, order.request) == order.chains
+      @departed.push(@model.orders.remove(index).request)
+    } else {
+      expect collect(edit @pool, order.request) is none
+    }
+  }
+
+  @expect_few_touched(before, @pool.jobs_touched() - touched, order.chains.size)
+}
+
+// Beyond the jobs whose priority changed, the pool may look at only one job for each chain.
+fn World.expect_few_touched(self, before: Model, touched: Int, chains: Int) {
+  changed = @model.jobs.count(job => @model.priority_of(job.chain) != before.priority_of(job.chain))
+  expect changed <= touched <= changed + chains
+}
+
+fn World.start(edit self, edit runs: List<TestRun>) {
+  expected = @model.next_to_start()
+  run = @pool.start() else {
+    expect expected is none
+    return
+  }
+
+  chain = chain_of(run)
+  for other in runs { expect chain_of(other) != chain }
+  expect expected is some(job) and job.chain == chain and job.progress == run.progress
+  @model.job(chain).state = :running
+  runs.push(run)
+}
+
+fn World.on_run(edit self, edit runs: List<TestRun>, index: Int, action: RunAction) {
+  var run = runs.remove(index)
+  chain = chain_of(run)
+  expect run.progress == @model.job(chain).progress
+
+  // No two checkpoints are alike, so a stale one, or another job's, would be noticed.
+  @ticks += 1
+  run.progress = @ticks
+  @model.job(chain).progress = @ticks
+  match action {
+    :checkpoint => {
+      expected = @model.verdict(chain)
+      if expected is not :carried_on { @model.job(chain).state = :idle }
+      match @pool.checkpoint(run) {
+        :carry_on(same) => {
+          expect expected == :carried_on
+          runs.push(same)
+        }
+        :yielded => expect expected == :yielded
+        :dropped => expect expected == :dropped
+      }
+    }
+    :give_back => {
+      @pool.give_back(run)
+      @model.job(chain).state = :idle
+    }
+    :finish => {
+      finish(edit @pool, run)
+      @model.job(chain).state = :done
+    }
+  }
+}
+
+fn World.next_done(edit self) {
+  due = @model.orders.filter(
+    order => not order.is_reported and @model.waiting_for(order).is_empty()
+  )
+  request = @pool.next_done() else {
+    expect due.is_empty()
+    return
+  }
+
+  expect due.any(order => order.request == request)
+  for edit order in @model.orders {
+    if order.request == request { order.is_reported = true }
+  }
+}
+
+fn World.expect_agreement(self) {
+  expect @pool.job_count() == @model.jobs.size
+  expect @pool.request_count() == @model.orders.size
+  for job in @model.jobs {
+    expect @pool.priority_of(job.chain) == @model.priority_of(job.chain)
+  }
+
+  for request in @departed { expect not @pool.is_live(request) }
+  for order in @model.orders {
+    waits = @model.waiting_for(order)
+    expect @pool.waiting_for(order.request) == waits
+    expect @pool.is_done(order.request) == waits.is_empty()
+  }
+}
+
+fn compare(workers: Int, actions: [Action]) {
+  var world = World { pool: TestPool.new(workers), model: Model { workers } }
+  var runs = List<TestRun>()
+  for action in actions {
+    match action {
+      :submit(chains, priority) => world.submit(chains.map(chain => copy chain[..]), priority)
+      :on_request(pick, what) => if not world.model.orders.is_empty() {
+        world.on_request(Int(pick) % world.model.orders.size, what)
+      }
+      :start => world.start(edit runs)
+      :on_run(pick, what) => if runs.size > 0 {
+        world.on_run(edit runs, Int(pick) % runs.size, what)
+      }
+      :next_done => world.next_done()
+    }
+
+    world.model.drop_unneeded()
+    world.expect_agreement()
+  }
+
+  // Whatever happened, those who stayed get their pictures, and nothing is left behind.
+  for run in take runs { finish(edit world.pool, run) }
+  _ = drain(edit world.pool)
+  for order in world.model.orders {
+    expect collect(edit world.pool, order.request) == order.chains
+  }
+
+  expect world.pool.job_count() == 0
+}
+
+test "the pool agrees with the model" (actions: List<Action>) { compare(each(1, 2), actions) }
+
+// Generated lists seldom get a job as far as its second checkpoint. These runs do, and with only
+// two kinds of step, their requests overlap all the time.
+test "the pool agrees with the model through a long, busy run" (seed: u32) {
+  var rng = random.new(seed)
+  compare(1 + rng.below(4), List.filled_by(300, _ => random_action(edit rng)))
+}
+
+fn random_action(edit rng: random.Rng) -> Action {
+  pick = u8(rng.below(256))
+  level = rng.below(5) - 2
+  match rng.below(20) {
+    0..=2 => :submit(List.filled_by(1 + rng.below(2), _ => random_chain(edit rng)), level)
+    3..=4 => :on_request(pick, :set_priority(level))
+    5..=6 => :on_request(pick, :cancel)
+    7 => :on_request(pick, :collect)
+    8..=11 => :start
+    12..=15 => :on_run(pick, :checkpoint)
+    16 => :on_run(pick, :give_back)
+    17..=18 => :on_run(pick, :finish)
+    else => :next_done
+  }
+}
+
+fn random_chain(edit rng: random.Rng) -> ShortChain {
+  List.filled_by(1 + rng.below(4), _ => Step.all[rng.below(2)])
+}

@@ -1,0 +1,84 @@
+// A slow pool that's written from SPEC.md. A job is named by its whole chain, and every priority is
+// worked out afresh from the live requests.
+import upstream { Request, Stage, Wait }
+import ./helpers { Chain, Outcome, Step }
+
+pub type State = idle | running | done
+pub data Job { chain: Chain, state: State = :idle, progress: Int? = none }
+pub data Order { request: Request, chains: List<Chain>, priority: Int, is_reported: Bool = false }
+
+// The jobs are in order of age.
+pub data Model { workers: Int, jobs: List<Job> = [], orders: List<Order> = [] }
+
+pub fn Model.job(self, chain: [Step]) -> edit Job {
+  @jobs.first_where(job => job.chain == chain) else panic("the model has no such job")
+}
+
+pub fn Model.priority_of(self, job: [Step]) -> Int? {
+  needing = @orders.filter(order => order.chains.any(chain => chain.first_items(job.size) == job))
+  needing.map(order => order.priority).max()
+}
+
+pub fn Model.submit(edit self, order: Order) {
+  @orders.push(order)
+  for chain in order.chains {
+    for size in 1..=chain.size {
+      if not @jobs.any(job => job.chain == chain[..size]) {
+        @jobs.push(Job { chain: chain[..size] })
+      }
+    }
+  }
+}
+
+pub fn Model.drop_unneeded(edit self) {
+  running = @jobs.filter(job => job.state is :running)
+  @jobs = @jobs.filter(job => {
+    @priority_of(job.chain) is not none
+      or running.any(other => other.chain.first_items(job.chain.size) == job.chain)
+  })
+}
+
+pub fn Model.idle_workers(self) -> Int { @workers - @jobs.count(job => job.state is :running) }
+
+fn Model.ready(self) -> List<Job> {
+  @jobs.filter(job => {
+    input = job.chain[..job.chain.size - 1]
+    job.state is :idle and (input.is_empty() or @job(input).state is :done)
+  })
+}
+
+fn Model.urgency(self, job: Job) -> Int {
+  @priority_of(job.chain) else panic("nobody needs the job")
+}
+
+pub fn Model.next_to_start(self) -> Job? {
+  if @idle_workers() <= 0 { return none }
+  highest = try @ready().map(job => @urgency(job)).max()
+  try @ready().first_where(job => @urgency(job) == highest)
+}
+
+pub fn Model.verdict(self, chain: [Step]) -> Outcome {
+  priority = @priority_of(chain) else return :dropped
+  more_urgent = @ready().count(job => @urgency(job) > priority)
+  if more_urgent > @idle_workers() { :yielded } else { :carried_on }
+}
+
+pub fn Model.waiting_for(self, order: Order) -> List<Wait<Step>> {
+  var waits = List<Wait<Step>>()
+  for index, chain in order.chains {
+    for position, step in chain {
+      job = @job(chain[..position + 1])
+      stage: Stage = match job.state {
+        :done => continue
+        :running => :running
+        :idle => if job.progress is none { :queued } else { :paused }
+      }
+
+      jobs_left = chain.size - position
+      waits.push(Wait { chain: index, step, stage, priority: @urgency(job), jobs_left })
+      break
+    }
+  }
+
+  waits
+}
