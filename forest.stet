@@ -125,7 +125,8 @@ pub fn Forest.suspend(edit self, slot: JobSlot, take progress: Progress?) {
   }
 }
 
-// Says whether more than `count` of the ready jobs have a higher priority than the given one.
+// Says whether more than `count` of the ready jobs have a higher priority than the given one, which
+// is always so for a negative count.
 pub fn Forest.has_more_above(self, priority: Int, count: Int) -> Bool {
   @queue.size() > count and @queue.count_above(priority, count + 1) > count
 }

@@ -68,7 +68,8 @@ type Orders {}
 type Target { job: JobSlot, order: Slot<Orders>, next: Slot<Targets>? = none }
 
 pub unique type Pool<Step: Key + Copy + Owned, Progress: Owned, Output: Owned> {
-  pub readonly idle_workers: Int,
+  pub workers: Size,  // If this is lowered, the runs that are over it yield at their checkpoints.
+  pub readonly running: Size = 0,
   forest: Forest<Step, Progress, Output> = Forest(),
   orders: Arena<Orders, Order> = Arena(),
   targets: Arena<Targets, Target> = Arena(),
@@ -77,11 +78,7 @@ pub unique type Pool<Step: Key + Copy + Owned, Progress: Owned, Output: Owned> {
 }
 
 // Makes a pool that runs at most `workers` jobs at a time.
-pub fn Pool.new(workers: Int) -> Pool<Step, Progress, Output> {
-  require workers >= 1
-
-  Pool { idle_workers: workers }
-}
+pub fn Pool.new(workers: Size) -> Pool<Step, Progress, Output> { Pool { workers } }
 
 // Adds a request, which shares every job that the pool already has. A refusal changes nothing.
 pub fn Pool.submit(edit self, chains: [List<Step>], priority: Priority) -> Request
@@ -149,9 +146,9 @@ pub fn Pool.next_done(edit self) -> Request? {
 // Gives a worker the most urgent job whose input is done, or the oldest if several tie. Returns
 // none if there's no such job, or no idle worker.
 pub fn Pool.start(edit self) -> Run<Step, Progress, Output>? {
-  if @idle_workers == 0 { return none }
+  if @running >= @workers { return none }
   (slot, progress) = try @forest.start()
-  @idle_workers -= 1
+  @running += 1
   job = @forest.job(slot)
   input = job.input.map(source => @forest.job(source).output())
   Run { job: slot, step: job.step, input, progress }
@@ -169,7 +166,7 @@ pub fn Pool.checkpoint(
     return :dropped
   }
 
-  if not @forest.has_more_above(priority, @idle_workers) { return :carry_on(run) }
+  if not @forest.has_more_above(priority, @workers - @running) { return :carry_on(run) }
   @give_back(run)
   :yielded
 }
@@ -177,14 +174,14 @@ pub fn Pool.checkpoint(
 // Yields without being asked to, as a worker does when it shuts down.
 pub fn Pool.give_back(edit self, take run: Run<Step, Progress, Output>) {
   Run { job, progress, .. } = take run
-  @idle_workers += 1
+  @running -= 1
   @forest.suspend(job, progress)
 }
 
 // Ends a run. Its output is kept for as long as a live request needs the job.
 pub fn Pool.finish(edit self, take run: Run<Step, Progress, Output>, take output: Output) {
   Run { job, .. } = take run
-  @idle_workers += 1
+  @running -= 1
   waiters = replace(edit @forest.job(job).waiters, Ring())
   var next = waiters.first
   while next is some(target) {

@@ -5,6 +5,7 @@ import ./model { Model, Order }
 
 type ShortChain = List<Step> where 1 <= it.size <= 4
 type Level = Int where -2 <= it <= 2
+type Workers = Int where 0 <= it <= 4
 
 // A number picks one of the live requests, or one of the runs.
 type Action =
@@ -13,6 +14,7 @@ type Action =
   | start
   | on_run(u8, RunAction)
   | next_done
+  | set_workers(Workers)
 
 type RequestAction = set_priority(Level) | cancel | collect
 type RunAction = checkpoint | give_back | finish
@@ -149,6 +151,10 @@ fn compare(workers: Int, actions: [Action]) {
         world.on_run(edit runs, Int(pick) % runs.size, what)
       }
       :next_done => world.next_done()
+      :set_workers(count) => {
+        world.pool.workers = count
+        world.model.workers = count
+      }
     }
 
     world.model.drop_unneeded()
@@ -157,6 +163,7 @@ fn compare(workers: Int, actions: [Action]) {
 
   // Whatever happened, those who stayed get their pictures, and nothing is left behind.
   for run in take runs { finish(edit world.pool, run) }
+  world.pool.workers = 1
   _ = drain(edit world.pool)
   for order in world.model.orders {
     expect collect(edit world.pool, order.request) == order.chains
@@ -177,7 +184,7 @@ test "the pool agrees with the model through a long, busy run" (seed: u32) {
 fn random_action(edit rng: random.Rng) -> Action {
   pick = u8(rng.below(256))
   level = rng.below(5) - 2
-  match rng.below(20) {
+  match rng.below(21) {
     0..=2 => :submit(List.filled_by(1 + rng.below(2), _ => random_chain(edit rng)), level)
     3..=4 => :on_request(pick, :set_priority(level))
     5..=6 => :on_request(pick, :cancel)
@@ -186,6 +193,7 @@ fn random_action(edit rng: random.Rng) -> Action {
     12..=15 => :on_run(pick, :checkpoint)
     16 => :on_run(pick, :give_back)
     17..=18 => :on_run(pick, :finish)
+    19 => :set_workers(rng.below(5))
     else => :next_done
   }
 }

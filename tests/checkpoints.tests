@@ -38,7 +38,7 @@ test "a running job is shielded by a loan until it's taken back" {
 }
 
 test "nothing yields to a job that an idle worker can take" {
-  var pool = TestPool.new(each(2, Int.max_value()))
+  var pool = TestPool.new(each(2, 1 << 56))
   _ = submit(edit pool, [[:blue]], night)
   blue = start(edit pool)
   _ = submit(edit pool, [[:red]], editor)
@@ -77,4 +77,15 @@ test "a checkpoint outlives the request that it was made for, if another needs t
   resumed = start(edit pool)
   expect resumed.progress == 7
   finish(edit pool, resumed)
+}
+
+test "when a worker is taken away, one job yields and doesn't restart" {
+  var pool = TestPool.new(2)
+  _ = submit(edit pool, [[:blue], [:shadow]], night)
+  blue = start(edit pool)
+  shadow = start(edit pool)
+  pool.workers = 1
+  expect last_checkpoint(edit pool, blue) == :yielded
+  expect drain(edit pool).is_empty()
+  expect last_checkpoint(edit pool, shadow) == :carried_on
 }
