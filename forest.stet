@@ -49,6 +49,8 @@ pub fn Forest.new() -> Forest<Step, Progress, Output> { Forest {} }
 
 pub fn Forest.size(self) -> Int { @jobs.size() }
 
+pub fn Forest.has_ready_job(self) -> Bool { @queue.size() > 0 }
+
 pub fn Forest.job(self, slot: JobSlot) -> edit Job<Step, Progress, Output> { @jobs.at(slot) }
 
 // Returns the last job of a chain.

@@ -146,13 +146,15 @@ pub fn Pool.next_done(edit self) -> Request? {
 // Gives a worker the most urgent job whose input is done, or the oldest if several tie. Returns
 // none if there's no such job, or no idle worker.
 pub fn Pool.start(edit self) -> Run<Step, Progress, Output>? {
-  if @running >= @workers { return none }
+  if not @can_start() { return none }
   (slot, progress) = try @forest.start()
   @running += 1
   job = @forest.job(slot)
   input = job.input.map(source => @forest.job(source).output())
   Run { job: slot, step: job.step, input, progress }
 }
+
+pub fn Pool.can_start(self) -> Bool { @running < @workers and @forest.has_ready_job() }
 
 // Asks whether a run may go on. It yields if there are more urgent jobs ready than the idle workers
 // can take, and a later `start` then returns it with the same `progress`. It's dropped if no live

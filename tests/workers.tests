@@ -1,0 +1,125 @@
+import cores
+import sim
+import tasks
+import upstream/workers
+import ./helpers { Chain, Step, editor, night }
+
+const slices = 3
+const slice_time = 10ms
+
+locked port Renders = workers.SharedPool<Step, Int, Chain>
+
+// What the workers really did, as they saw it themselves.
+locked port Witness = Record { enter, leave, finished }
+
+type Record { active: Set<Chain> = Set(), done: List<(Chain, Int)> = [] }
+
+fn Record.enter(edit self, job: Chain) -> Bool { @active.add(job) }
+
+fn Record.leave(edit self, job: Chain, slice: Int) {
+  @active.swap_remove(job)
+  @done.push((job, slice))
+}
+
+fn Record.finished(self) -> List<(Chain, Int)> { @done }
+
+with Renders = workers.new(), Witness = Record {}
+
+fn advance(step: Step, input: Frozen<Chain>?, edit progress: Int?) -> Chain? {
+  job: Chain = if input is some(before) { before.value + [step] } else { [step] }
+  slice = progress else 0
+  if not Witness.enter(job) { panic("identical jobs ran at the same time") }
+  _ = tasks.sleep(slice_time)
+  Witness.leave(job, slice)
+  progress = slice + 1
+  if slice + 1 == slices { job } else { none }
+}
+
+fn work() { workers.work(Renders, advance) }
+
+fn render(chain: Chain, priority: Int) -> Chain {
+  workers.wait(Renders, Renders.submit([chain], priority))[0].value
+}
+
+fn history() -> Text {
+  Witness.finished().map(((job, slice)) => "{job[job.size - 1]}{slice}").join(" ")
+}
+
+test "the editor waits for one checkpoint, and the night's job loses nothing" {
+  sim.set_max_delay(0ms)
+  catalog = Renders.submit([[:blue]], night)
+  tasks.cancel_when(() => {
+    _ = tasks.sleep(15ms)
+    expect render([:red], editor) == [:red]
+    _ = workers.wait(Renders, catalog)
+  }, work)
+
+  expect history() == "blue0 blue1 red0 red1 red2 blue2"
+}
+
+test "a wait that runs out of time takes its priority back" {
+  _ = Renders.submit([[:cutout]], night)
+  expect tasks.limit_waits(1s, () => render([:cutout, :red], editor)) fails :interrupted
+  expect Renders.priority_of([:cutout]) == night and Renders.job_count() == 1
+}
+
+test "canceling a request wakes the task that waits for it" {
+  sofa = Renders.submit([[:cutout]], editor)
+  _ = tasks.all(
+    () => { expect workers.wait(Renders, sofa) fails :request_left },
+    () => {
+      _ = tasks.sleep(1s)
+      Renders.cancel(sofa)
+    },
+  )
+}
+
+data OutOfInk {}
+
+test "workers that are stopped or fail leave their checkpoints, and no longer count as idle" {
+  sim.set_max_delay(0ms)
+  catalog = Renders.submit([[:blue]], night)
+  tasks.limit_waits(5ms, work)
+  expect workers.work(Renders, (_, _, _) => fail OutOfInk {}) fails OutOfInk {}
+  tasks.cancel_when(() => {
+    _ = tasks.sleep(5ms)
+    _ = render([:red], editor)
+    _ = workers.wait(Renders, catalog)
+  }, work)
+
+  expect history() == "blue0 blue1 red0 red1 red2 blue2"
+}
+
+// Asks for a chain, thinks better of it, and then asks again.
+fn hesitate(chain: Chain, priority: Int) -> Chain {
+  first = Renders.submit([chain], priority)
+  _ = tasks.sleep(Duration.from_ms(Sim.below(100)))
+  expect Renders.cancel(first)
+  render(chain, priority)
+}
+
+test "with workers on several cores, editors who come and go never repeat the catalog's work" {
+  catalog: List<Chain> = [[:cutout, :red], [:cutout, :blue], [:shadow]]
+  wanted: List<Chain> = [[:cutout, :red, :shadow], [:cutout, :red, :shadow], [:blue, :red], [:red]]
+  simulate(only: [], () => {
+    request = Renders.submit(catalog, night)
+    tasks.cancel_when(
+      () => cores.each(3, _ => work()),
+      () => {
+        {
+          pictures = tasks.map_index(wanted.size, index => hesitate(wanted[index], index + 1))
+          expect pictures == wanted
+          expect workers.wait(Renders, request).map(output => output.value) == catalog
+        } catch error {
+          panic("{error}")
+        }
+      },
+    )
+  })
+
+  for job in catalog + [[Step.cutout]] {
+    expect Witness.finished().filter(((each, _)) => each == job) == [(job, 0), (job, 1), (job, 2)]
+  }
+
+  expect Renders.job_count() == 0
+}

@@ -1,0 +1,175 @@
+// A pool that tasks and threads share, with a loop for its workers and a wait for its requesters.
+//
+//     locked port Renders = workers.SharedPool<Step, Progress, Output>
+//
+// Provide that port with `workers.new()`, and call `workers.work` once in each thread or task.
+
+pub module
+
+import tasks { Notify }
+import ./upstream { EmptyChain, Pool, Priority, Request, Run, Verdict, Wait }
+
+pub port type SharedPool<Step: Key + Copy + Owned, Progress: Owned, Output: Owned> {
+  pool: Pool<Step, Progress, Output>,
+  work_added: Notify,
+  awaited: Map<Request, Notify> = Map(),  // Each has its own, so that an output wakes nobody else.
+}
+
+// Why a wait ended without outputs. Either the request was canceled or collected by another task,
+// or the waiting task was canceled or ran out of time, which cancels its request.
+pub type NoOutputs = request_left | interrupted
+
+NoOutputs is Shown {
+  fn text(self) -> Text {
+    match self {
+      :request_left => "the request was canceled or already collected"
+      :interrupted => "the wait was interrupted, so the request was canceled"
+    }
+  }
+}
+
+// Makes a pool with no workers. Each call of `work` is one, for as long as it lasts.
+pub fn new<Step: Key + Copy + Owned, Progress: Owned, Output: Owned>() -> SharedPool<Step, Progress, Output>
+    uses tasks {
+  SharedPool { pool: Pool(0), work_added: Notify.new() }
+}
+
+// Works on the pool's jobs until this task is canceled.
+//
+// `advance` is given a job's step, input and progress. It does the work up to the next checkpoint,
+// and returns the output if that was the last of it. If it fails, so does this call, and the job
+// goes back in line with its progress as `advance` left it.
+pub fn work<Step: Key + Copy + Owned, Progress: Owned, Output: Owned, E>(
+  pool: port SharedPool<Step, Progress, Output>,
+  advance: fn(Step, Frozen<Output>?, edit Progress?) -> Output? fails E,
+) fails E uses tasks {
+  pool.add_worker()
+  work_until_canceled(pool, advance) catch error {
+    pool.remove_worker()
+    fail error
+  }
+
+  pool.remove_worker()
+}
+
+// Waits until a request is done, and collects it. However this ends, the request has then left.
+pub fn wait<Step: Key + Copy + Owned, Progress: Owned, Output: Owned>(
+  pool: port SharedPool<Step, Progress, Output>,
+  request: Request,
+) -> List<Frozen<Output>> fails NoOutputs uses tasks {
+  if pool.watch(request) is some(settled) {
+    _ = settled.wait_until(forever, () => not pool.is_pending(request))
+  }
+
+  if pool.collect(request) is some(outputs) { return outputs }
+  fail if pool.cancel(request) { NoOutputs.interrupted } else { NoOutputs.request_left }
+}
+
+// These do what the Pool's methods of the same names do.
+
+pub fn SharedPool.submit(edit self, chains: [List<Step>], priority: Priority) -> Request
+    fails EmptyChain uses tasks {
+  request = @pool.submit(chains, priority)
+  @work_added.wake_all()
+  request
+}
+
+pub fn SharedPool.set_priority(edit self, request: Request, priority: Priority) -> Bool {
+  @pool.set_priority(request, priority)
+}
+
+pub fn SharedPool.cancel(edit self, request: Request) -> Bool uses tasks {
+  @wake_requester(request)
+  @pool.cancel(request)
+}
+
+pub fn SharedPool.collect(edit self, request: Request) -> List<Frozen<Output>>? {
+  @pool.collect(request)
+}
+
+pub fn SharedPool.waiting_for(self, request: Request) -> List<Wait<Step>>? {
+  @pool.waiting_for(request)
+}
+
+pub fn SharedPool.priority_of(self, chain: [Step]) -> Priority? { @pool.priority_of(chain) }
+
+pub fn SharedPool.job_count(self) -> Int { @pool.job_count() }
+
+fn work_until_canceled<Step: Key + Copy + Owned, Progress: Owned, Output: Owned, E>(
+  pool: port SharedPool<Step, Progress, Output>,
+  advance: fn(Step, Frozen<Output>?, edit Progress?) -> Output? fails E,
+) fails E uses tasks {
+  work_added = pool.work_signal()
+  while tasks.yield_now() {
+    match pool.start() {
+      some(run) => work_on(pool, run, advance)
+      none => _ = work_added.wait_until(forever, () => pool.can_start())
+    }
+  }
+}
+
+// The pool is locked only between the calls of `advance`, and never during one.
+fn work_on<Step: Key + Copy + Owned, Progress: Owned, Output: Owned, E>(
+  pool: port SharedPool<Step, Progress, Output>,
+  take started: Run<Step, Progress, Output>,
+  advance: fn(Step, Frozen<Output>?, edit Progress?) -> Output? fails E,
+) fails E uses tasks {
+  var run = started
+  loop {
+    finished = advance(run.step, run.input, edit run.progress) catch error {
+      pool.give_back(run)
+      fail error
+    }
+
+    if take finished is some(output) { return pool.finish(run, output) }
+    if not tasks.yield_now() { return pool.give_back(run) }
+    match pool.checkpoint(run) {
+      :carry_on(same) => run = same
+      :yielded | :dropped => return
+    }
+  }
+}
+
+internal fn SharedPool.add_worker(edit self) { @pool.workers += 1 }
+
+internal fn SharedPool.remove_worker(edit self) { @pool.workers -= 1 }
+
+internal fn SharedPool.work_signal(self) -> Notify { @work_added }
+
+internal fn SharedPool.can_start(self) -> Bool { @pool.can_start() }
+
+internal fn SharedPool.start(edit self) -> Run<Step, Progress, Output>? { @pool.start() }
+
+// A yield needs no wake, since it happens only if there's already a ready job for each idle worker.
+internal fn SharedPool.checkpoint(
+  edit self,
+  take run: Run<Step, Progress, Output>,
+) -> Verdict<Step, Progress, Output> {
+  @pool.checkpoint(run)
+}
+
+internal fn SharedPool.give_back(edit self, take run: Run<Step, Progress, Output>) uses tasks {
+  @pool.give_back(run)
+  @work_added.wake_all()
+}
+
+internal fn SharedPool.finish(edit self, take run: Run<Step, Progress, Output>, take output: Output)
+    uses tasks {
+  @pool.finish(run, output)
+  if @pool.can_start() { @work_added.wake_all() }
+  while @pool.next_done() is some(request) { @wake_requester(request) }
+}
+
+internal fn SharedPool.is_pending(self, request: Request) -> Bool {
+  @pool.is_live(request) and not @pool.is_done(request)
+}
+
+// Returns what will be woken once a request is done or has left, or none if that's already so.
+internal fn SharedPool.watch(edit self, request: Request) -> Notify? uses tasks {
+  if not @is_pending(request) { return none }
+  @awaited.get_or_insert(request, Notify.new())
+}
+
+fn SharedPool.wake_requester(edit self, request: Request) uses tasks {
+  if @awaited.swap_remove(request) is some(settled) { settled.wake_all() }
+}
