@@ -1,0 +1,96 @@
+// Runs large pools of several shapes, checks their counts, and prints how long each call takes.
+import upstream { Pool }
+import upstream/pictures { Color, Step }
+
+// The jobs do no work, so only the pool is timed. Each one's output is its position in its chain.
+type Renders = Pool<Step, Int, Int>
+
+const count = 1_000_000
+const editor = count + 1
+
+fn main() {
+  catalog()
+  one_popular_job()
+  one_long_chain()
+}
+
+fn catalog() {
+  Console.print("{count} requests of three steps, with four colors to each cutout")
+  var pool = Renders.new(4)
+  chains = List.filled_by(count, index => sofa(index / 4, Color.all[index % 4]))
+  var lap = Clock.monotonic()
+  for index in 0..count { _ = pool.submit(chains[index..index + 1], 0) }
+  report(edit lap, "submit", count)
+  jobs = count * 2 + count / 4
+  confirm(pool.job_count() == jobs, "cutouts are shared")
+
+  touched = pool.jobs_touched()
+  for turn in 0..count {
+    index = turn * 7919 % count
+    _ = pool.cancel(pool.submit(chains[index..index + 1], editor))
+  }
+
+  report(edit lap, "an editor's submit and cancel", count)
+  confirm(pool.jobs_touched() - touched == 6 * count, "an editor touches three jobs each way")
+
+  confirm(drain(edit pool) == jobs, "each job runs once")
+  report(edit lap, "start, checkpoint and finish", jobs)
+  while pool.next_done() is some(request) { _ = pool.collect(request) }
+  report(edit lap, "collect", count)
+  confirm(pool.job_count() == 0, "nothing is left")
+}
+
+fn one_popular_job() {
+  Console.print("{count} requests with different priorities, which all share one cutout")
+  var pool = Renders.new(4)
+  cutout = Step { product: 0, effect: :cutout }
+  chains: List<List<Step>> =
+    List.filled_by(count, product => [cutout, Step { product, effect: :shadow }])
+  var lap = Clock.monotonic()
+  requests = List.filled_by(count, index => pool.submit(chains[index..index + 1], index))
+  report(edit lap, "submit", count)
+  for priority, request in reverse requests {
+    confirm(pool.priority_of([cutout]) == priority, "the cutout has the highest live priority")
+    _ = pool.cancel(request)
+  }
+
+  report(edit lap, "cancel the most urgent", count)
+  confirm(pool.job_count() == 0, "nothing is left")
+}
+
+fn one_long_chain() {
+  Console.print("One chain of {count} steps")
+  var pool = Renders.new(4)
+  chains = [List.filled(count, Step { product: 0, effect: :shadow })]
+  var lap = Clock.monotonic()
+  request = pool.submit(chains, 0)
+  _ = pool.set_priority(request, editor)
+  confirm(pool.waiting_for(request) is some([wait]) and wait.jobs_left == count, "it's all to do")
+  _ = drain(edit pool)
+  confirm(pool.collect(request) is some([last]) and last.value == count, "each job fed the next")
+  report(edit lap, "a step, from submit to collect", count)
+}
+
+fn sofa(product: Int, color: Color) -> List<Step> {
+  pictures.chain(product, [:cutout, :recolor(color), :shadow])
+}
+
+fn drain(edit pool: Renders) -> Int {
+  var finished = 0
+  loop {
+    started = pool.start() else return finished
+    :carry_on(run) = pool.checkpoint(started) else panic("nothing is more urgent")
+    position = (run.input?.value else 0) + 1
+    pool.finish(run, position)
+    finished += 1
+  }
+}
+
+fn confirm(is_true: Bool, expectation: Str) {
+  if not is_true { panic("expected that {expectation}") }
+}
+
+fn report(edit lap: MonotonicTime, what: Str, calls: Int) {
+  Console.print("  {what}: {(Clock.monotonic() - lap).micros() * 1000 / calls} ns")
+  lap = Clock.monotonic()
+}
