@@ -25,6 +25,7 @@ pub type Job<Step: Key + Copy + Owned, Progress: Owned, Output: Owned> {
   pub readonly state: State<Progress, Output> = :blocked,
   pub waiters: Ring<Targets> = Ring(),  // These are the chains that end here, until it's done.
   serial: Int,
+  is_indexed: Bool,
   loans: Loans = Loans(),
   followers: Ring<Jobs> = Ring(),  // These are the jobs that have this one as their input.
 }
@@ -38,7 +39,7 @@ pub fn Job.output(self) -> Frozen<Output> {
 
 pub type Forest<Step: Key + Copy + Owned, Progress: Owned, Output: Owned> {
   jobs: Arena<Jobs, Job<Step, Progress, Output>> = Arena(),
-  by_identity: Map<(JobSlot?, Step), JobSlot> = Map(),
+  index: Map<(JobSlot?, Step), JobSlot> = Map(),
   ledger: Ledger<Jobs> = Ledger(),
   queue: ReadyQueue<Jobs> = ReadyQueue(),
   next_serial: Int = 0,
@@ -153,15 +154,23 @@ fn Forest.make_ready(edit self, slot: JobSlot, priority: Int, take saved: Box<Pr
   @queue.add(slot, priority, job.serial)
 }
 
+// Most jobs have just one follower, and hashing it would be most of the cost of a request. So a job
+// isn't indexed if it's added to an empty ring of followers, where it stays first for all its life.
 fn Forest.follower(self, input: JobSlot?, step: Step) -> JobSlot? {
-  try @by_identity.get((input, step))
+  if input is some(source) {
+    first = try @job(source).followers.first
+    if @job(first).step == step { return first }
+  }
+
+  try @index.get((input, step))
 }
 
 fn Forest.find_or_add(edit self, input: JobSlot?, step: Step, priority: Int) -> JobSlot {
   if @follower(input, step) is some(found) { return found }
-  slot = @jobs.add(Job { step, input, serial: @next_serial })
+  is_only_follower = input is some(source) and @job(source).followers.first is none
+  slot = @jobs.add(Job { step, input, serial: @next_serial, is_indexed: not is_only_follower })
   @next_serial += 1
-  @by_identity[(input, step)] = slot
+  if not is_only_follower { @index[(input, step)] = slot }
   if input is some(source) {
     followers = @jobs.link(@job(source).followers, slot)
     @job(source).followers = followers
@@ -198,5 +207,5 @@ fn Forest.drop(edit self, slot: JobSlot) {
   }
 
   job = @jobs.remove(slot)
-  @by_identity.swap_remove((job.input, job.step))
+  if job.is_indexed { @index.swap_remove((job.input, job.step)) }
 }
