@@ -1,0 +1,57 @@
+// Editors come and go while real threads render a catalog. Each job counts its own slices, so one
+// that was restarted, run twice or left behind shows in the total.
+import cores
+import tasks
+import upstream/pictures { Step }
+import upstream/workers
+
+const products = 100_000
+const slices = 10
+const editors = 4
+const visits = 500
+
+// A job's progress is the number of slices that it has done, and its output is its chain's total.
+locked port Renders = workers.SharedPool<Step, Int, Int>
+locked port Slices = Counter { add, total }
+
+type Counter { count: Int = 0 }
+
+fn Counter.add(edit self) { @count += 1 }
+
+fn Counter.total(self) -> Int { @count }
+
+fn advance(_step: Step, input: Frozen<Int>?, edit progress: Int?) -> Int? {
+  Slices.add()
+  progress = (progress else 0) + 1
+  if progress == slices { (input?.value else 0) + slices } else { none }
+}
+
+fn sofa(product: Int) -> List<Step> { pictures.chain(product, [:cutout, :recolor(:red), :shadow]) }
+
+fn edit_sofas(editor: Int) {
+  for visit in 0..visits {
+    chain = sofa(products - 1 - visit)
+    _ = Renders.cancel(Renders.submit([chain], 100))
+    outputs = workers.wait(Renders, Renders.submit([chain], 1 + editor))
+    if outputs[0].value != 3 * slices { panic("an editor got an unfinished sofa") }
+  }
+}
+
+fn ask() {
+  start = Clock.monotonic()
+  catalog = Renders.submit(List.filled_by(products, product => sofa(product)), 0)
+  tasks.each_index(editors, editor => edit_sofas(editor))
+  Console.print("The editors were done after {Slices.total()} slices.")
+  outputs = workers.wait(Renders, catalog)
+  Console.print("The catalog took {Slices.total()} slices, in {Clock.monotonic() - start}.")
+  if outputs.any(output => output.value != 3 * slices) { panic("a picture is unfinished") }
+  if Slices.total() != products * 3 * slices { panic("work was repeated or skipped") }
+  if Renders.job_count() != 0 { panic("jobs were left behind") }
+  tasks.cancel_siblings()
+}
+
+fn main() {
+  with Renders = workers.new(), Slices = Counter {} {
+    _ = tasks.all(() => cores.each(4, _ => workers.work(Renders, advance)), ask)
+  }
+}
