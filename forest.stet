@@ -54,6 +54,19 @@ pub fn Forest.has_ready_job(self) -> Bool { @queue.size() > 0 }
 
 pub fn Forest.job(self, slot: JobSlot) -> edit Job<Step, Progress, Output> { @jobs.at(slot) }
 
+pub spec fn Forest.is_running(self, slot: JobSlot) -> Bool {
+  @jobs.get(slot) is some(job) and job.state is :running
+}
+
+// Whether a job is waiting for a worker, with just this progress saved.
+pub spec fn Forest.is_waiting_at(self, slot: JobSlot, progress: Progress?) -> Bool {
+  @jobs.get(slot) is some(job) and match job.state {
+    :ready(some(saved)) => progress is some(expected) and identical(saved.value, expected)
+    :ready(none) => progress is none
+    :blocked | :running | :done(_) => false
+  }
+}
+
 // Returns the last job of a chain.
 pub fn Forest.find(self, chain: [Step]) -> JobSlot? {
   var last: JobSlot? = none
@@ -200,6 +213,11 @@ fn Forest.drop_if_unused(edit self, slot: JobSlot) -> Bool {
 }
 
 fn Forest.drop(edit self, slot: JobSlot) {
+  // A job is never dropped while it runs, or while anything lends it a priority.
+  proved require @jobs.get(slot) is some(unused)
+    and unused.priority() is none
+    and unused.state is not :running
+
   if @job(slot).state is :ready(_) { @queue.remove(slot) }
   if @job(slot).input is some(source) {
     followers = @jobs.unlink(@job(source).followers, slot)

@@ -83,6 +83,9 @@ pub fn Pool.new(workers: Size) -> Pool<Step, Progress, Output> { Pool { workers 
 // Adds a request, which shares every job that the pool already has. A refusal changes nothing.
 pub fn Pool.submit(edit self, chains: [List<Step>], priority: Priority) -> Request
     fails EmptyChain {
+  claim fails == chains.any(chain => chain.is_empty())
+  claim if fails { identical(self, old self) }
+
   if chains.find_where(chain => chain.is_empty()) is some(index) { fail EmptyChain { index } }
   serial = @next_serial
   @next_serial += 1
@@ -146,6 +149,13 @@ pub fn Pool.next_done(edit self) -> Request? {
 // Gives a worker the most urgent job whose input is done, or the oldest if several tie. Returns
 // none if there's no such job, or no idle worker.
 pub fn Pool.start(edit self) -> Run<Step, Progress, Output>? {
+  // A job that's running is never handed out again, and one that isn't gets what it saved.
+  claim if result is some(run) {
+    (old @forest).is_waiting_at(run.job, run.progress) and @forest.is_running(run.job)
+  }
+
+  claim (result is not none) == (old self).can_start()
+
   if not @can_start() { return none }
   (slot, progress) = try @forest.start()
   @running += 1
@@ -163,6 +173,13 @@ pub fn Pool.checkpoint(
   edit self,
   take run: Run<Step, Progress, Output>,
 ) -> Verdict<Step, Progress, Output> {
+  // Progress is lost only if nothing lends the job a priority.
+  claim match result {
+    :carry_on(same) => identical(same, old run) and identical(self, old self)
+    :yielded => @forest.is_waiting_at(old run.job, old run.progress)
+    :dropped => (old @forest).job(old run.job).priority() is none
+  }
+
   priority = @forest.job(run.job).priority() else {
     @give_back(run)
     return :dropped

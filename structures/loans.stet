@@ -24,6 +24,8 @@ pub fn Ledger.is_empty(self) -> Bool { @counts.is_empty() }
 
 // Returns a job's loans with one more.
 pub fn Ledger.lend(edit self, job: Slot<Tag>, loans: Loans, priority: Int) -> Loans {
+  claim result.priority() == max(loans.priority() else priority, priority)
+
   highest = loans.priority() else return Loans { highest: priority, at_highest: 1, outranked: 0 }
   if priority == highest { return Loans { ..loans, at_highest: loans.at_highest + 1 } }
   if priority < highest {

@@ -47,9 +47,13 @@ pub fn ReadyQueue.count_above(self, priority: Int, limit: Int) -> Int {
 }
 
 fn ReadyQueue.count_above_from(self, position: Size, priority: Int, limit: Int) -> Int {
+  claim terminates
+  decreases @heap.size - position
+
   if limit <= 0 or position >= @heap.size or @heap[position].priority <= priority { return 0 }
   var count = 1
   for child in first_child(position)..first_child(position) + fan_out {
+    // allow(deep-input): a heap of 2^32 entries has only 17 levels
     count += @count_above_from(child, priority, limit - count)
   }
 
