@@ -74,6 +74,36 @@ test "canceling a request wakes the task that waits for it" {
   )
 }
 
+test "a finished cutout wakes an idle worker, so its two colors run side by side" {
+  sim.set_max_delay(0ms)
+  start = Clock.monotonic()
+  catalog = Renders.submit([[:cutout, :red], [:cutout, :blue]], night)
+  _ = tasks.cancel_when(
+    () => workers.wait(Renders, catalog),
+    () => tasks.each_index(2, _ => work()),
+  )
+  expect Clock.monotonic() - start == slice_time * slices * 2
+}
+
+test "an idle worker takes over from one that shuts down" {
+  sim.set_max_delay(0ms)
+  catalog = Renders.submit([[:blue]], night)
+  _ = tasks.cancel_when(
+    () => workers.wait(Renders, catalog),
+    () => {
+      _ = tasks.all(
+        () => tasks.limit_waits(5ms, work),
+        () => {
+          _ = tasks.sleep(1ms)
+          work()
+        },
+      )
+    },
+  )
+
+  expect history() == "blue0 blue1 blue2"
+}
+
 data OutOfInk {}
 
 test "workers that are stopped or fail leave their checkpoints, and no longer count as idle" {
