@@ -3,6 +3,7 @@
 ## Open questions
 - May a job have several inputs, as a picture of a whole room would? SPEC.md speaks of chains, so a job has at most one. A request may have many chains.
 - May urgent work hold up the night's work forever? It does here, since aging would break rule 1.
+- Can a job fail for good? SPEC.md's simulated jobs can't, so the pool has no such state. A job that can should say so in its output. If `advance` itself fails, that worker stops and the job goes back in line.
 
 ## Rules that must always hold
 1. A job's priority always equals the highest among the live requests that need it.
@@ -11,3 +12,12 @@
 4. A job that yields resumes from its checkpoint.
 5. An urgent job doesn't wait behind a less urgent one for longer than a checkpoint.
 6. A change of priority touches only the jobs that it affects.
+
+## Other rules
+- Among jobs of equal priority the oldest starts first, and a job keeps its age through loans and yields. A job never yields to an equal.
+- A job yields only if the more urgent ready jobs outnumber the idle workers, or `workers` was lowered. The first to reach a checkpoint yields, even if a less urgent one is running too.
+- A request needs every job of its chains, including the finished ones, until it leaves. Nothing is cached after that.
+- If a job's last requester leaves while it runs, it has no priority, and it's dropped with its inputs when its worker next reports. A request that comes before then takes it over, with its progress.
+- A request with no chains is done at once.
+- A `workers.wait` that's canceled or runs out of time cancels its request.
+- A Request or a Run means something only to the pool that it came from.
