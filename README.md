@@ -5,7 +5,7 @@ A pool for shared image-processing jobs, in which an urgent request lends its pr
 A request is a list of chains, such as cutout → recolor → shadow. Chains that begin alike share those jobs. Each job has the priority of the most urgent request that needs it, and a running job yields at its next checkpoint when something more urgent is waiting.
 
 ## Getting started
-Add the package with `stet add DIR shop/upstream`. This program renders a catalog on three threads, while an editor waits for one sofa:
+Add the package with `stet add DIR shop/upstream`. To use its `workers` module, also write `may use tasks`, indented, below its entry in your package.stet. This program renders a catalog on three threads, while an editor waits for one sofa:
 
 ```stet
 import cores
