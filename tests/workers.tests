@@ -1,6 +1,7 @@
 import cores
 import sim
 import tasks
+import upstream { Wait }
 import upstream/workers
 import ./helpers { Chain, Step, editor, night }
 
@@ -55,6 +56,58 @@ test "the editor waits for one checkpoint, and the night's job loses nothing" {
   }, work)
 
   expect history() == "blue0 blue1 red0 red1 red2 blue2"
+}
+
+test "raising a request displaces the running job, and lowering it lets that job resume" {
+  sim.set_max_delay(0ms)
+  catalog = Renders.submit([[:blue]], 5)
+  sofa = Renders.submit([[:red]], night)
+  tasks.cancel_when(() => {
+    _ = tasks.sleep(5ms)
+    expect Renders.set_priority(sofa, editor)
+    _ = tasks.sleep(slice_time)
+    expect Renders.set_priority(sofa, night)
+    _ = workers.wait(Renders, catalog)
+    _ = workers.wait(Renders, sofa)
+  }, work)
+
+  expect history() == "blue0 red0 blue1 blue2 red1 red2"
+  expect not Renders.set_priority(sofa, editor)
+}
+
+test "a request can watch its chain as a worker goes through it" {
+  sim.set_max_delay(0ms)
+  sofa = Renders.submit([[:cutout, :red]], night)
+  queued = Wait { chain: 0, step: Step.cutout, stage: :queued, priority: night, jobs_left: 2 }
+  expect Renders.waiting_for(sofa) == [queued]
+  tasks.cancel_when(() => {
+    _ = tasks.sleep(5ms)
+    expect Renders.waiting_for(sofa) == [Wait { ..queued, stage: :running }]
+    _ = Renders.submit([[:blue]], editor)
+    _ = tasks.sleep(slice_time)
+    expect Renders.waiting_for(sofa) == [Wait { ..queued, stage: :paused }]
+    _ = tasks.sleep(slice_time * 5)
+    expect Renders.waiting_for(sofa)
+      == [Wait { ..queued, step: :red, stage: :running, jobs_left: 1 }]
+    _ = tasks.sleep(slice_time * slices)
+  }, work)
+
+  expect Renders.waiting_for(sofa)?.size == 0
+  expect Renders.collect(sofa)?.size == 1
+  expect Renders.waiting_for(sofa) is none
+}
+
+test "editors who change their minds at the same time leave the highest priority on their cutout" {
+  sofas = Step.all.map(step => Renders.submit([[:cutout, step]], night))
+  simulate(only: [], () => cores.each(sofas.size, index => {
+    for priority in [editor + index, -index, index] {
+      expect Renders.set_priority(sofas[index], priority)
+      expect Renders.priority_of([:cutout, Step.all[index]]) == priority
+      expect Renders.waiting_for(sofas[index]) is some([wait]) and wait.priority >= priority
+    }
+  }))
+
+  expect Renders.priority_of([:cutout]) == sofas.size - 1
 }
 
 test "a wait that runs out of time takes its priority back" {
