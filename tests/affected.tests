@@ -1,0 +1,54 @@
+// A change of priority may work only on the jobs that it affects. These tests don't rely on
+// `jobs_touched`. In a test, a CPU limit counts every call and every pass of a loop, so it sees all
+// of the pool's work, and is the same on any machine.
+import tasks
+import upstream/workers
+
+// One visit to each bystander would take several times the budget.
+const bystanders = 50_000
+const budget = 15us
+
+locked port Renders = workers.SharedPool<Int, Int, Int>
+
+with Renders = workers.new()
+
+// Submits a request that's more urgent than the bystanders, changes its mind twice, and cancels it.
+fn come_and_go(chain: List<Int>) {
+  tasks.isolated(limits: tasks.Limits { cpu: :total(budget) }, () => {
+    request = Renders.submit([chain], bystanders)
+    expect Renders.priority_of(chain) == bystanders
+    expect Renders.set_priority(request, -1)
+    expect Renders.set_priority(request, bystanders + 1)
+    expect Renders.cancel(request)
+  })
+}
+
+test "a change does no work on the other ready jobs" {
+  for product in 0..bystanders { _ = Renders.submit([[product]], product) }
+  for product in [-1, 0, bystanders / 2] { come_and_go([product, 0]) }
+}
+
+test "a change does no work on the other jobs that have the same input" {
+  for color in 0..bystanders { _ = Renders.submit([[0, color]], color) }
+  for color in [-1, 0, bystanders / 2] { come_and_go([0, color]) }
+}
+
+test "a change does no work on the other requests for the same job" {
+  for priority in 0..bystanders { _ = Renders.submit([[0, 0]], priority) }
+  come_and_go([0, 0])
+}
+
+test "a change does no work on the jobs downstream" {
+  _ = Renders.submit([List.filled(bystanders, 0)], 0)
+  come_and_go([0, 0])
+}
+
+test "a change does no work upstream of a job that a more urgent request needs" {
+  trunk = List.filled(bystanders, 0)
+  _ = Renders.submit([trunk], 9)
+  branch = Renders.submit([trunk + [1]], 0)
+  tasks.isolated(limits: tasks.Limits { cpu: :total(budget) }, () => {
+    expect Renders.set_priority(branch, 5)
+    expect Renders.cancel(branch)
+  })
+}
