@@ -1,21 +1,43 @@
 // The jobs that are ready for a worker, as a heap in which any job can be moved or removed.
+part proofs/ready_queue
+
 import ./arena { Slot }
 
 // Four children to a node make the heap half as deep as two would, which saves cache misses.
 const fan_out = 4
 
 // An entry has all that orders it, so that a comparison never has to fetch the job.
-type Entry<Tag> { priority: Int, serial: Int, slot: Slot<Tag> }
+pub data Entry<Tag> { priority: Int, serial: Int, slot: Slot<Tag> }
 
 // `positions` says where each slot is in the heap. It's stale for a slot that isn't queued.
 pub type ReadyQueue<Tag> { heap: List<Entry<Tag>>, positions: List<u32> }
 
-pub fn ReadyQueue.new() -> ReadyQueue<Tag> { ReadyQueue { heap: [], positions: [] } }
+// A slot's entry, or none if it isn't queued.
+pub spec fn ReadyQueue.entry(self, slot: Slot<Tag>) -> Entry<Tag>? {
+  entry = try @heap.get(try @positions.get(slot.index))
+  if entry.slot == slot { entry } else { none }
+}
+
+// Whether `a` is more urgent than `b`, or as urgent and no newer.
+pub spec fn is_ahead<Tag>(a: Entry<Tag>, b: Entry<Tag>) -> Bool {
+  a.priority > b.priority or (a.priority == b.priority and a.serial <= b.serial)
+}
+
+pub fn ReadyQueue.new() -> ReadyQueue<Tag> {
+  claim result.is_valid()
+  claim every slot: Slot<Tag> { result.entry(slot) is none }
+
+  ReadyQueue { heap: [], positions: [] }
+}
 
 pub fn ReadyQueue.size(self) -> Size { @heap.size }
 
 // Queues a slot that isn't queued. Of two with the same priority, the lower serial goes first.
 pub fn ReadyQueue.add(edit self, slot: Slot<Tag>, priority: Int, serial: Int) {
+  proved require @is_valid() and @entry(slot) is none
+  claim @is_valid() and @entry(slot) == Entry { priority, serial, slot }
+  claim every other: Slot<Tag> { other == slot or @entry(other) == (old self).entry(other) }
+
   entry = Entry { priority, serial, slot }
   if slot.index >= @positions.size { @positions.grow_to(Int(slot.index) + 1, 0) }
   @heap.push(entry)
@@ -24,18 +46,41 @@ pub fn ReadyQueue.add(edit self, slot: Slot<Tag>, priority: Int, serial: Int) {
 
 // Removes and returns the slot that goes first.
 pub fn ReadyQueue.pop(edit self) -> Slot<Tag>? {
+  proved require @is_valid()
+  claim @is_valid()
+  claim every other: Slot<Tag> {
+    @entry(other) == if other == result { none } else { (old self).entry(other) }
+  }
+
+  claim if result is some(slot) { (old self).entry(slot) is not none }
+  claim every other: Slot<Tag> {
+    if (old self).entry(other) is some(behind) {
+      result is some(slot) and (old self).entry(slot) is some(first) and is_ahead(first, behind)
+    }
+  }
+
+  proof @root_is_first()
   slot = (try @heap.first()).slot
   @remove(slot)
   slot
 }
 
 pub fn ReadyQueue.remove(edit self, slot: Slot<Tag>) {
+  proved require @is_valid()
+  claim @is_valid() and @entry(slot) is none
+  claim every other: Slot<Tag> { other == slot or @entry(other) == (old self).entry(other) }
+
   position = @position_of(slot)
   last = @heap.pop() else panic("the heap has the slot that was just found")
   if position < @heap.size { @settle(position, last) }
 }
 
 pub fn ReadyQueue.set_priority(edit self, slot: Slot<Tag>, priority: Int) {
+  proved require @is_valid()
+  claim @is_valid()
+  claim (old self).entry(slot) is some(was) and @entry(slot) == Entry { ..was, priority }
+  claim every other: Slot<Tag> { other == slot or @entry(other) == (old self).entry(other) }
+
   position = @position_of(slot)
   @settle(position, Entry { ..@heap[position], priority })
 }
@@ -68,6 +113,9 @@ fn ReadyQueue.position_of(self, slot: Slot<Tag>) -> Size {
 
 // This and the two sifts fill a hole in the heap with `entry`, moving the hole to where it belongs.
 fn ReadyQueue.settle(edit self, hole: Size, entry: Entry<Tag>) {
+  proved require @has_hole(hole, entry)
+  claim @has_filled(old self, hole, entry)
+
   if hole > 0 and goes_before(entry, @heap[parent(hole)]) {
     @sift_up(hole, entry)
   } else {
@@ -76,8 +124,16 @@ fn ReadyQueue.settle(edit self, hole: Size, entry: Entry<Tag>) {
 }
 
 fn ReadyQueue.sift_up(edit self, start: Size, entry: Entry<Tag>) {
+  proved require @has_hole(start, entry) and @fits_above_children(start, entry)
+  claim @has_filled(old self, start, entry)
+
   var hole = start
   while hole > 0 and goes_before(entry, @heap[parent(hole)]) {
+    invariant @has_hole(hole, entry) and @fits_above_children(hole, entry)
+    invariant every slot: Slot<Tag> {
+      @entry_beside(hole, slot) == (old self).entry_beside(start, slot)
+    }
+
     @place(hole, @heap[parent(hole)])
     hole = parent(hole)
   }
@@ -86,8 +142,16 @@ fn ReadyQueue.sift_up(edit self, start: Size, entry: Entry<Tag>) {
 }
 
 fn ReadyQueue.sift_down(edit self, start: Size, entry: Entry<Tag>) {
+  proved require @has_hole(start, entry) and @fits_below_parent(start, entry)
+  claim @has_filled(old self, start, entry)
+
   var hole = start
   while @best_child(hole) is some(child) and goes_before(@heap[child], entry) {
+    invariant @has_hole(hole, entry) and @fits_below_parent(hole, entry)
+    invariant every slot: Slot<Tag> {
+      @entry_beside(hole, slot) == (old self).entry_beside(start, slot)
+    }
+
     @place(hole, @heap[child])
     hole = child
   }
@@ -96,10 +160,18 @@ fn ReadyQueue.sift_down(edit self, start: Size, entry: Entry<Tag>) {
 }
 
 fn ReadyQueue.best_child(self, position: Size) -> Size? {
+  claim if result is some(best) { best < @heap.size and is_child(best, position) }
+  claim every child, entry in @heap {
+    if is_child(child, position) { result is some(best) and is_ahead(@heap[best], entry) }
+  }
+
   first = first_child(position)
   if first >= @heap.size { return none }
   var best = first
   for child in first + 1..min(first + fan_out, @heap.size) {
+    invariant first <= best < child
+    invariant every earlier in first..child { is_ahead(@heap[best], @heap[earlier]) }
+
     if goes_before(@heap[child], @heap[best]) { best = child }
   }
 
