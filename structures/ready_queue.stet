@@ -18,6 +18,22 @@ pub spec fn ReadyQueue.entry(self, slot: Slot<Tag>) -> Entry<Tag>? {
   if entry.slot == slot { entry } else { none }
 }
 
+// The entries of all the queued slots, each once.
+pub spec fn ReadyQueue.entries(self) -> [Entry<Tag>] {
+  claim result.size == @size()
+  claim if @is_valid() {
+    (every entry in result { @entry(entry.slot) == entry })
+      and (every slot: Slot<Tag> {
+        if @entry(slot) is some(entry) { result.has(entry) }
+      })
+      and every j in 0..result.size {
+        every i in 0..j { result[i].slot != result[j].slot }
+      }
+  }
+
+  @heap
+}
+
 // Whether `a` is more urgent than `b`, or as urgent and no newer.
 pub spec fn is_ahead<Tag>(a: Entry<Tag>, b: Entry<Tag>) -> Bool {
   a.priority > b.priority or (a.priority == b.priority and a.serial <= b.serial)
@@ -88,16 +104,25 @@ pub fn ReadyQueue.set_priority(edit self, slot: Slot<Tag>, priority: Int) {
 // Counts the slots whose priority is higher than the given one, but stops at `limit`, so that the
 // cost doesn't depend on how long the queue is.
 pub fn ReadyQueue.count_above(self, priority: Int, limit: Int) -> Int {
+  proved require @is_valid()
+  claim result == min(@entries().count(entry => entry.priority > priority), max(limit, 0))
+
+  proof @subtrees_cover(0, priority)
   @count_above_from(0, priority, limit)
 }
 
 fn ReadyQueue.count_above_from(self, position: Size, priority: Int, limit: Int) -> Int {
+  proved require @is_valid()
+  claim result == min(@above_in_subtree(position, priority), max(limit, 0))
   claim terminates
   decreases @heap.size - position
 
+  proof @none_above_under(position, priority)
   if limit <= 0 or position >= @heap.size or @heap[position].priority <= priority { return 0 }
   var count = 1
   for child in first_child(position)..first_child(position) + fan_out {
+    invariant count == min(1 + @above_in_subtrees(position * fan_out + 1, child, priority), limit)
+
     // allow(deep-input): a heap of 2^32 entries has only 17 levels
     count += @count_above_from(child, priority, limit - count)
   }

@@ -54,3 +54,69 @@ proof fn ReadyQueue.root_is_first(self) {
 
   prove every position in 0..@heap.size { is_ahead(@heap[0], @heap[position]) }
 }
+
+// How many entries at or under a position have a higher priority than the given one.
+spec fn ReadyQueue.above_in_subtree(self, position: Int, priority: Int) -> Int {
+  claim result >= 0
+  decreases @heap.size - position
+
+  entry = @heap.get(position) else return 0
+  first = position * fan_out + 1
+  Int(entry.priority > priority)
+    + @above_in_subtree(first, priority)
+    + @above_in_subtree(first + 1, priority)
+    + @above_in_subtree(first + 2, priority)
+    + @above_in_subtree(first + 3, priority)
+}
+
+spec fn ReadyQueue.above_in_subtrees(self, from: Int, to: Int, priority: Int) -> Int {
+  claim result >= 0
+  decreases to - from
+
+  if to <= from { return 0 }
+  @above_in_subtrees(from, to - 1, priority) + @above_in_subtree(to - 1, priority)
+}
+
+proof fn ReadyQueue.none_above_under(self, position: Int, priority: Int) {
+  require @is_valid()
+  claim if @heap.get(position) is some(entry) and entry.priority <= priority {
+    @above_in_subtree(position, priority) == 0
+  }
+
+  decreases @heap.size - position
+
+  if 0 <= position < @heap.size {
+    @none_above_under(position * fan_out + 1, priority)
+    @none_above_under(position * fan_out + 2, priority)
+    @none_above_under(position * fan_out + 3, priority)
+    @none_above_under(position * fan_out + 4, priority)
+  }
+}
+
+proof fn ReadyQueue.split_first_subtree(self, from: Int, to: Int, priority: Int) {
+  require from < to
+  claim @above_in_subtrees(from, to, priority)
+    == @above_in_subtree(from, priority) + @above_in_subtrees(from + 1, to, priority)
+}
+
+proof fn ReadyQueue.none_past_the_end(self, from: Int, to: Int, priority: Int) {
+  require from >= @heap.size
+  claim @above_in_subtrees(from, to, priority) == 0
+}
+
+// The subtrees from a position up to its first child hold all the rest of the heap.
+proof fn ReadyQueue.subtrees_cover(self, from: Int, priority: Int) {
+  require 0 <= from <= @heap.size
+  claim @above_in_subtrees(from, from * fan_out + 1, priority)
+    == @heap[from..].count(entry => entry.priority > priority)
+  decreases @heap.size - from
+
+  to = from * fan_out + 1
+  if from == @heap.size {
+    @none_past_the_end(from, to, priority)
+  } else {
+    @subtrees_cover(from + 1, priority)
+    @split_first_subtree(from, to, priority)
+    unfold @above_in_subtrees(from + 1, to + fan_out, priority) 4
+  }
+}
