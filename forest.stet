@@ -10,6 +10,10 @@ import ./structures/ready_queue { ReadyQueue }
 pub type Jobs {}
 pub type JobSlot = Slot<Jobs>
 pub type Targets {}
+pub type Orders {}
+
+// A chain is named by its request, and its index there.
+pub type Consumer = chain(Slot<Orders>, Int) | follower(JobSlot)
 
 // A job is blocked until its input is done. It's in the ready queue exactly while it's `ready`,
 // where it holds its last checkpoint. Few jobs have one, so a Box keeps the others small.
@@ -40,7 +44,7 @@ pub fn Job.output(self) -> Frozen<Output> {
 pub type Forest<Step: Key + Copy + Owned, Progress: Owned, Output: Owned> {
   jobs: Arena<Jobs, Job<Step, Progress, Output>> = Arena(),
   index: Map<(JobSlot?, Step), JobSlot> = Map(),
-  ledger: Ledger<Jobs> = Ledger(),
+  ledger: Ledger<Jobs, Consumer> = Ledger(),
   queue: ReadyQueue<Jobs> = ReadyQueue(),
   next_serial: Int = 0,
   pub readonly jobs_touched: Int = 0,
@@ -88,26 +92,41 @@ pub fn Forest.first_unblocked(self, start: JobSlot) -> (JobSlot, Size) {
 }
 
 // Adds those of a chain's jobs that are missing, lends it a priority, and returns its last job.
-pub fn Forest.add_chain(edit self, chain: [Step], priority: Int) -> JobSlot {
+pub fn Forest.add_chain(
+  edit self,
+  consumer: ProofOnly<Consumer>,
+  chain: [Step],
+  priority: Int,
+) -> JobSlot {
   require not chain.is_empty()
 
   var last = @find_or_add(none, chain[0], priority)
   for step in chain[1..] { last = @find_or_add(last, step, priority) }
-  @change_loan(last, none, priority)
+  @change_loan(consumer, last, none, priority)
   last
 }
 
 // Replaces one consumer's loan to a job, where none stands for no loan. The change flows upstream,
 // and stops at the first job whose priority stays the same.
-pub fn Forest.change_loan(edit self, start: JobSlot, from: Int?, to: Int?) {
-  var next: JobSlot? = start, taken_back = from, lent = to
+pub fn Forest.change_loan(
+  edit self,
+  consumer: ProofOnly<Consumer>,
+  start: JobSlot,
+  from: Int?,
+  to: Int?,
+) {
+  var next: JobSlot? = start, lender = consumer, taken_back = from, lent = to
   while taken_back != lent and next is some(slot) {
     @jobs_touched += 1
     edit job = @jobs.at(slot)
     before = job.priority()
-    if taken_back is some(priority) { job.loans = @ledger.take_back(slot, job.loans, priority) }
-    if lent is some(priority) { job.loans = @ledger.lend(slot, job.loans, priority) }
+    if taken_back is some(priority) {
+      job.loans = @ledger.take_back(lender, slot, job.loans, priority)
+    }
+
+    if lent is some(priority) { job.loans = @ledger.lend(lender, slot, job.loans, priority) }
     (next, taken_back, lent) = (job.input, before, job.priority())
+    lender = proof_only(:follower(slot))
     match lent {
       some(priority) => if job.state is :ready(_) and before != priority {
         @queue.set_priority(slot, priority)

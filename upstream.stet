@@ -8,7 +8,7 @@
 
 pub module
 
-import ./forest { Forest, JobSlot, Targets }
+import ./forest { Forest, JobSlot, Orders, Targets }
 import ./structures/arena { Arena, Ring, Slot }
 
 // A higher number is more urgent.
@@ -62,8 +62,6 @@ type Order {
   is_unreported: Bool = false,  // It's done, and `next_done` has yet to say so.
 }
 
-type Orders {}
-
 // The last job of one of an order's chains. `next` is for the order's next chain.
 type Target { job: JobSlot, order: Slot<Orders>, next: Slot<Targets>? = none }
 
@@ -91,8 +89,8 @@ pub fn Pool.submit(edit self, chains: [List<Step>], priority: Priority) -> Reque
   @next_serial += 1
   slot = @orders.add(Order { serial, priority })
   var previous: Slot<Targets>? = none
-  for chain in chains {
-    target = @add_target(slot, @forest.add_chain(chain, priority))
+  for index, chain in chains {
+    target = @add_target(slot, @forest.add_chain(proof_only(:chain(slot, index)), chain, priority))
     match previous {
       some(earlier) => @targets.at(earlier).next = target
       none => @orders.at(slot).first_target = target
@@ -109,7 +107,9 @@ pub fn Pool.submit(edit self, chains: [List<Step>], priority: Priority) -> Reque
 pub fn Pool.set_priority(edit self, request: Request, priority: Priority) -> Bool {
   order = @order(request) else return false
   @orders.at(request.slot).priority = priority
-  for job in order.last_jobs(@targets) { @forest.change_loan(job, order.priority, priority) }
+  for index, job in order.last_jobs(@targets) {
+    @forest.change_loan(proof_only(:chain(request.slot, index)), job, order.priority, priority)
+  }
 
   true
 }
@@ -121,10 +121,12 @@ pub fn Pool.cancel(edit self, request: Request) -> Bool {
   @clear_report(request.slot)
   order = @orders.remove(request.slot)
   var next = order.first_target
+  spec var index = 0
   while next is some(slot) {
     target = @remove_target(slot)
-    @forest.change_loan(target.job, order.priority, none)
+    @forest.change_loan(proof_only(:chain(request.slot, index)), target.job, order.priority, none)
     next = target.next
+    spec index += 1
   }
 
   true
