@@ -203,7 +203,8 @@ pub fn Pool.give_back(edit self, take run: Run<Step, Progress, Output>) {
 pub fn Pool.finish(edit self, take run: Run<Step, Progress, Output>, take output: Output) {
   Run { job, .. } = take run
   @running -= 1
-  waiters = replace(edit @forest.job(job).waiters, Ring())
+  waiters = @forest.job(job).waiters
+  @forest.set_waiters(job, Ring())
   var next = waiters.first
   while next is some(target) {
     order = @targets.at(target).order
@@ -263,9 +264,9 @@ fn Pool.order(self, request: Request) -> Order? {
 
 fn Pool.add_target(edit self, order: Slot<Orders>, last_job: JobSlot) -> Slot<Targets> {
   slot = @targets.add(Target { job: last_job, order })
-  edit job = @forest.job(last_job)
+  job = @forest.job(last_job)
   if job.state is not :done(_) {
-    job.waiters = @targets.link(job.waiters, slot)
+    @forest.set_waiters(last_job, @targets.link(job.waiters, slot))
     @orders.at(order).unfinished_chains += 1
   }
 
@@ -273,8 +274,12 @@ fn Pool.add_target(edit self, order: Slot<Orders>, last_job: JobSlot) -> Slot<Ta
 }
 
 fn Pool.remove_target(edit self, slot: Slot<Targets>) -> Target {
-  edit job = @forest.job(@targets.at(slot).job)
-  if job.state is not :done(_) { job.waiters = @targets.unlink(job.waiters, slot) }
+  last_job = @targets.at(slot).job
+  job = @forest.job(last_job)
+  if job.state is not :done(_) {
+    @forest.set_waiters(last_job, @targets.unlink(job.waiters, slot))
+  }
+
   @targets.remove(slot)
 }
 
