@@ -3,19 +3,20 @@
 //
 // Each of a job's consumers lends it a priority. A consumer is a request whose chain ends at the
 // job, or a following job that has a priority itself.
-part proofs/forest
+part proofs/changes, proofs/forest, proofs/priorities, proofs/turns
 
 import ./structures/arena { Arena, Ring, Slot }
-import ./structures/loans { Ledger, Loans }
-import ./structures/ready_queue { ReadyQueue }
+import ./structures/loans { Ledger, Loan, Loans }
+import ./structures/ready_queue { Entry, ReadyQueue }
 
 pub type Jobs {}
 pub type JobSlot = Slot<Jobs>
 pub type Targets {}
 pub type Orders {}
 
-// A chain is named by its request, and its index there.
-pub type Consumer = chain(Slot<Orders>, Int) | follower(JobSlot)
+// Only proofs use these. A chain is named by its request, and its index there.
+pub data ChainId { order: Slot<Orders>, index: Int }
+type Consumer = chain(ChainId) | follower(JobSlot)
 
 // A job is blocked until its input is done. It's in the ready queue exactly while it's `ready`,
 // where it holds its last checkpoint. Few jobs have one, so a Box keeps the others small.
@@ -55,7 +56,8 @@ pub type Forest<Step: Key + Copy + Owned, Progress: Owned, Output: Owned> {
 }
 
 pub fn Forest.new() -> Forest<Step, Progress, Output> {
-  claim result.is_well_formed()
+  claim result.is_valid()
+  claim every id: ChainId { result.demand(id) is none }
   claim every slot: JobSlot { result.get(slot) is none }
 
   Forest {}
@@ -63,13 +65,20 @@ pub fn Forest.new() -> Forest<Step, Progress, Output> {
 
 pub fn Forest.size(self) -> Int { @jobs.size() }
 
-pub fn Forest.has_ready_job(self) -> Bool { @queue.size() > 0 }
+pub fn Forest.has_ready_job(self) -> Bool {
+  proved require @is_valid()
+  claim result == any slot: JobSlot { @is_ready(slot) }
+
+  proof @queue_is_exact()
+  prove if @queue.entries().first() is some(entry) { @is_ready(entry.slot) }
+  @queue.size() > 0
+}
 
 pub fn Forest.job(self, slot: JobSlot) -> read Job<Step, Progress, Output> { @jobs.at(slot) }
 
 pub fn Forest.set_waiters(edit self, slot: JobSlot, waiters: Ring<Targets>) {
-  proved require @is_well_formed()
-  claim @is_well_formed()
+  proved require @is_valid()
+  claim @is_valid() and @has_jobs_of(old self) and @has_demands_of(old self, none)
 
   @jobs.at(slot).waiters = waiters
   proof @keeps_shape(old self)
@@ -137,40 +146,64 @@ pub fn Forest.first_unblocked(self, start: JobSlot) -> (JobSlot, Size) {
 // Adds those of a chain's jobs that are missing, lends it a priority, and returns its last job.
 pub fn Forest.add_chain(
   edit self,
-  consumer: ProofOnly<Consumer>,
+  id: ProofOnly<ChainId>,
   chain: [Step],
   priority: Int,
 ) -> JobSlot {
   require not chain.is_empty()
-  proved require @is_well_formed()
-  claim @is_well_formed()
+  proved require @is_valid() and @demand(id) is none
+  claim @is_valid() and @has_demands_of(old self, id)
+  claim @demand(id) == Demand { job: result, chain, priority }
+  claim @extends(old self)
 
   var last = @find_or_add(none, chain[0], priority)
   for count, step in chain[1..] {
-    invariant @is_well_formed() and @holds(last, chain[..count + 1])
+    invariant @is_valid_but(last) and @holds(last, chain[..count + 1])
+    invariant @extends(old self) and identical(@ledger, old @ledger)
 
     last = @find_or_add(last, step, priority)
   }
 
-  @change_loan(consumer, last, none, priority)
+  proof { (old self).lent_jobs_exist() }
+  @change_loan(id, last, none, priority)
   last
 }
 
 // Replaces one consumer's loan to a job, where none stands for no loan. The change flows upstream,
 // and stops at the first job whose priority stays the same.
-pub fn Forest.change_loan(
-  edit self,
-  consumer: ProofOnly<Consumer>,
-  start: JobSlot,
-  from: Int?,
-  to: Int?,
-) {
-  proved require @is_well_formed()
-  claim @is_well_formed()
+pub fn Forest.change_loan(edit self, id: ProofOnly<ChainId>, start: JobSlot, from: Int?, to: Int?) {
+  proved require @is_valid_but(if from is none { start } else { none })
+  proved require @get(start) is not none and (from is not none or to is not none)
+  proved require @demand(id) == @demand_for(start, from)
+  claim @is_valid() and @has_demands_of(old self, id)
+  claim @demand(id) == (old self).demand_for(start, to)
+  claim @descends_from(old self, none) and @changes_only_along(old self, (old self).chain_of(start))
+  claim if to is not none { @extends(old self) }
 
-  var next: JobSlot? = start, lender = consumer, taken_back = from, lent = to
+  var next: JobSlot? = start, taken_back = from, lent = to
+  var lender: ProofOnly<Consumer> = proof_only(:chain(id))
   while taken_back != lent and next is some(slot) {
-    invariant @is_well_formed()
+    invariant @is_sound() and @is_staged_but(none)
+    invariant @is_tidy_but(if taken_back == lent { none } else { next })
+    invariant @ledger.loan_by(lender) == loan(next, taken_back)
+    invariant @passes_on_all_but(lender)
+    invariant match lender {
+      :chain(first) => first == id and next == start and taken_back == from and lent == to
+      :follower(last) =>
+        @passed_on(last) == loan(next, lent) and @ledger.loan_by(:chain(id)) == loan(start, to)
+    }
+
+    invariant every other: ChainId {
+      other == id or @ledger.loan_by(:chain(other)) == (old @ledger).loan_by(:chain(other))
+    }
+
+    invariant @descends_from(old self, none)
+    invariant if to is not none { @extends(old self) and lent is not none }
+    invariant if next is some(upstream) {
+      @get(upstream) is some(job) and job.chain.is_prefix_of((old self).chain_of(start))
+    }
+
+    invariant @changes_only_along(old self, (old self).chain_of(start))
 
     before = @job(slot).priority()
     @replace_loan(lender, slot, taken_back, lent)
@@ -178,14 +211,24 @@ pub fn Forest.change_loan(
     lender = proof_only(:follower(slot))
     if lent is none { _ = @drop_if_unused(slot) }
   }
+
+  proof @lent_jobs_exist()
 }
 
 // Marks the most urgent of the ready jobs as running, or the oldest if several tie. Returns it
 // with the progress that it has to resume from.
 pub fn Forest.start(edit self) -> (JobSlot, Progress?)? {
-  proved require @is_well_formed()
-  claim @is_well_formed()
+  proved require @is_valid()
+  claim @is_valid() and @has_demands_of(old self, none)
+  claim match result {
+    some((slot, progress)) => (old self).is_next(slot)
+      and (old self).is_waiting_at(slot, progress)
+      and @is_running(slot)
+      and @descends_from(old self, slot)
+    none => identical(self, old self) and every slot: JobSlot { not @is_ready(slot) }
+  }
 
+  proof @queue_is_exact()
   slot = try @queue.pop()
   :ready(saved) = replace(edit @jobs.at(slot).state, :running) else panic("a queued job is ready")
   proof @keeps_shape(old self)
@@ -197,12 +240,20 @@ pub fn Forest.start(edit self) -> (JobSlot, Progress?)? {
 
 // Returns a running job to its place in line, or drops it if nobody needs it any more.
 pub fn Forest.suspend(edit self, slot: JobSlot, take progress: Progress?) {
-  proved require @is_well_formed()
-  claim @is_well_formed()
+  proved require @is_valid() and @is_running(slot)
+  claim @is_valid() and @has_demands_of(old self, none) and @descends_from(old self, slot)
+  claim if (old self).job(slot).priority() is none {
+    @get(slot) is none
+  } else {
+    @is_waiting_at(slot, progress)
+  }
 
   priority = @job(slot).priority() else {
+    proof @is_left_over(slot)
     @set_state(slot, :blocked)  // It's neither running nor queued, so that it can be dropped.
-    return @prune(slot)
+    @prune(slot)
+    proof @lent_jobs_exist()
+    return
   }
 
   match take progress {
@@ -214,26 +265,39 @@ pub fn Forest.suspend(edit self, slot: JobSlot, take progress: Progress?) {
 // Says whether more than `count` of the ready jobs have a higher priority than the given one, which
 // is always so for a negative count.
 pub fn Forest.has_more_above(self, priority: Int, count: Int) -> Bool {
+  proved require @is_valid()
+  claim result == (@more_urgent_than(priority) > count)
+
+  proof @queue_is_exact()
   @queue.size() > count and @queue.count_above(priority, count + 1) > count
 }
 
 // Stores a running job's output, which makes its followers ready.
 pub fn Forest.finish(edit self, slot: JobSlot, take output: Output) {
-  proved require @is_well_formed()
-  claim @is_well_formed()
+  proved require @is_valid() and @is_running(slot)
+  claim @is_valid() and @has_demands_of(old self, none) and @descends_from(old self, slot)
+  claim if @get(slot) is some(job) { job.state is :done(kept) and identical(kept.value, output) }
 
   @set_state(slot, :done(Frozen.of(output)))
   followers = @job(slot).followers
   var next = followers.first
+  spec list = @job(slot).follower_list
+  spec var count = 0
   while next is some(follower) {
-    invariant @is_well_formed()
+    invariant @is_lending_but(slot) and identical(@ledger, old @ledger)
+    invariant @has_finished(old self, slot, old output, list[count..])
+    invariant 0 <= count <= list.size and next == list.get(count)
+    invariant @get(slot) is some(job) and job.followers == followers and job.follower_list == list
 
     priority = @job(follower).priority() else panic("a blocked job is kept only while it's needed")
     @make_ready(follower, priority)
+    prove @jobs.is_ring(followers, list)
     next = @jobs.after(followers, follower)
+    spec count += 1
   }
 
   @prune(slot)
+  proof @lent_jobs_exist()
 }
 
 // Changes a loan to just one job, and moves that job to its new place in line.
@@ -244,12 +308,21 @@ fn Forest.replace_loan(
   from: Int?,
   to: Int?,
 ) {
-  proved require @is_well_formed()
-  claim @is_well_formed()
+  proved require @is_sound() and @ledger.loan_by(lender) == loan(slot, from)
+  claim @is_sound()
+  claim @ledger.loan_by(lender) == loan(slot, to)
+  claim every other: Consumer {
+    other == lender or @ledger.loan_by(other) == (old @ledger).loan_by(other)
+  }
+
+  claim @changes_only(old self, slot) and identical(@job(slot).state, (old self).job(slot).state)
+  claim if from is not none { (old self).job(slot).priority() is not none }
+  claim if to is not none { @job(slot).priority() is not none }
 
   @jobs_touched += 1
   edit job = @jobs.at(slot)
   before = job.priority()
+  proof @ledger.priority_is_highest(slot, job.loans)
   if from is some(priority) {
     job.loans = @ledger.take_back(lender, slot, job.loans, priority)
   }
@@ -263,8 +336,10 @@ fn Forest.replace_loan(
 }
 
 fn Forest.make_ready(edit self, slot: JobSlot, priority: Int, take saved: Box<Progress>? = none) {
-  proved require @is_well_formed()
-  claim @is_well_formed()
+  proved require @is_sound() and @get(slot) is some(held) and held.state is not :ready(_)
+  proved require (@job(slot).priority() else priority) == priority
+  claim @is_sound() and @changes_only_state(old self, slot)
+  claim @job(slot).state is :ready(kept) and identical(kept, saved)
 
   edit job = @jobs.at(slot)
   job.state = :ready(saved)
@@ -273,8 +348,8 @@ fn Forest.make_ready(edit self, slot: JobSlot, priority: Int, take saved: Box<Pr
 }
 
 fn Forest.set_state(edit self, slot: JobSlot, take state: State<Progress, Output>) {
-  proved require @is_well_formed()
-  claim @is_well_formed()
+  proved require @is_sound() and @is_running(slot) and state is not :ready(_)
+  claim @is_sound() and @changes_only_state(old self, slot) and identical(@job(slot).state, state)
 
   @jobs.at(slot).state = state
   proof @keeps_shape(old self)
@@ -295,8 +370,9 @@ fn Forest.follower(self, input: JobSlot?, step: Step) -> JobSlot? {
 }
 
 fn Forest.find_or_add(edit self, input: JobSlot?, step: Step, priority: Int) -> JobSlot {
-  proved require @is_well_formed()
-  claim @is_well_formed() and @holds(result, (old self).chain_of(input) + [step])
+  proved require @is_valid_but(input)
+  claim @is_valid_but(result) and @holds(result, (old self).chain_of(input) + [step])
+  claim @extends(old self) and identical(@ledger, old @ledger)
 
   if @follower(input, step) is some(found) { return found }
   slot = @add(input, step)
@@ -310,6 +386,11 @@ fn Forest.add(edit self, input: JobSlot?, step: Step) -> JobSlot {
   proved require @is_well_formed()
   proved require every slot: JobSlot { not @applies(slot, step, input) }
   claim @is_well_formed() and @holds(result, (old self).chain_of(input) + [step])
+  claim @has_one_more_than(old self, result) and identical(@queue, old @queue)
+  claim @get(result) is some(job)
+    and job.input == input
+    and job.state is :blocked
+    and job.loans == Loans()
 
   is_only_follower = input is some(source) and @job(source).followers.first is none
   slot = @jobs.add(Job {
@@ -341,12 +422,25 @@ fn Forest.add(edit self, input: JobSlot?, step: Step) -> JobSlot {
 
 // Drops a job that was abandoned as it ran, and the jobs upstream that were kept only for it.
 fn Forest.prune(edit self, start: JobSlot) {
-  proved require @is_well_formed()
-  claim @is_well_formed()
+  proved require @is_lending_but(start) and @is_staged_but(start)
+  proved require @get(start) is some(held) and (@is_staged(start) or not held.is_in_use())
+  claim @is_valid() and @descends_from(old self, none) and identical(@ledger, old @ledger)
+  claim (@get(start) is not none) == (old self).job(start).is_in_use()
 
   var next: JobSlot? = start
   while next is some(slot) {
-    invariant @is_well_formed()
+    invariant @is_lending_but(next) and @is_staged_but(next)
+    invariant if next == start {
+      identical(self, old self)
+    } else {
+      @get(start) is none and not (old self).job(start).is_in_use()
+    }
+
+    invariant if next is some(unused) and @get(unused) is some(job) and job.is_in_use() {
+      @is_staged(unused)
+    }
+
+    invariant @descends_from(old self, none) and identical(@ledger, old @ledger)
 
     next = @job(slot).input
     if not @drop_if_unused(slot) { return }
@@ -356,8 +450,10 @@ fn Forest.prune(edit self, start: JobSlot) {
 // A job that nobody needs is kept while it runs, and so are the jobs upstream of it, since they're
 // its identity. Otherwise a new request wouldn't find it, and would start an identical one.
 fn Forest.drop_if_unused(edit self, slot: JobSlot) -> Bool {
-  proved require @is_well_formed()
-  claim @is_well_formed()
+  proved require @is_sound()
+  claim @is_sound()
+  claim (old self).get(slot) is some(job) and result == not job.is_in_use()
+  claim if result { (old self).has_one_more_than(self, slot) } else { identical(self, old self) }
 
   job = @job(slot)
   is_unused = job.priority() is none and job.state is not :running and job.followers.first is none
@@ -371,11 +467,12 @@ fn Forest.drop(edit self, slot: JobSlot) {
     and unused.priority() is none
     and unused.state is not :running
 
-  proved require @is_well_formed() and @job(slot).followers.first is none
-  claim @is_well_formed()
+  proved require @is_sound() and @job(slot).followers.first is none
+  claim @is_sound() and (old self).has_one_more_than(self, slot)
 
   if @job(slot).state is :ready(_) { @queue.remove(slot) }
   proof @keeps_shape(old self)
+  proof @ledger.leaves_no_trace(slot, @job(slot).loans)
   @remove(slot)
 }
 
@@ -383,6 +480,8 @@ fn Forest.drop(edit self, slot: JobSlot) {
 fn Forest.remove(edit self, slot: JobSlot) {
   proved require @is_well_formed() and @get(slot) is some(unused) and unused.followers.first is none
   claim @is_well_formed()
+    and (old self).has_one_more_than(self, slot)
+    and identical(@queue, old @queue)
 
   spec was = @job(slot)
   if @job(slot).input is some(source) {

@@ -8,7 +8,7 @@
 
 pub module
 
-import ./forest { Forest, JobSlot, Orders, Targets }
+import ./forest { ChainId, Forest, JobSlot, Orders, Targets }
 import ./structures/arena { Arena, Ring, Slot }
 
 // A higher number is more urgent.
@@ -90,7 +90,10 @@ pub fn Pool.submit(edit self, chains: [List<Step>], priority: Priority) -> Reque
   slot = @orders.add(Order { serial, priority })
   var previous: Slot<Targets>? = none
   for index, chain in chains {
-    target = @add_target(slot, @forest.add_chain(proof_only(:chain(slot, index)), chain, priority))
+    target = @add_target(
+      slot,
+      @forest.add_chain(proof_only(ChainId { order: slot, index }), chain, priority),
+    )
     match previous {
       some(earlier) => @targets.at(earlier).next = target
       none => @orders.at(slot).first_target = target
@@ -108,7 +111,12 @@ pub fn Pool.set_priority(edit self, request: Request, priority: Priority) -> Boo
   order = @order(request) else return false
   @orders.at(request.slot).priority = priority
   for index, job in order.last_jobs(@targets) {
-    @forest.change_loan(proof_only(:chain(request.slot, index)), job, order.priority, priority)
+    @forest.change_loan(
+      proof_only(ChainId { order: request.slot, index }),
+      job,
+      order.priority,
+      priority,
+    )
   }
 
   true
@@ -124,7 +132,12 @@ pub fn Pool.cancel(edit self, request: Request) -> Bool {
   spec var index = 0
   while next is some(slot) {
     target = @remove_target(slot)
-    @forest.change_loan(proof_only(:chain(request.slot, index)), target.job, order.priority, none)
+    @forest.change_loan(
+      proof_only(ChainId { order: request.slot, index }),
+      target.job,
+      order.priority,
+      none,
+    )
     next = target.next
     spec index += 1
   }
