@@ -8,6 +8,8 @@
 
 pub module
 
+part book
+
 import ./forest { ChainId, Forest, JobSlot, Orders, Targets }
 import ./structures/arena { Arena, Ring, Slot }
 
@@ -53,26 +55,11 @@ pub data Wait<Step: Key + Copy + Owned> {
   jobs_left: Size,     // This counts the job itself, and those after it in the chain.
 }
 
-// What the pool keeps for a live request.
-type Order {
-  serial: Int,
-  priority: Priority,
-  first_target: Slot<Targets>? = none,
-  unfinished_chains: u32 = 0,
-  is_unreported: Bool = false,  // It's done, and `next_done` has yet to say so.
-}
-
-// The last job of one of an order's chains. `next` is for the order's next chain.
-type Target { job: JobSlot, order: Slot<Orders>, next: Slot<Targets>? = none }
-
 pub unique type Pool<Step: Key + Copy + Owned, Progress: Owned, Output: Owned> {
   pub workers: Size,  // If this is lowered, the runs that are over it yield at their checkpoints.
   pub readonly running: Size = 0,
   forest: Forest<Step, Progress, Output> = Forest(),
-  orders: Arena<Orders, Order> = Arena(),
-  targets: Arena<Targets, Target> = Arena(),
-  unreported: Ring<Orders> = Ring(),
-  next_serial: Int = 0,
+  book: Book = Book {},
 }
 
 // Makes a pool that runs at most `workers` jobs at a time.
@@ -85,32 +72,24 @@ pub fn Pool.submit(edit self, chains: [List<Step>], priority: Priority) -> Reque
   claim if fails { identical(self, old self) }
 
   if chains.find_where(chain => chain.is_empty()) is some(index) { fail EmptyChain { index } }
-  serial = @next_serial
-  @next_serial += 1
-  slot = @orders.add(Order { serial, priority })
+  request = @book.open(priority)
   var previous: Slot<Targets>? = none
   for index, chain in chains {
-    target = @add_target(
-      slot,
-      @forest.add_chain(proof_only(ChainId { order: slot, index }), chain, priority),
-    )
-    match previous {
-      some(earlier) => @targets.at(earlier).next = target
-      none => @orders.at(slot).first_target = target
-    }
-
+    job = @forest.add_chain(proof_only(ChainId { order: request.slot, index }), chain, priority)
+    target = @book.add_target(request.slot, previous, job)
+    @book.wait_for_job(edit @forest, target)
     previous = target
   }
 
-  @report_if_done(slot)
-  Request { slot, serial }
+  @book.report_if_done(request.slot)
+  request
 }
 
 // Makes a request more or less urgent. Returns false if it has already left.
 pub fn Pool.set_priority(edit self, request: Request, priority: Priority) -> Bool {
-  order = @order(request) else return false
-  @orders.at(request.slot).priority = priority
-  for index, job in order.last_jobs(@targets) {
+  order = @book.order(request) else return false
+  @book.orders.at(request.slot).priority = priority
+  for index, job in order.last_jobs(@book.targets) {
     @forest.change_loan(
       proof_only(ChainId { order: request.slot, index }),
       job,
@@ -126,12 +105,13 @@ pub fn Pool.set_priority(edit self, request: Request, priority: Priority) -> Boo
 // it has already left.
 pub fn Pool.cancel(edit self, request: Request) -> Bool {
   if not @is_live(request) { return false }
-  @clear_report(request.slot)
-  order = @orders.remove(request.slot)
+  @book.clear_report(request.slot)
+  order = @book.orders.remove(request.slot)
   var next = order.first_target
   spec var index = 0
   while next is some(slot) {
-    target = @remove_target(slot)
+    @book.stop_waiting(edit @forest, slot)
+    target = @book.targets.remove(slot)
     @forest.change_loan(
       proof_only(ChainId { order: request.slot, index }),
       target.job,
@@ -149,16 +129,17 @@ pub fn Pool.cancel(edit self, request: Request) -> Bool {
 // Returns none, and changes nothing, unless the request is live and done.
 pub fn Pool.collect(edit self, request: Request) -> List<Frozen<Output>>? {
   if not @is_done(request) { return none }
-  outputs = @orders.at(request.slot).last_jobs(@targets).map(job => @forest.job(job).output())
+  outputs =
+    @book.orders.at(request.slot).last_jobs(@book.targets).map(job => @forest.job(job).output())
   _ = @cancel(request)
   outputs
 }
 
 // Returns a live request that's done. Each is returned once, in the order that they became done.
 pub fn Pool.next_done(edit self) -> Request? {
-  slot = try @unreported.first
-  @clear_report(slot)
-  Request { slot, serial: @orders.at(slot).serial }
+  slot = try @book.unreported.first
+  @book.clear_report(slot)
+  Request { slot, serial: @book.orders.at(slot).serial }
 }
 
 // Gives a worker the most urgent job whose input is done, or the oldest if several tie. Returns
@@ -216,31 +197,23 @@ pub fn Pool.give_back(edit self, take run: Run<Step, Progress, Output>) {
 pub fn Pool.finish(edit self, take run: Run<Step, Progress, Output>, take output: Output) {
   Run { job, .. } = take run
   @running -= 1
-  waiters = @forest.job(job).waiters
+  @book.finish_chains(@forest.job(job).waiters)
   @forest.set_waiters(job, Ring())
-  var next = waiters.first
-  while next is some(target) {
-    order = @targets.at(target).order
-    @orders.at(order).unfinished_chains -= 1
-    @report_if_done(order)
-    next = @targets.after(waiters, target)
-  }
-
   @forest.finish(job, output)
 }
 
 // A request is live from when it's submitted until it's canceled or collected.
-pub fn Pool.is_live(self, request: Request) -> Bool { @order(request) is not none }
+pub fn Pool.is_live(self, request: Request) -> Bool { @book.order(request) is not none }
 
 // Says whether a request is ready to be collected.
-pub fn Pool.is_done(self, request: Request) -> Bool { @order(request)?.unfinished_chains == 0 }
+pub fn Pool.is_done(self, request: Request) -> Bool { @book.order(request)?.unfinished_chains == 0 }
 
 // Returns the first unfinished job of each of a request's chains, so the list is empty once the
 // request is done. Returns none if it has left.
 pub fn Pool.waiting_for(self, request: Request) -> List<Wait<Step>>? {
-  order = try @order(request)
+  order = try @book.order(request)
   var waits = List<Wait<Step>>()
-  for chain, last_job in order.last_jobs(@targets) {
+  for chain, last_job in order.last_jobs(@book.targets) {
     (slot, jobs_left) = @forest.first_unblocked(last_job)
     job = @forest.job(slot)
     stage: Stage = match job.state {
@@ -263,62 +236,9 @@ pub fn Pool.priority_of(self, chain: [Step]) -> Priority? {
   @forest.job(try @forest.find(chain)).priority()
 }
 
-pub fn Pool.request_count(self) -> Int { @orders.size() }
+pub fn Pool.request_count(self) -> Int { @book.orders.size() }
 
 pub fn Pool.job_count(self) -> Int { @forest.size() }
 
 // How many times a job's priority has been worked out since the pool was made.
 pub fn Pool.jobs_touched(self) -> Int { @forest.jobs_touched }
-
-fn Pool.order(self, request: Request) -> Order? {
-  order = try @orders.get(request.slot)
-  if order.serial == request.serial { order } else { none }
-}
-
-fn Pool.add_target(edit self, order: Slot<Orders>, last_job: JobSlot) -> Slot<Targets> {
-  slot = @targets.add(Target { job: last_job, order })
-  job = @forest.job(last_job)
-  if job.state is not :done(_) {
-    @forest.set_waiters(last_job, @targets.link(job.waiters, slot))
-    @orders.at(order).unfinished_chains += 1
-  }
-
-  slot
-}
-
-fn Pool.remove_target(edit self, slot: Slot<Targets>) -> Target {
-  last_job = @targets.at(slot).job
-  job = @forest.job(last_job)
-  if job.state is not :done(_) {
-    @forest.set_waiters(last_job, @targets.unlink(job.waiters, slot))
-  }
-
-  @targets.remove(slot)
-}
-
-fn Pool.report_if_done(edit self, slot: Slot<Orders>) {
-  if @orders.at(slot).unfinished_chains > 0 { return }
-  @orders.at(slot).is_unreported = true
-  @unreported = @orders.link(@unreported, slot)
-}
-
-fn Pool.clear_report(edit self, slot: Slot<Orders>) {
-  if not @orders.at(slot).is_unreported { return }
-  @orders.at(slot).is_unreported = false
-  @unreported = @orders.unlink(@unreported, slot)
-}
-
-// Goes through the last jobs of an order's chains.
-type LastJobs { targets: read Arena<Targets, Target>, rest: Slot<Targets>? }
-
-LastJobs is Iterator {
-  fn next(edit self) -> JobSlot? {
-    target = @targets.at(try @rest)
-    @rest = target.next
-    target.job
-  }
-}
-
-fn Order.last_jobs(self, targets: Arena<Targets, Target>) -> LastJobs {
-  LastJobs { targets, rest: @first_target }
-}

@@ -1,0 +1,110 @@
+// The pool's record of its live requests, and of the jobs that their chains end at.
+part of upstream
+
+// What the pool keeps for a live request.
+type Order {
+  serial: Int,
+  priority: Priority,
+  first_target: Slot<Targets>? = none,
+  unfinished_chains: u32 = 0,
+  is_unreported: Bool = false,  // It's done, and `next_done` has yet to say so.
+}
+
+// The last job of one of an order's chains. `next` is for the order's next chain.
+type Target { job: JobSlot, order: Slot<Orders>, next: Slot<Targets>? = none }
+
+type Book {
+  orders: Arena<Orders, Order> = Arena(),
+  targets: Arena<Targets, Target> = Arena(),
+  unreported: Ring<Orders> = Ring(),
+  next_serial: Int = 0,
+}
+
+fn Book.order(self, request: Request) -> Order? {
+  order = try @orders.get(request.slot)
+  if order.serial == request.serial { order } else { none }
+}
+
+// Adds an order with no chains.
+fn Book.open(edit self, priority: Priority) -> Request {
+  serial = @next_serial
+  @next_serial += 1
+  Request { slot: @orders.add(Order { serial, priority }), serial }
+}
+
+// Adds a chain to an order, after `previous`, which has to be its last.
+fn Book.add_target(
+  edit self,
+  order: Slot<Orders>,
+  previous: Slot<Targets>?,
+  last_job: JobSlot,
+) -> Slot<Targets> {
+  slot = @targets.add(Target { job: last_job, order })
+  match previous {
+    some(earlier) => @targets.at(earlier).next = slot
+    none => @orders.at(order).first_target = slot
+  }
+
+  slot
+}
+
+fn Book.wait_for_job<Step: Key + Copy + Owned, Progress: Owned, Output: Owned>(
+  edit self,
+  edit forest: Forest<Step, Progress, Output>,
+  slot: Slot<Targets>,
+) {
+  target = @targets.at(slot)
+  job = forest.job(target.job)
+  if job.state is :done(_) { return }
+  forest.set_waiters(target.job, @targets.link(job.waiters, slot))
+  @orders.at(target.order).unfinished_chains += 1
+}
+
+fn Book.stop_waiting<Step: Key + Copy + Owned, Progress: Owned, Output: Owned>(
+  edit self,
+  edit forest: Forest<Step, Progress, Output>,
+  slot: Slot<Targets>,
+) {
+  target = @targets.at(slot)
+  job = forest.job(target.job)
+  if job.state is :done(_) { return }
+  forest.set_waiters(target.job, @targets.unlink(job.waiters, slot))
+}
+
+// Notes that the chains which were waiting for a job are done.
+fn Book.finish_chains(edit self, waiters: Ring<Targets>) {
+  var next = waiters.first
+  while next is some(target) {
+    order = @targets.at(target).order
+    @orders.at(order).unfinished_chains -= 1
+    @report_if_done(order)
+    next = @targets.after(waiters, target)
+  }
+}
+
+fn Book.report_if_done(edit self, slot: Slot<Orders>) {
+  if @orders.at(slot).unfinished_chains > 0 { return }
+  @orders.at(slot).is_unreported = true
+  @unreported = @orders.link(@unreported, slot)
+}
+
+fn Book.clear_report(edit self, slot: Slot<Orders>) {
+  if not @orders.at(slot).is_unreported { return }
+  @orders.at(slot).is_unreported = false
+  @unreported = @orders.unlink(@unreported, slot)
+}
+
+// Goes through the last jobs of an order's chains.
+type LastJobs { targets: read Arena<Targets, Target>, rest: Slot<Targets>? }
+
+LastJobs is Iterator {
+  fn next(edit self) -> JobSlot? {
+    target = @targets.at(try @rest)
+    @rest = target.next
+    target.job
+  }
+}
+
+fn Order.last_jobs(self, targets: Arena<Targets, Target>) -> LastJobs {
+  LastJobs { targets, rest: @first_target }
+}
