@@ -76,6 +76,14 @@ pub fn Forest.has_ready_job(self) -> Bool {
 
 pub fn Forest.job(self, slot: JobSlot) -> read Job<Step, Progress, Output> { @jobs.at(slot) }
 
+// A Run from another pool could name any job, and ending one that isn't running would queue it
+// twice or lose its work.
+pub fn Forest.expect_running(self, slot: JobSlot) {
+  claim @is_running(slot)
+
+  if @job(slot).state is not :running { panic("a run goes back to the pool that it came from") }
+}
+
 pub fn Forest.set_waiters(edit self, slot: JobSlot, waiters: Ring<Targets>) {
   proved require @is_valid()
   claim @is_valid() and @has_jobs_of(old self) and @has_demands_of(old self, none)

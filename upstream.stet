@@ -189,6 +189,7 @@ pub fn Pool.checkpoint(
 // Yields without being asked to, as a worker does when it shuts down.
 pub fn Pool.give_back(edit self, take run: Run<Step, Progress, Output>) {
   Run { job, progress, .. } = take run
+  @forest.expect_running(job)
   @running -= 1
   @forest.suspend(job, progress)
 }
@@ -196,6 +197,7 @@ pub fn Pool.give_back(edit self, take run: Run<Step, Progress, Output>) {
 // Ends a run. Its output is kept for as long as a live request needs the job.
 pub fn Pool.finish(edit self, take run: Run<Step, Progress, Output>, take output: Output) {
   Run { job, .. } = take run
+  @forest.expect_running(job)
   @running -= 1
   @book.finish_chains(@forest.job(job).waiters)
   @forest.set_waiters(job, Ring())

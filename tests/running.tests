@@ -1,3 +1,5 @@
+import sim
+import tasks
 import ./helpers { TestPool, collect, drain, editor, finish, night, start, submit }
 
 test "the editor's chain runs first, and then the night's jobs from oldest to newest" {
@@ -79,4 +81,25 @@ test "an abandoned job and its inputs are dropped when it finishes" {
   expect pool.job_count() == 2
   finish(edit pool, red)
   expect pool.job_count() == 0 and pool.next_done() is none
+}
+
+test "a run from another pool can't end a job that isn't running" {
+  sim.allow_panics(1)
+  is_finished = each(false, true)
+  expect tasks.isolated(() => {
+    var pool = TestPool.new(1), other = TestPool.new(1)
+    _ = submit(edit pool, [[:cutout], [:red]], night)
+    _ = submit(edit other, [[:blue], [:shadow]], night)
+    cutout = start(edit pool)
+    blue = start(edit other)
+    finish(edit other, blue)
+    stray = start(edit other)
+    if is_finished {
+      finish(edit pool, stray)
+      finish(edit other, cutout)
+    } else {
+      pool.give_back(stray)
+      other.give_back(cutout)
+    }
+  }) fails tasks.StopReport { reason: :panic, .. }
 }
