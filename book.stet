@@ -2,31 +2,38 @@
 part of upstream
 
 // What the pool keeps for a live request.
-type Order {
+type Order<Step: Key + Copy + Owned> {
   serial: Int,
   priority: Priority,
   first_target: Slot<Targets>? = none,
   unfinished_chains: u32 = 0,
   is_unreported: Bool = false,  // It's done, and `next_done` has yet to say so.
+  chains: ProofOnly<List<List<Step>>> = proof_only([]),
+  targets: ProofOnly<List<Slot<Targets>>> = proof_only([]),
 }
 
 // The last job of one of an order's chains. `next` is for the order's next chain.
 type Target { job: JobSlot, order: Slot<Orders>, next: Slot<Targets>? = none }
 
-type Book {
-  orders: Arena<Orders, Order> = Arena(),
+type Book<Step: Key + Copy + Owned> {
+  orders: Arena<Orders, Order<Step>> = Arena(),
   targets: Arena<Targets, Target> = Arena(),
   unreported: Ring<Orders> = Ring(),
   next_serial: Int = 0,
 }
 
-fn Book.order(self, request: Request) -> Order? {
+fn Book.order(self, request: Request) -> Order<Step>? {
   order = try @orders.get(request.slot)
   if order.serial == request.serial { order } else { none }
 }
 
 // Adds an order with no chains.
 fn Book.open(edit self, priority: Priority) -> Request {
+  proved require @is_valid()
+  claim @is_valid() and @has_orders_of(old self, result.slot)
+  claim (old @orders).get(result.slot) is none
+  claim @order(result) is some(order) and order.priority == priority and order.chains.is_empty()
+
   serial = @next_serial
   @next_serial += 1
   Request { slot: @orders.add(Order { serial, priority }), serial }
@@ -38,13 +45,33 @@ fn Book.add_target(
   order: Slot<Orders>,
   previous: Slot<Targets>?,
   last_job: JobSlot,
+  chain: ProofOnly<List<Step>>,
 ) -> Slot<Targets> {
+  proved require @is_valid()
+    and @orders.get(order) is some(held)
+    and previous == held.targets.last()
+    and held.targets.size < Int.max_value()
+  claim @is_valid() and @has_orders_of(old self, order)
+  claim (old @orders).get(order) is some(was)
+    and @orders.get(order) is some(now)
+    and now.serial == was.serial
+    and now.priority == was.priority
+    and now.chains == was.chains + [chain]
+    and now.targets == was.targets + [result]
+    and @targets.get(result)?.job == last_job
+  claim every slot: Slot<Targets> {
+    if (old @targets).get(slot) is some(was) { @targets.get(slot)?.job == was.job }
+  }
+
   slot = @targets.add(Target { job: last_job, order })
   match previous {
     some(earlier) => @targets.at(earlier).next = slot
     none => @orders.at(order).first_target = slot
   }
 
+  edit owner = @orders.at(order)
+  owner.chains = proof_only(owner.chains + [chain])
+  owner.targets = proof_only(owner.targets + [slot])
   slot
 }
 
@@ -53,6 +80,12 @@ fn Book.wait_for_job<Step: Key + Copy + Owned, Progress: Owned, Output: Owned>(
   edit forest: Forest<Step, Progress, Output>,
   slot: Slot<Targets>,
 ) {
+  proved require @is_valid() and forest.is_valid()
+  claim @is_valid() and @has_orders_of(old self, none) and @has_targets_of(old self)
+  claim forest.is_valid()
+    and forest.has_jobs_of(old forest)
+    and forest.has_demands_of(old forest, none)
+
   target = @targets.at(slot)
   job = forest.job(target.job)
   if job.state is :done(_) { return }
@@ -65,6 +98,12 @@ fn Book.stop_waiting<Step: Key + Copy + Owned, Progress: Owned, Output: Owned>(
   edit forest: Forest<Step, Progress, Output>,
   slot: Slot<Targets>,
 ) {
+  proved require @is_valid() and forest.is_valid()
+  claim @is_valid() and @has_orders_of(old self, none) and @has_targets_of(old self)
+  claim forest.is_valid()
+    and forest.has_jobs_of(old forest)
+    and forest.has_demands_of(old forest, none)
+
   target = @targets.at(slot)
   job = forest.job(target.job)
   if job.state is :done(_) { return }
@@ -73,8 +112,13 @@ fn Book.stop_waiting<Step: Key + Copy + Owned, Progress: Owned, Output: Owned>(
 
 // Notes that the chains which were waiting for a job are done.
 fn Book.finish_chains(edit self, waiters: Ring<Targets>) {
+  proved require @is_valid()
+  claim @is_valid() and @has_orders_of(old self, none)
+
   var next = waiters.first
   while next is some(target) {
+    invariant @is_valid() and @has_orders_of(old self, none)
+
     order = @targets.at(target).order
     @orders.at(order).unfinished_chains -= 1
     @report_if_done(order)
@@ -83,12 +127,18 @@ fn Book.finish_chains(edit self, waiters: Ring<Targets>) {
 }
 
 fn Book.report_if_done(edit self, slot: Slot<Orders>) {
+  proved require @is_valid()
+  claim @is_valid() and @has_orders_of(old self, none)
+
   if @orders.at(slot).unfinished_chains > 0 { return }
   @orders.at(slot).is_unreported = true
   @unreported = @orders.link(@unreported, slot)
 }
 
 fn Book.clear_report(edit self, slot: Slot<Orders>) {
+  proved require @is_valid()
+  claim @is_valid() and @has_orders_of(old self, none) and @has_targets_of(old self)
+
   if not @orders.at(slot).is_unreported { return }
   @orders.at(slot).is_unreported = false
   @unreported = @orders.unlink(@unreported, slot)

@@ -181,13 +181,14 @@ pub fn Forest.add_chain(
 // and stops at the first job whose priority stays the same.
 pub fn Forest.change_loan(edit self, id: ProofOnly<ChainId>, start: JobSlot, from: Int?, to: Int?) {
   proved require @is_valid_but(if from is none { start } else { none })
-  proved require @get(start) is not none and (from is not none or to is not none)
+  proved require from is not none or (to is not none and @get(start) is not none)
   proved require @demand(id) == @demand_for(start, from)
   claim @is_valid() and @has_demands_of(old self, id)
   claim @demand(id) == (old self).demand_for(start, to)
   claim @descends_from(old self, none) and @changes_only_along(old self, (old self).chain_of(start))
   claim if to is not none { @extends(old self) }
 
+  proof @lent_jobs_exist()
   var next: JobSlot? = start, taken_back = from, lent = to
   var lender: ProofOnly<Consumer> = proof_only(:chain(id))
   while taken_back != lent and next is some(slot) {

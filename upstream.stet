@@ -8,9 +8,9 @@
 
 pub module
 
-part book
+part book, proofs/book, rules
 
-import ./forest { ChainId, Forest, JobSlot, Orders, Targets }
+import ./forest { ChainId, Demand, Forest, JobSlot, Orders, Targets }
 import ./structures/arena { Arena, Ring, Slot }
 
 // A higher number is more urgent.
@@ -59,24 +59,47 @@ pub unique type Pool<Step: Key + Copy + Owned, Progress: Owned, Output: Owned> {
   pub workers: Size,  // If this is lowered, the runs that are over it yield at their checkpoints.
   pub readonly running: Size = 0,
   forest: Forest<Step, Progress, Output> = Forest(),
-  book: Book = Book {},
+  book: Book<Step> = Book {},
 }
+  // The forest lends to just the live requests' chains, each at its request's priority.
+  claim @forest.is_valid() and @book.is_valid()
+  claim every id: ChainId { @forest.demand(id) == @book.demand(id) }
+  claim every pub method except [submit, set_priority, cancel, collect] {
+    @book.has_wishes_of(old @book, none)
+  }
 
 // Makes a pool that runs at most `workers` jobs at a time.
-pub fn Pool.new(workers: Size) -> Pool<Step, Progress, Output> { Pool { workers } }
+pub fn Pool.new(workers: Size) -> Pool<Step, Progress, Output> {
+  claim every request: Request { result.book.wish(request) is none }
+
+  Pool { workers }
+}
 
 // Adds a request, which shares every job that the pool already has. A refusal changes nothing.
 pub fn Pool.submit(edit self, chains: [List<Step>], priority: Priority) -> Request
     fails EmptyChain {
   claim fails == chains.any(chain => chain.is_empty())
   claim if fails { identical(self, old self) }
+  claim if succeeds {
+    (old @book).wish(result) is none
+      and @book.wish(result) == Wish { chains, priority }
+      and @book.has_wishes_of(old @book, result)
+  }
 
   if chains.find_where(chain => chain.is_empty()) is some(index) { fail EmptyChain { index } }
   request = @book.open(priority)
   var previous: Slot<Targets>? = none
   for index, chain in chains {
+    invariant @forest.is_valid() and @book.is_valid()
+    invariant every id: ChainId { @forest.demand(id) == @book.demand(id) }
+    invariant @book.has_orders_of(old @book, request.slot)
+    invariant @book.order(request) is some(order)
+      and order.priority == priority
+      and order.chains == chains[..index]
+      and previous == order.targets.last()
+
     job = @forest.add_chain(proof_only(ChainId { order: request.slot, index }), chain, priority)
-    target = @book.add_target(request.slot, previous, job)
+    target = @book.add_target(request.slot, previous, job, proof_only(chain))
     @book.wait_for_job(edit @forest, target)
     previous = target
   }
@@ -87,9 +110,29 @@ pub fn Pool.submit(edit self, chains: [List<Step>], priority: Priority) -> Reque
 
 // Makes a request more or less urgent. Returns false if it has already left.
 pub fn Pool.set_priority(edit self, request: Request, priority: Priority) -> Bool {
+  claim result == ((old @book).wish(request) is not none)
+    and @book.has_wishes_of(old @book, request)
+  claim @book.wish(request) == (old @book).wish(request).map(wish => Wish { ..wish, priority })
+
   order = @book.order(request) else return false
   @book.orders.at(request.slot).priority = priority
+  prove @book.is_valid() and @book.has_orders_of(old @book, request.slot)
+  prove @book.links(request.slot, order.targets, 0)
   for index, job in order.last_jobs(@book.targets) {
+    invariant @forest.is_valid()
+    invariant identical(_rest.targets, @book.targets) and _rest.rest == order.targets.get(index)
+    invariant every id: ChainId {
+      @forest.demand(id)
+        == if id.order == request.slot and id.index >= index {
+          (old @book).demand(id)
+        } else {
+          @book.demand(id)
+        }
+    }
+
+    prove order.targets.get(index) is some(slot)
+      and @book.targets.get(slot) is some(target)
+      and target.job == job
     @forest.change_loan(
       proof_only(ChainId { order: request.slot, index }),
       job,
@@ -104,12 +147,30 @@ pub fn Pool.set_priority(edit self, request: Request, priority: Priority) -> Boo
 // Takes back a request's priority, and drops the jobs that no other request needs. Returns false if
 // it has already left.
 pub fn Pool.cancel(edit self, request: Request) -> Bool {
+  claim result == ((old @book).wish(request) is not none)
+  claim @book.wish(request) is none and @book.has_wishes_of(old @book, request)
+
   if not @is_live(request) { return false }
   @book.clear_report(request.slot)
   order = @book.orders.remove(request.slot)
   var next = order.first_target
   spec var index = 0
   while next is some(slot) {
+    invariant @forest.is_valid() and @book.is_valid()
+    invariant @book.has_orders_of(old @book, request.slot)
+      and @book.orders.get(request.slot) is none
+    invariant 0 <= index
+      and next == order.targets.get(index)
+      and @book.links(request.slot, order.targets, index)
+    invariant every at, rest in order.targets {
+      if at >= index { @book.targets.get(rest) == (old @book.targets).get(rest) }
+    }
+
+    invariant every id: ChainId {
+      @forest.demand(id)
+        == if id.order == request.slot and id.index < index { none } else { (old @book).demand(id) }
+    }
+
     @book.stop_waiting(edit @forest, slot)
     target = @book.targets.remove(slot)
     @forest.change_loan(
@@ -128,6 +189,9 @@ pub fn Pool.cancel(edit self, request: Request) -> Bool {
 // Returns the output of each of a request's chains, and then the request leaves, as if canceled.
 // Returns none, and changes nothing, unless the request is live and done.
 pub fn Pool.collect(edit self, request: Request) -> List<Frozen<Output>>? {
+  claim if result is none { identical(self, old self) } else { @book.wish(request) is none }
+  claim @book.has_wishes_of(old @book, request)
+
   if not @is_done(request) { return none }
   outputs =
     @book.orders.at(request.slot).last_jobs(@book.targets).map(job => @forest.job(job).output())
