@@ -14,3 +14,59 @@ spec fn Book.wish(self, request: Request) -> Wish<Step>? {
 spec fn Book.has_wishes_of(self, before: Book<Step>, changed: Request?) -> Bool {
   every request: Request { request == changed or @wish(request) == before.wish(request) }
 }
+
+// A live request needs each job whose chain begins one of its own.
+spec fn Book.needs(self, request: Request, job: [Step]) -> Bool {
+  @wish(request) is some(wish)
+    and not job.is_empty()
+    and any chain in wish.chains { job.is_prefix_of(chain) }
+}
+
+spec fn Book.is_needed(self, job: [Step]) -> Bool {
+  any request: Request { @needs(request, job) }
+}
+
+// Whether this is the highest priority among the live requests that need a job, or none if none
+// does.
+spec fn Book.is_highest_for(self, job: [Step], priority: Priority?) -> Bool {
+  match priority {
+    some(highest) => (any request: Request {
+      @needs(request, job) and @wish(request)?.priority == highest
+    })
+      and every request: Request {
+        if @needs(request, job) and @wish(request) is some(wish) { wish.priority <= highest }
+      }
+    none => not @is_needed(job)
+  }
+}
+
+// A job's priority always equals the highest among the live requests that need it.
+pub proof fn Pool.priorities_are_highest(self) {
+  claim every slot: JobSlot {
+    if @forest.get(slot) is some(job) { @book.is_highest_for(job.chain, job.priority()) }
+  } by {
+    @job_has_highest(slot)
+  }
+}
+
+// Two jobs with the same chain are one, so identical jobs can't run at the same time.
+pub proof fn Pool.identical_jobs_are_one(self, chain: [Step]) {
+  claim every slot: JobSlot {
+    every other: JobSlot {
+      if @forest.holds(slot, chain) and @forest.holds(other, chain) { slot == other }
+    }
+  }
+
+  @forest.has_no_twins(chain)
+}
+
+// The pool has a job exactly while a live request needs it, or a running job does. So a job stays
+// until its last requester leaves, and goes then, or else when that run ends.
+pub proof fn Pool.has_just_what_is_needed(self, chain: [Step]) {
+  claim (any slot: JobSlot { @forest.holds(slot, chain) })
+    == (@book.is_needed(chain) or @forest.leads_to_a_run(chain))
+
+  @serves_requests(chain)
+  @keeps_only_what_is_needed(chain)
+  @forest.keeps_inputs_of_runs(chain)
+}

@@ -299,7 +299,12 @@ pub fn Pool.waiting_for(self, request: Request) -> List<Wait<Step>>? {
 
 // Returns the priority of a chain's last job, or none if no live request needs that job.
 pub fn Pool.priority_of(self, chain: [Step]) -> Priority? {
-  @forest.job(try @forest.find(chain)).priority()
+  claim @book.is_highest_for(chain, result)
+
+  proof @serves_requests(chain)
+  slot = try @forest.find(chain)
+  proof @job_has_highest(slot)
+  @forest.job(slot).priority()
 }
 
 pub fn Pool.request_count(self) -> Int { @book.orders.size() }

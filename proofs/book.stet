@@ -50,3 +50,56 @@ spec fn Book.has_orders_of(self, before: Book<Step>, changed: Slot<Orders>?) -> 
 spec fn Book.has_targets_of(self, before: Book<Step>) -> Bool {
   every slot: Slot<Targets> { @targets.get(slot) == before.targets.get(slot) }
 }
+
+// Each job that a request needs is in the forest, and is at least as urgent as that request.
+proof fn Pool.serves_requests(self, job: [Step]) {
+  claim every request: Request {
+    if @book.needs(request, job) and @book.wish(request) is some(wish) {
+      any slot: JobSlot {
+        @forest.holds(slot, job)
+          and @forest.get(slot)?.priority() is some(lent)
+          and lent >= wish.priority
+      }
+    }
+  } by {
+    if @book.order(request) is some(order)
+        and order.chains.find_where(chain => job.is_prefix_of(chain)) is some(index) {
+      id = ChainId { order: request.slot, index }
+      prove @book.demand(id) is some(demand)
+        and demand.chain == order.chains[index]
+        and demand.priority == order.priority
+      @forest.meets_demand(id, job)
+    }
+  }
+}
+
+proof fn Pool.job_has_highest(self, slot: JobSlot) {
+  claim if @forest.get(slot) is some(job) { @book.is_highest_for(job.chain, job.priority()) }
+
+  if @forest.get(slot) is some(job) {
+    @forest.traces_priority(slot)
+    @forest.traces_to_a_run(slot)
+    @serves_requests(job.chain)
+    @forest.has_no_twins(job.chain)
+    prove every id: ChainId {
+      if @forest.demand(id) is some(demand) and job.chain.is_prefix_of(demand.chain) {
+        any request: Request {
+          @book.needs(request, job.chain) and @book.wish(request)?.priority == demand.priority
+        }
+      }
+    } by {
+      if @book.orders.get(id.order) is some(order) {
+        prove @book.needs(Request { slot: id.order, serial: order.serial }, job.chain)
+      }
+    }
+  }
+}
+
+proof fn Pool.keeps_only_what_is_needed(self, chain: [Step]) {
+  claim every slot: JobSlot {
+    if @forest.holds(slot, chain) { @book.is_needed(chain) or @forest.leads_to_a_run(chain) }
+  } by {
+    @job_has_highest(slot)
+    @forest.traces_to_a_run(slot)
+  }
+}

@@ -211,3 +211,24 @@ proof fn Forest.keeps_shape_without(self, before: Forest<Step, Progress, Output>
   prove @has_rings()
   prove @has_index()
 }
+
+proof fn Forest.has_no_twin(self, slot: JobSlot, other: JobSlot) {
+  require @is_well_formed()
+  claim if @get(slot) is some(job) and @holds(other, job.chain) { other == slot }
+  decreases @chain_of(slot).size
+
+  if @get(slot)?.input is some(source) and @get(other)?.input is some(twin) {
+    @has_no_twin(source, twin)
+  }
+}
+
+pub proof fn Forest.has_no_twins(self, chain: [Step]) {
+  require @is_well_formed()
+  claim every slot: JobSlot {
+    every other: JobSlot {
+      if @holds(slot, chain) and @holds(other, chain) { slot == other }
+    }
+  } by {
+    @has_no_twin(slot, other)
+  }
+}

@@ -82,3 +82,112 @@ pub proof fn Forest.lent_jobs_exist(self) {
     }
   }
 }
+
+// A job's priority reaches each job upstream of it.
+proof fn Forest.lends_upstream(self, slot: JobSlot, chain: [Step], priority: Int) {
+  require @is_valid()
+  require @get(slot) is some(job)
+    and not chain.is_empty()
+    and chain.is_prefix_of(job.chain)
+    and job.priority() is some(own)
+    and own >= priority
+  claim any earlier: JobSlot {
+    @holds(earlier, chain) and @get(earlier)?.priority() is some(lent) and lent >= priority
+  }
+
+  decreases @chain_of(slot).size
+
+  if @get(slot) is some(job) and job.chain != chain and job.input is some(source) {
+    @lent_jobs_exist()
+    prove @ledger.loan_by(:follower(slot)) == @passed_on(slot)
+    @lends_upstream(source, chain, priority)
+  } else {
+    prove @holds(slot, chain)
+  }
+}
+
+// Each beginning of a chain that's asked for is a job, which is at least as urgent.
+pub proof fn Forest.meets_demand(self, id: ChainId, chain: [Step]) {
+  require @is_valid()
+  require @demand(id) is some(demand) and not chain.is_empty() and chain.is_prefix_of(demand.chain)
+  claim @demand(id) is some(demand) and any slot: JobSlot {
+    @holds(slot, chain) and @get(slot)?.priority() is some(lent) and lent >= demand.priority
+  }
+
+  @lent_jobs_exist()
+  if @demand(id) is some(demand) { @lends_upstream(demand.job, chain, demand.priority) }
+}
+
+// A job's priority comes from a chain that needs it.
+pub proof fn Forest.traces_priority(self, slot: JobSlot) {
+  require @is_valid()
+  claim if @get(slot) is some(job) and job.priority() is some(priority) {
+    any id: ChainId {
+      @demand(id) is some(demand)
+        and demand.priority == priority
+        and job.chain.is_prefix_of(demand.chain)
+    }
+  }
+
+  decreases @next_serial - (@get(slot)?.serial else @next_serial)
+
+  if @get(slot) is some(job) and job.priority() is some(priority) {
+    @ledger.priority_is_highest(slot, job.loans)
+    prove every lender: Consumer {
+      if @ledger.loan_by(lender) == Loan { job: slot, priority } {
+        any id: ChainId {
+          @demand(id) is some(demand)
+            and demand.priority == priority
+            and job.chain.is_prefix_of(demand.chain)
+        }
+      }
+    } by {
+      if lender is :follower(follower) {
+        prove @get(follower) is some(next) and next.input == slot
+        @traces_priority(follower)
+      }
+
+      if lender is :chain(first) {
+        prove @demand(first) == Demand { job: slot, chain: job.chain, priority }
+      }
+    }
+  }
+}
+
+// A job with no priority is kept only for one that's still running.
+pub proof fn Forest.traces_to_a_run(self, slot: JobSlot) {
+  require @is_valid()
+  claim if @get(slot) is some(job) { not job.chain.is_empty() }
+  claim if @get(slot) is some(job) and job.priority() is none { @leads_to_a_run(job.chain) }
+  decreases @next_serial - (@get(slot)?.serial else @next_serial)
+
+  @lent_jobs_exist()
+  if @get(slot) is some(job) and job.followers.first is some(follower) {
+    prove @jobs.is_ring(job.followers, job.follower_list)
+    prove @get(follower) is some(next) and next.input == slot
+    prove @ledger.loan_by(:follower(follower)) == @passed_on(follower)
+    @traces_to_a_run(follower)
+  }
+}
+
+// Whether this is the chain of a running job, or of one that's upstream of a running job.
+pub spec fn Forest.leads_to_a_run(self, chain: [Step]) -> Bool {
+  not chain.is_empty() and any slot: JobSlot {
+    @is_running(slot) and @get(slot) is some(job) and chain.is_prefix_of(job.chain)
+  }
+}
+
+pub proof fn Forest.keeps_inputs_of_runs(self, chain: [Step]) {
+  require @is_valid()
+  claim if @leads_to_a_run(chain) {
+    any slot: JobSlot { @holds(slot, chain) }
+  }
+
+  prove every slot: JobSlot {
+    if @get(slot) is some(job) and not chain.is_empty() and chain.is_prefix_of(job.chain) {
+      any earlier: JobSlot { @holds(earlier, chain) }
+    }
+  } by {
+    @has_upstream(slot, chain.size)
+  }
+}
