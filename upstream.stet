@@ -60,10 +60,14 @@ pub unique type Pool<Step: Key + Copy + Owned, Progress: Owned, Output: Owned> {
   pub readonly running: Size = 0,
   forest: Forest<Step, Progress, Output> = Forest(),
   book: Book<Step> = Book {},
+  runs: ProofOnly<SpecSet<JobSlot>> = proof_only(SpecSet()),
 }
   // The forest lends to just the live requests' chains, each at its request's priority.
   claim @forest.is_valid() and @book.is_valid()
   claim every id: ChainId { @forest.demand(id) == @book.demand(id) }
+  // `running` counts the jobs that are running.
+  claim @running == @runs.size()
+    and every slot: JobSlot { @runs.has(slot) == @forest.is_running(slot) }
   claim every pub method except [submit, set_priority, cancel, collect] {
     @book.has_wishes_of(old @book, none)
   }
@@ -119,7 +123,7 @@ pub fn Pool.set_priority(edit self, request: Request, priority: Priority) -> Boo
   prove @book.is_valid() and @book.has_orders_of(old @book, request.slot)
   prove @book.links(request.slot, order.targets, 0)
   for index, job in order.last_jobs(@book.targets) {
-    invariant @forest.is_valid()
+    invariant @forest.is_valid() and @forest.descends_from(old @forest, none)
     invariant identical(_rest.targets, @book.targets) and _rest.rest == order.targets.get(index)
     invariant every id: ChainId {
       @forest.demand(id)
@@ -156,7 +160,7 @@ pub fn Pool.cancel(edit self, request: Request) -> Bool {
   var next = order.first_target
   spec var index = 0
   while next is some(slot) {
-    invariant @forest.is_valid() and @book.is_valid()
+    invariant @forest.is_valid() and @book.is_valid() and @forest.descends_from(old @forest, none)
     invariant @book.has_orders_of(old @book, request.slot)
       and @book.orders.get(request.slot) is none
     invariant 0 <= index
@@ -216,15 +220,30 @@ pub fn Pool.start(edit self) -> Run<Step, Progress, Output>? {
 
   claim (result is not none) == (old self).can_start()
 
+  // It's the most urgent job that's ready, and the oldest of any that tie.
+  claim if result is some(run) { (old @forest).is_next(run.job) }
+
+  // The run has that job's step, and the output of the job before it.
+  claim if result is some(run) {
+    @forest.get(run.job) is some(job)
+      and job.chain.last() == run.step
+      and @forest.has_input_of(job, run.input)
+  }
+
   if not @can_start() { return none }
   (slot, progress) = try @forest.start()
   @running += 1
+  @runs = proof_only(@runs.with_key(slot))
   job = @forest.job(slot)
   input = job.input.map(source => @forest.job(source).output())
   Run { job: slot, step: job.step, input, progress }
 }
 
-pub fn Pool.can_start(self) -> Bool { @running < @workers and @forest.has_ready_job() }
+pub fn Pool.can_start(self) -> Bool {
+  claim result == (@running < @workers and any slot: JobSlot { @forest.is_ready(slot) })
+
+  @running < @workers and @forest.has_ready_job()
+}
 
 // Asks whether a run may go on. It yields if there are more urgent jobs ready than the idle workers
 // can take, and a later `start` then returns it with the same `progress`. It's dropped if no live
@@ -240,6 +259,25 @@ pub fn Pool.checkpoint(
     :dropped => (old @forest).job(old run.job).priority() is none
   }
 
+  // A needed job carries on exactly when the idle workers can take every more urgent one.
+  spec asking = (old @forest).get(old run.job)
+  claim (result is :dropped) == not (asking is some(job) and @book.is_needed(job.chain))
+  claim if asking?.priority() is some(priority) {
+    (result is :carry_on(_))
+      == ((old @forest).more_urgent_than(priority) <= @workers - old @running)
+  }
+
+  // So while every worker is busy, nothing more urgent waits past a checkpoint.
+  claim if result is :carry_on(_)
+      and @running >= @workers
+      and asking?.priority() is some(priority) {
+    every slot: JobSlot {
+      not (@forest.is_ready(slot) and @forest.is_more_urgent(slot, priority))
+    }
+  }
+
+  proof @job_has_highest(run.job)
+  proof @forest.lists_ready_jobs()
   priority = @forest.job(run.job).priority() else {
     @give_back(run)
     return :dropped
@@ -255,6 +293,7 @@ pub fn Pool.give_back(edit self, take run: Run<Step, Progress, Output>) {
   Run { job, progress, .. } = take run
   @forest.expect_running(job)
   @running -= 1
+  @runs = proof_only(@runs.without(job))
   @forest.suspend(job, progress)
 }
 
@@ -263,6 +302,7 @@ pub fn Pool.finish(edit self, take run: Run<Step, Progress, Output>, take output
   Run { job, .. } = take run
   @forest.expect_running(job)
   @running -= 1
+  @runs = proof_only(@runs.without(job))
   @book.finish_chains(@forest.job(job).waiters)
   @forest.set_waiters(job, Ring())
   @forest.finish(job, output)

@@ -6,6 +6,15 @@ pub spec fn Forest.has_input(self, job: Job<Step, Progress, Output>) -> Bool {
   @get(source) is some(input) and input.state is :done(_)
 }
 
+pub spec fn Forest.has_input_of(
+  self,
+  job: Job<Step, Progress, Output>,
+  input: Frozen<Output>?,
+) -> Bool {
+  source = job.input else return input is none
+  @get(source)?.state is some(:done(output)) and identical(input, some(output))
+}
+
 // Whether a job lacks only a worker. This doesn't rely on the queue, or on the job's being marked.
 pub spec fn Forest.is_ready(self, slot: JobSlot) -> Bool {
   @get(slot) is some(job) and @has_input(job) and job.state is not :running | :done(_)
