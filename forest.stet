@@ -112,6 +112,10 @@ pub spec fn Forest.is_waiting_at(self, slot: JobSlot, progress: Progress?) -> Bo
   }
 }
 
+pub spec fn Forest.is_done_with(self, slot: JobSlot, output: Output) -> Bool {
+  @get(slot)?.state is some(:done(kept)) and identical(kept.value, output)
+}
+
 // Returns the last job of a chain.
 pub fn Forest.find(self, chain: [Step]) -> JobSlot? {
   proved require @is_well_formed()
@@ -285,8 +289,13 @@ pub fn Forest.has_more_above(self, priority: Int, count: Int) -> Bool {
 pub fn Forest.finish(edit self, slot: JobSlot, take output: Output) {
   proved require @is_valid() and @is_running(slot)
   claim @is_valid() and @has_demands_of(old self, none) and @descends_from(old self, slot)
-  claim if @get(slot) is some(job) { job.state is :done(kept) and identical(kept.value, output) }
+  claim if (old self).job(slot).priority() is none {
+    @get(slot) is none
+  } else {
+    @is_done_with(slot, output)
+  }
 
+  proof @is_left_over(slot)
   @set_state(slot, :done(Frozen.of(output)))
   followers = @job(slot).followers
   var next = followers.first
@@ -295,6 +304,7 @@ pub fn Forest.finish(edit self, slot: JobSlot, take output: Output) {
   while next is some(follower) {
     invariant @is_lending_but(slot) and identical(@ledger, old @ledger)
     invariant @has_finished(old self, slot, old output, list[count..])
+    invariant @loans_of(slot) == (old self).loans_of(slot)
     invariant 0 <= count <= list.size and next == list.get(count)
     invariant @get(slot) is some(job) and job.followers == followers and job.follower_list == list
 
@@ -317,7 +327,9 @@ fn Forest.replace_loan(
   from: Int?,
   to: Int?,
 ) {
-  proved require @is_sound() and @ledger.loan_by(lender) == loan(slot, from)
+  // A job's priority is worked out again only when one of its own loans changes.
+  proved require @ledger.loan_by(lender) == loan(slot, from) and from != to
+  proved require @is_sound()
   claim @is_sound()
   claim @ledger.loan_by(lender) == loan(slot, to)
   claim every other: Consumer {

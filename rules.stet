@@ -40,6 +40,26 @@ spec fn Book.is_highest_for(self, job: [Step], priority: Priority?) -> Bool {
   }
 }
 
+// Each job that was running, or that a live request needs, is still there with its age, and its
+// progress or its output. It may only have been unblocked. The changed job is left to other claims.
+spec fn Book.keeps_work<Step: Key + Copy + Owned, Progress: Owned, Output: Owned>(
+  self,
+  before: Forest<Step, Progress, Output>,
+  after: Forest<Step, Progress, Output>,
+  changed: JobSlot?,
+) -> Bool {
+  every slot: JobSlot {
+    if slot != changed
+        and before.get(slot) is some(was)
+        and (was.state is :running or @is_needed(was.chain)) {
+      after.get(slot) is some(job)
+        and job.is_same_job_as(was)
+        and (identical(job.state, was.state)
+          or (was.state is :blocked and job.state is :ready(none)))
+    }
+  }
+}
+
 // A job's priority always equals the highest among the live requests that need it.
 pub proof fn Pool.priorities_are_highest(self) {
   claim every slot: JobSlot {

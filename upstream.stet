@@ -68,6 +68,10 @@ pub unique type Pool<Step: Key + Copy + Owned, Progress: Owned, Output: Owned> {
   // `running` counts the jobs that are running.
   claim @running == @runs.size()
     and every slot: JobSlot { @runs.has(slot) == @forest.is_running(slot) }
+  // Only a worker's own call starts or ends its run, and no call loses work that's still needed.
+  claim every pub method except [start, checkpoint, give_back, finish] {
+    @book.keeps_work(old @forest, @forest, none)
+  }
   claim every pub method except [submit, set_priority, cancel, collect] {
     @book.has_wishes_of(old @book, none)
   }
@@ -84,6 +88,7 @@ pub fn Pool.submit(edit self, chains: [List<Step>], priority: Priority) -> Reque
     fails EmptyChain {
   claim fails == chains.any(chain => chain.is_empty())
   claim if fails { identical(self, old self) }
+  claim @forest.extends(old @forest)
   claim if succeeds {
     (old @book).wish(result) is none
       and @book.wish(result) == Wish { chains, priority }
@@ -96,7 +101,7 @@ pub fn Pool.submit(edit self, chains: [List<Step>], priority: Priority) -> Reque
   for index, chain in chains {
     invariant @forest.is_valid() and @book.is_valid()
     invariant every id: ChainId { @forest.demand(id) == @book.demand(id) }
-    invariant @book.has_orders_of(old @book, request.slot)
+    invariant @book.has_orders_of(old @book, request.slot) and @forest.extends(old @forest)
     invariant @book.order(request) is some(order)
       and order.priority == priority
       and order.chains == chains[..index]
@@ -145,6 +150,7 @@ pub fn Pool.set_priority(edit self, request: Request, priority: Priority) -> Boo
     )
   }
 
+  proof @keeps_needed_work(old self, none)
   true
 }
 
@@ -187,6 +193,7 @@ pub fn Pool.cancel(edit self, request: Request) -> Bool {
     spec index += 1
   }
 
+  proof @keeps_needed_work(old self, none)
   true
 }
 
@@ -220,6 +227,8 @@ pub fn Pool.start(edit self) -> Run<Step, Progress, Output>? {
 
   claim (result is not none) == (old self).can_start()
 
+  claim @book.keeps_work(old @forest, @forest, result?.job)
+
   // It's the most urgent job that's ready, and the oldest of any that tie.
   claim if result is some(run) { (old @forest).is_next(run.job) }
 
@@ -234,6 +243,7 @@ pub fn Pool.start(edit self) -> Run<Step, Progress, Output>? {
   (slot, progress) = try @forest.start()
   @running += 1
   @runs = proof_only(@runs.with_key(slot))
+  proof @keeps_needed_work(old self, slot)
   job = @forest.job(slot)
   input = job.input.map(source => @forest.job(source).output())
   Run { job: slot, step: job.step, input, progress }
@@ -258,6 +268,8 @@ pub fn Pool.checkpoint(
     :yielded => @forest.is_waiting_at(old run.job, old run.progress)
     :dropped => (old @forest).job(old run.job).priority() is none
   }
+
+  claim @book.keeps_work(old @forest, @forest, old run.job)
 
   // A needed job carries on exactly when the idle workers can take every more urgent one.
   spec asking = (old @forest).get(old run.job)
@@ -290,15 +302,37 @@ pub fn Pool.checkpoint(
 
 // Yields without being asked to, as a worker does when it shuts down.
 pub fn Pool.give_back(edit self, take run: Run<Step, Progress, Output>) {
+  // The job keeps exactly the run's progress, unless no live request needs it.
+  claim (old @forest).get(old run.job) is some(job)
+    and if @book.is_needed(job.chain) {
+      @forest.holds(old run.job, job.chain) and @forest.is_waiting_at(old run.job, old run.progress)
+    } else {
+      @forest.get(old run.job) is none
+    }
+
+  claim @book.keeps_work(old @forest, @forest, old run.job)
+
+  proof @job_has_highest(run.job)
   Run { job, progress, .. } = take run
   @forest.expect_running(job)
   @running -= 1
   @runs = proof_only(@runs.without(job))
   @forest.suspend(job, progress)
+  proof @keeps_needed_work(old self, job)
 }
 
 // Ends a run. Its output is kept for as long as a live request needs the job.
 pub fn Pool.finish(edit self, take run: Run<Step, Progress, Output>, take output: Output) {
+  claim (old @forest).get(old run.job) is some(job)
+    and if @book.is_needed(job.chain) {
+      @forest.holds(old run.job, job.chain) and @forest.is_done_with(old run.job, output)
+    } else {
+      @forest.get(old run.job) is none
+    }
+
+  claim @book.keeps_work(old @forest, @forest, old run.job)
+
+  proof @job_has_highest(run.job)
   Run { job, .. } = take run
   @forest.expect_running(job)
   @running -= 1
@@ -306,6 +340,7 @@ pub fn Pool.finish(edit self, take run: Run<Step, Progress, Output>, take output
   @book.finish_chains(@forest.job(job).waiters)
   @forest.set_waiters(job, Ring())
   @forest.finish(job, output)
+  proof @keeps_needed_work(old self, job)
 }
 
 // A request is live from when it's submitted until it's canceled or collected.

@@ -103,3 +103,20 @@ proof fn Pool.keeps_only_what_is_needed(self, chain: [Step]) {
     @forest.traces_to_a_run(slot)
   }
 }
+
+// A needed job is there after a change that adds none, so it's the one that was there before.
+proof fn Pool.keeps_needed_work(self, before: Pool<Step, Progress, Output>, changed: JobSlot?) {
+  require @forest.descends_from(before.forest, changed)
+  claim @book.keeps_work(before.forest, @forest, changed)
+
+  prove every slot: JobSlot {
+    if before.forest.get(slot) is some(was) and @book.is_needed(was.chain) {
+      @forest.get(slot) is not none
+    }
+  } by {
+    if before.forest.get(slot) is some(was) {
+      @serves_requests(was.chain)
+      before.forest.has_no_twins(was.chain)
+    }
+  }
+}

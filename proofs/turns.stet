@@ -75,9 +75,7 @@ spec fn Forest.has_finished(
   output: Output,
   blocked: [JobSlot],
 ) -> Bool {
-  @get(done) is some(job)
-    and job.state is :done(kept)
-    and identical(kept.value, output)
+  @is_done_with(done, output)
     and @descends_from(before, done)
     and (every slot in blocked {
       @get(slot) is some(follower) and follower.input == done and follower.state is :blocked
