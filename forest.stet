@@ -320,7 +320,7 @@ pub fn Forest.finish(edit self, slot: JobSlot, take output: Output) {
 }
 
 // Changes a loan to just one job, and moves that job to its new place in line.
-fn Forest.replace_loan(
+inline fn Forest.replace_loan(
   edit self,
   lender: ProofOnly<Consumer>,
   slot: JobSlot,
@@ -378,7 +378,7 @@ fn Forest.set_state(edit self, slot: JobSlot, take state: State<Progress, Output
 
 // Most jobs have just one follower, and hashing it would be most of the cost of a request. So a job
 // isn't indexed if it's added to an empty ring of followers, where it stays first for all its life.
-fn Forest.follower(self, input: JobSlot?, step: Step) -> JobSlot? {
+inline fn Forest.follower(self, input: JobSlot?, step: Step) -> JobSlot? {
   proved require @is_well_formed()
   claim every slot: JobSlot { @applies(slot, step, input) == (result == slot) }
 
@@ -390,7 +390,7 @@ fn Forest.follower(self, input: JobSlot?, step: Step) -> JobSlot? {
   try @index.get((input, step))
 }
 
-fn Forest.find_or_add(edit self, input: JobSlot?, step: Step, priority: Int) -> JobSlot {
+inline fn Forest.find_or_add(edit self, input: JobSlot?, step: Step, priority: Int) -> JobSlot {
   proved require @is_valid_but(input)
   claim @is_valid_but(result) and @holds(result, (old self).chain_of(input) + [step])
   claim @extends(old self) and identical(@ledger, old @ledger)
