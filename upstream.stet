@@ -70,7 +70,7 @@ pub unique type Pool<Step: Key + Copy + Owned, Progress: Owned, Output: Owned> {
     and every slot: JobSlot { @runs.has(slot) == @forest.is_running(slot) }
   // Only a worker's own call starts or ends its run, and no call loses work that's still needed.
   claim every pub method except [start, checkpoint, give_back, finish] {
-    @book.keeps_work(old @forest, @forest, none)
+    @running == old @running and @book.keeps_work(old @forest, @forest, none)
   }
   claim every pub method except [submit, set_priority, cancel, collect] {
     @book.has_wishes_of(old @book, none)
@@ -200,6 +200,7 @@ pub fn Pool.cancel(edit self, request: Request) -> Bool {
 // Returns the output of each of a request's chains, and then the request leaves, as if canceled.
 // Returns none, and changes nothing, unless the request is live and done.
 pub fn Pool.collect(edit self, request: Request) -> List<Frozen<Output>>? {
+  claim (result is not none) == (old self).is_done(request)
   claim if result is none { identical(self, old self) } else { @book.wish(request) is none }
   claim @book.has_wishes_of(old @book, request)
 
@@ -226,7 +227,7 @@ pub fn Pool.start(edit self) -> Run<Step, Progress, Output>? {
   }
 
   claim (result is not none) == (old self).can_start()
-
+  claim if result is none { identical(self, old self) } else { @running == old @running + 1 }
   claim @book.keeps_work(old @forest, @forest, result?.job)
 
   // It's the most urgent job that's ready, and the oldest of any that tie.
@@ -310,7 +311,7 @@ pub fn Pool.give_back(edit self, take run: Run<Step, Progress, Output>) {
       @forest.get(old run.job) is none
     }
 
-  claim @book.keeps_work(old @forest, @forest, old run.job)
+  claim @running == old @running - 1 and @book.keeps_work(old @forest, @forest, old run.job)
 
   proof @job_has_highest(run.job)
   Run { job, progress, .. } = take run
@@ -323,6 +324,7 @@ pub fn Pool.give_back(edit self, take run: Run<Step, Progress, Output>) {
 
 // Ends a run. Its output is kept for as long as a live request needs the job.
 pub fn Pool.finish(edit self, take run: Run<Step, Progress, Output>, take output: Output) {
+  // The job keeps exactly this output, unless no live request needs it.
   claim (old @forest).get(old run.job) is some(job)
     and if @book.is_needed(job.chain) {
       @forest.holds(old run.job, job.chain) and @forest.is_done_with(old run.job, output)
@@ -330,7 +332,7 @@ pub fn Pool.finish(edit self, take run: Run<Step, Progress, Output>, take output
       @forest.get(old run.job) is none
     }
 
-  claim @book.keeps_work(old @forest, @forest, old run.job)
+  claim @running == old @running - 1 and @book.keeps_work(old @forest, @forest, old run.job)
 
   proof @job_has_highest(run.job)
   Run { job, .. } = take run
@@ -344,7 +346,11 @@ pub fn Pool.finish(edit self, take run: Run<Step, Progress, Output>, take output
 }
 
 // A request is live from when it's submitted until it's canceled or collected.
-pub fn Pool.is_live(self, request: Request) -> Bool { @book.order(request) is not none }
+pub fn Pool.is_live(self, request: Request) -> Bool {
+  claim result == (@book.wish(request) is not none)
+
+  @book.order(request) is not none
+}
 
 // Says whether a request is ready to be collected.
 pub fn Pool.is_done(self, request: Request) -> Bool { @book.order(request)?.unfinished_chains == 0 }

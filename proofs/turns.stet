@@ -37,7 +37,7 @@ pub spec fn Forest.is_next(self, slot: JobSlot) -> Bool {
     }
 }
 
-// Each of the ready jobs, once.
+// `lists_ready_jobs` shows that this has each of the ready jobs once.
 pub spec fn Forest.ready_jobs(self) -> [JobSlot] { @queue.entries().map(entry => entry.slot) }
 
 pub spec fn Forest.more_urgent_than(self, priority: Int) -> Int {
