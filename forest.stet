@@ -3,11 +3,14 @@
 //
 // Each of a job's consumers lends it a priority. A consumer is a request whose chain ends at the
 // job, or a following job that has a priority itself.
+//
+// A method with a `proved require` is `internal`, here and in the ledger and the queue. If it were
+// `pub`, each program that imports the package would have to prove all this again.
 part proofs/changes, proofs/forest, proofs/priorities, proofs/turns
 
-import ./structures/arena { Arena, Ring, Slot }
-import ./structures/loans { Ledger, Loan, Loans }
-import ./structures/ready_queue { Entry, ReadyQueue }
+import ./arena { Arena, Ring, Slot }
+import ./loans { Ledger, Loan, Loans }
+import ./ready_queue { Entry, ReadyQueue }
 
 pub type Jobs {}
 pub type JobSlot = Slot<Jobs>
@@ -65,7 +68,7 @@ pub fn Forest.new() -> Forest<Step, Progress, Output> {
 
 pub fn Forest.size(self) -> Int { @jobs.size() }
 
-pub fn Forest.has_ready_job(self) -> Bool {
+internal fn Forest.has_ready_job(self) -> Bool {
   proved require @is_valid()
   claim result == any slot: JobSlot { @is_ready(slot) }
 
@@ -84,7 +87,7 @@ pub fn Forest.expect_running(self, slot: JobSlot) {
   if @job(slot).state is not :running { panic("a run goes back to the pool that it came from") }
 }
 
-pub fn Forest.set_waiters(edit self, slot: JobSlot, waiters: Ring<Targets>) {
+internal fn Forest.set_waiters(edit self, slot: JobSlot, waiters: Ring<Targets>) {
   proved require @is_valid()
   claim @is_valid() and @has_jobs_of(old self) and @has_demands_of(old self, none)
 
@@ -117,7 +120,7 @@ pub spec fn Forest.is_done_with(self, slot: JobSlot, output: Output) -> Bool {
 }
 
 // Returns the last job of a chain.
-pub fn Forest.find(self, chain: [Step]) -> JobSlot? {
+internal fn Forest.find(self, chain: [Step]) -> JobSlot? {
   proved require @is_well_formed()
 
   // Only one job ends a chain, however many requests have it.
@@ -156,7 +159,7 @@ pub fn Forest.first_unblocked(self, start: JobSlot) -> (JobSlot, Size) {
 }
 
 // Adds those of a chain's jobs that are missing, lends it a priority, and returns its last job.
-pub fn Forest.add_chain(
+internal fn Forest.add_chain(
   edit self,
   id: ProofOnly<ChainId>,
   chain: [Step],
@@ -183,7 +186,13 @@ pub fn Forest.add_chain(
 
 // Replaces one consumer's loan to a job, where none stands for no loan. The change flows upstream,
 // and stops at the first job whose priority stays the same.
-pub fn Forest.change_loan(edit self, id: ProofOnly<ChainId>, start: JobSlot, from: Int?, to: Int?) {
+internal fn Forest.change_loan(
+  edit self,
+  id: ProofOnly<ChainId>,
+  start: JobSlot,
+  from: Int?,
+  to: Int?,
+) {
   proved require @is_valid_but(if from is none { start } else { none })
   proved require from is not none or (to is not none and @get(start) is not none)
   proved require @demand(id) == @demand_for(start, from)
@@ -230,7 +239,7 @@ pub fn Forest.change_loan(edit self, id: ProofOnly<ChainId>, start: JobSlot, fro
 
 // Marks the most urgent of the ready jobs as running, or the oldest if several tie. Returns it
 // with the progress that it has to resume from.
-pub fn Forest.start(edit self) -> (JobSlot, Progress?)? {
+internal fn Forest.start(edit self) -> (JobSlot, Progress?)? {
   proved require @is_valid()
   claim @is_valid() and @has_demands_of(old self, none)
   claim match result {
@@ -252,7 +261,7 @@ pub fn Forest.start(edit self) -> (JobSlot, Progress?)? {
 }
 
 // Returns a running job to its place in line, or drops it if nobody needs it any more.
-pub fn Forest.suspend(edit self, slot: JobSlot, take progress: Progress?) {
+internal fn Forest.suspend(edit self, slot: JobSlot, take progress: Progress?) {
   proved require @is_valid() and @is_running(slot)
   claim @is_valid() and @has_demands_of(old self, none) and @descends_from(old self, slot)
   claim if (old self).job(slot).priority() is none {
@@ -277,7 +286,7 @@ pub fn Forest.suspend(edit self, slot: JobSlot, take progress: Progress?) {
 
 // Says whether more than `count` of the ready jobs have a higher priority than the given one, which
 // is always so for a negative count.
-pub fn Forest.has_more_above(self, priority: Int, count: Int) -> Bool {
+internal fn Forest.has_more_above(self, priority: Int, count: Int) -> Bool {
   proved require @is_valid()
   claim result == (@more_urgent_than(priority) > count)
 
@@ -286,7 +295,7 @@ pub fn Forest.has_more_above(self, priority: Int, count: Int) -> Bool {
 }
 
 // Stores a running job's output, which makes its followers ready.
-pub fn Forest.finish(edit self, slot: JobSlot, take output: Output) {
+internal fn Forest.finish(edit self, slot: JobSlot, take output: Output) {
   proved require @is_valid() and @is_running(slot)
   claim @is_valid() and @has_demands_of(old self, none) and @descends_from(old self, slot)
   claim if (old self).job(slot).priority() is none {

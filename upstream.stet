@@ -11,7 +11,7 @@ pub module
 part book, proofs/book, rules
 
 import ./forest { ChainId, Demand, Forest, JobSlot, Orders, Targets }
-import ./structures/arena { Arena, Ring, Slot }
+import ./arena { Arena, Ring, Slot }
 
 // A higher number is more urgent.
 pub type Priority = Int

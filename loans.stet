@@ -64,7 +64,7 @@ pub fn Ledger.new() -> Ledger<Tag, Lender> {
 pub fn Ledger.is_empty(self) -> Bool { @counts.is_empty() }
 
 // Returns a job's loans with one more.
-pub fn Ledger.lend(
+internal fn Ledger.lend(
   edit self,
   lender: ProofOnly<Lender>,
   job: Slot<Tag>,
@@ -92,7 +92,7 @@ pub fn Ledger.lend(
 }
 
 // Returns a job's loans without one that was made earlier.
-pub fn Ledger.take_back(
+internal fn Ledger.take_back(
   edit self,
   lender: ProofOnly<Lender>,
   job: Slot<Tag>,

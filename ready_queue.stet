@@ -49,7 +49,7 @@ pub fn ReadyQueue.new() -> ReadyQueue<Tag> {
 pub fn ReadyQueue.size(self) -> Size { @heap.size }
 
 // Queues a slot that isn't queued. Of two with the same priority, the lower serial goes first.
-pub fn ReadyQueue.add(edit self, slot: Slot<Tag>, priority: Int, serial: Int) {
+internal fn ReadyQueue.add(edit self, slot: Slot<Tag>, priority: Int, serial: Int) {
   proved require @is_valid() and @entry(slot) is none
   claim @is_valid() and @entry(slot) == Entry { priority, serial, slot }
   claim every other: Slot<Tag> { other == slot or @entry(other) == (old self).entry(other) }
@@ -61,7 +61,7 @@ pub fn ReadyQueue.add(edit self, slot: Slot<Tag>, priority: Int, serial: Int) {
 }
 
 // Removes and returns the slot that goes first.
-pub fn ReadyQueue.pop(edit self) -> Slot<Tag>? {
+internal fn ReadyQueue.pop(edit self) -> Slot<Tag>? {
   proved require @is_valid()
   claim @is_valid()
   claim every other: Slot<Tag> {
@@ -81,7 +81,7 @@ pub fn ReadyQueue.pop(edit self) -> Slot<Tag>? {
   slot
 }
 
-pub fn ReadyQueue.remove(edit self, slot: Slot<Tag>) {
+internal fn ReadyQueue.remove(edit self, slot: Slot<Tag>) {
   proved require @is_valid()
   claim @is_valid() and @entry(slot) is none
   claim every other: Slot<Tag> { other == slot or @entry(other) == (old self).entry(other) }
@@ -91,7 +91,7 @@ pub fn ReadyQueue.remove(edit self, slot: Slot<Tag>) {
   if position < @heap.size { @settle(position, last) }
 }
 
-pub fn ReadyQueue.set_priority(edit self, slot: Slot<Tag>, priority: Int) {
+internal fn ReadyQueue.set_priority(edit self, slot: Slot<Tag>, priority: Int) {
   proved require @is_valid()
   claim @is_valid()
   claim (old self).entry(slot) is some(was) and @entry(slot) == Entry { ..was, priority }
@@ -103,7 +103,7 @@ pub fn ReadyQueue.set_priority(edit self, slot: Slot<Tag>, priority: Int) {
 
 // Counts the slots whose priority is higher than the given one, but stops at `limit`, so that the
 // cost doesn't depend on how long the queue is.
-pub fn ReadyQueue.count_above(self, priority: Int, limit: Int) -> Int {
+internal fn ReadyQueue.count_above(self, priority: Int, limit: Int) -> Int {
   proved require @is_valid()
   claim result == min(@entries().count(entry => entry.priority > priority), max(limit, 0))
 
