@@ -117,8 +117,6 @@ fn Book.finish_chains(edit self, waiters: Ring<Targets>) {
 
   var next = waiters.first
   while next is some(target) {
-    invariant @is_valid() and @has_orders_of(old self, none)
-
     order = @targets.at(target).order
     @orders.at(order).unfinished_chains -= 1
     @report_if_done(order)

@@ -72,7 +72,6 @@ internal fn Forest.has_ready_job(self) -> Bool {
   proved require @is_valid()
   claim result == any slot: JobSlot { @is_ready(slot) }
 
-  proof @queue_is_exact()
   prove if @queue.entries().first() is some(entry) { @is_ready(entry.slot) }
   @queue.size() > 0
 }
@@ -128,10 +127,10 @@ internal fn Forest.find(self, chain: [Step]) -> JobSlot? {
 
   var last: JobSlot? = none
   for count, step in chain {
+    // `last` is the one job that ends the steps so far.
     invariant every slot: JobSlot { @holds(slot, chain[..count]) == (last == slot) }
 
     proof @extends_by_step(last, chain[..count], step)
-    prove chain[..count] + [step] == chain[..count + 1]
     prove every slot: JobSlot {
       if @holds(slot, chain) {
         any earlier: JobSlot { @holds(earlier, chain[..count + 1]) }

@@ -194,9 +194,6 @@ fn ReadyQueue.best_child(self, position: Size) -> Size? {
   if first >= @heap.size { return none }
   var best = first
   for child in first + 1..min(first + fan_out, @heap.size) {
-    invariant first <= best < child
-    invariant every earlier in first..child { is_ahead(@heap[best], @heap[earlier]) }
-
     if goes_before(@heap[child], @heap[best]) { best = child }
   }
 

@@ -99,7 +99,6 @@ pub fn Pool.submit(edit self, chains: [List<Step>], priority: Priority) -> Reque
   request = @book.open(priority)
   var previous: Slot<Targets>? = none
   for index, chain in chains {
-    invariant @forest.is_valid() and @book.is_valid()
     invariant every id: ChainId { @forest.demand(id) == @book.demand(id) }
     invariant @book.has_orders_of(old @book, request.slot) and @forest.extends(old @forest)
     invariant @book.order(request) is some(order)
@@ -290,7 +289,6 @@ pub fn Pool.checkpoint(
   }
 
   proof @job_has_highest(run.job)
-  proof @forest.lists_ready_jobs()
   priority = @forest.job(run.job).priority() else {
     @give_back(run)
     return :dropped

@@ -65,9 +65,6 @@ proof fn Pool.serves_requests(self, job: [Step]) {
     if @book.order(request) is some(order)
         and order.chains.find_where(chain => job.is_prefix_of(chain)) is some(index) {
       id = ChainId { order: request.slot, index }
-      prove @book.demand(id) is some(demand)
-        and demand.chain == order.chains[index]
-        and demand.priority == order.priority
       @forest.meets_demand(id, job)
     }
   }
@@ -78,7 +75,6 @@ proof fn Pool.job_has_highest(self, slot: JobSlot) {
 
   if @forest.get(slot) is some(job) {
     @forest.traces_priority(slot)
-    @forest.traces_to_a_run(slot)
     @serves_requests(job.chain)
     @forest.has_no_twins(job.chain)
     prove every id: ChainId {

@@ -117,10 +117,6 @@ proof fn Forest.keeps_other_rings(self, before: Forest<Step, Progress, Output>, 
     if slot != input and before.get(slot) is some(job) {
       @jobs.is_ring(job.followers, job.follower_list)
     }
-  } by {
-    if before.get(slot) is some(job) {
-      @jobs.keeps_ring(before.jobs, job.followers, job.follower_list)
-    }
   }
 }
 
@@ -202,14 +198,11 @@ proof fn Forest.keeps_shape_without(self, before: Forest<Step, Progress, Output>
 
     @keeps_other_rings(before, removed.input)
     if removed.input is some(source) and before.get(source) is some(input) {
-      prove before.jobs.is_ring(input.followers, input.follower_list)
       removes_one(input.follower_list, gone)
     }
   }
 
   prove @has_chains()
-  prove @has_rings()
-  prove @has_index()
 }
 
 proof fn Forest.has_no_twin(self, slot: JobSlot, other: JobSlot) {

@@ -99,10 +99,7 @@ proof fn Forest.lends_upstream(self, slot: JobSlot, chain: [Step], priority: Int
 
   if @get(slot) is some(job) and job.chain != chain and job.input is some(source) {
     @lent_jobs_exist()
-    prove @ledger.loan_by(:follower(slot)) == @passed_on(slot)
     @lends_upstream(source, chain, priority)
-  } else {
-    prove @holds(slot, chain)
   }
 }
 
@@ -142,10 +139,7 @@ pub proof fn Forest.traces_priority(self, slot: JobSlot) {
         }
       }
     } by {
-      if lender is :follower(follower) {
-        prove @get(follower) is some(next) and next.input == slot
-        @traces_priority(follower)
-      }
+      if lender is :follower(follower) { @traces_priority(follower) }
 
       if lender is :chain(first) {
         prove @demand(first) == Demand { job: slot, chain: job.chain, priority }
@@ -163,7 +157,6 @@ pub proof fn Forest.traces_to_a_run(self, slot: JobSlot) {
 
   @lent_jobs_exist()
   if @get(slot) is some(job) and job.followers.first is some(follower) {
-    prove @jobs.is_ring(job.followers, job.follower_list)
     prove @get(follower) is some(next) and next.input == slot
     prove @ledger.loan_by(:follower(follower)) == @passed_on(follower)
     @traces_to_a_run(follower)

@@ -51,8 +51,6 @@ spec fn ReadyQueue.has_filled(self, before: ReadyQueue<Tag>, hole: Int, entry: E
 proof fn ReadyQueue.root_is_first(self) {
   require @is_valid()
   claim every entry in @heap { is_ahead(@heap[0], entry) }
-
-  prove every position in 0..@heap.size { is_ahead(@heap[0], @heap[position]) }
 }
 
 // How many entries at or under a position have a higher priority than the given one.
@@ -99,11 +97,6 @@ proof fn ReadyQueue.split_first_subtree(self, from: Int, to: Int, priority: Int)
     == @above_in_subtree(from, priority) + @above_in_subtrees(from + 1, to, priority)
 }
 
-proof fn ReadyQueue.none_past_the_end(self, from: Int, to: Int, priority: Int) {
-  require from >= @heap.size
-  claim @above_in_subtrees(from, to, priority) == 0
-}
-
 // The subtrees from a position up to its first child hold all the rest of the heap.
 proof fn ReadyQueue.subtrees_cover(self, from: Int, priority: Int) {
   require 0 <= from <= @heap.size
@@ -112,11 +105,8 @@ proof fn ReadyQueue.subtrees_cover(self, from: Int, priority: Int) {
   decreases @heap.size - from
 
   to = from * fan_out + 1
-  if from == @heap.size {
-    @none_past_the_end(from, to, priority)
-  } else {
+  if from < @heap.size {
     @subtrees_cover(from + 1, priority)
     @split_first_subtree(from, to, priority)
-    unfold @above_in_subtrees(from + 1, to + fan_out, priority) 4
   }
 }

@@ -94,7 +94,6 @@ proof fn Forest.is_left_over(self, slot: JobSlot) {
 
   @lent_jobs_exist()
   if @get(slot) is some(job) and job.followers.first is some(follower) {
-    prove @jobs.is_ring(job.followers, job.follower_list)
     prove @get(follower) is some(next) and next.input == slot
     @is_left_over(follower)
   }
@@ -122,6 +121,4 @@ pub proof fn Forest.lists_ready_jobs(self) {
   claim every j in 0..@ready_jobs().size {
     every i in 0..j { @ready_jobs()[i] != @ready_jobs()[j] }
   }
-
-  @queue_is_exact()
 }
