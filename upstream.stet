@@ -78,6 +78,7 @@ pub unique type Pool<Step: Key + Copy + Owned, Progress: Owned, Output: Owned> {
 
 // Makes a pool that runs at most `workers` jobs at a time.
 pub fn Pool.new(workers: Size) -> Pool<Step, Progress, Output> {
+  claim result.workers == workers and result.running == 0
   claim every request: Request { result.book.wish(request) is none }
 
   Pool { workers }
@@ -288,6 +289,8 @@ pub fn Pool.checkpoint(
     }
   }
 
+  // `more_urgent_than` counts each of the ready jobs once.
+  proof @forest.lists_ready_jobs()
   proof @job_has_highest(run.job)
   priority = @forest.job(run.job).priority() else {
     @give_back(run)
