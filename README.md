@@ -75,12 +75,25 @@ A change of priority walks up a chain, and stops at the first job whose priority
 | Cancel the most urgent of a million requests that share one job | 0.3 µs |
 
 ## What's proved, and what's tested
-These are proved for a Pool of the simulated pictures, for each call that returns:
-- A checkpoint that says to carry on changes nothing, and one that yields saves exactly the run's progress.
-- `start` hands out exactly the progress that's saved with the job.
-- A job isn't dropped while it's marked as running, or while it has a priority. That it has the right priority is only tested.
-- A request is refused exactly when one of its chains is empty, and a refusal changes nothing.
+These are proved for a Pool of the simulated pictures, after any series of calls that return. The code is the same for other types, but isn't proved for them, and a program that imports it has nothing to prove.
 
-That `start` doesn't hand out a job that's already running is checked on every call. Indexes and counts are checked at run time too.
+| Rule | What's proved | Where it's stated |
+|-|-|-|
+| Priorities | Each job's priority is the highest among the live requests that need it, and that's what `priority_of` returns. | rules.stet |
+| Requests | `submit`, `set_priority`, `cancel` and `collect` each add, change or remove just the one request, and no other call changes any. A request is refused exactly when one of its chains is empty, and a refusal changes nothing. | upstream.stet |
+| Sharing | Identical chains are one job, and `start` never hands out a job that's running. So identical jobs never run at the same time. | rules.stet, `start` |
+| Dropping | The pool has a job exactly while a live request needs it, or it's running or upstream of a running job. So it stays until its last requester leaves, and goes then, or when that run ends. | rules.stet |
+| Resuming | If a job is still needed, a yield or `give_back` saves exactly its run's progress, and `finish` its output. No other call changes those while it's needed, and `start` hands out exactly that progress, with the job's own step and input. | upstream.stet |
+| Order | `start` returns a run exactly when a worker is idle and some job lacks only a worker. It's the most urgent such job, and of any that tie, the one with the lowest serial number. | `start`, `can_start` |
+| Yielding | A needed job carries on exactly when the idle workers can take all the more urgent jobs that are ready, and then nothing changes. A checkpoint says `:dropped` exactly when no live request needs the job. | `checkpoint` |
+| Affected jobs | The function that works out a job's priority again is called only when a loan to that job changes. Other work is only tested. | `replace_loan` in forest.stet |
 
-The rest is only tested. Generated runs compare the pool, after every call, with a slow model that works everything out afresh. They cover each job's priority, that identical jobs are shared and never run together, when jobs yield or are dropped, that progress survives from a yield to the next start, how many jobs a change touches, and what each request is waiting for. The shared pool is tested under simulated schedules and on real threads.
+They rest on proofs of the arena, the loan ledger and the ready queue. The lemmas are in proofs/, and `stet doc forest.stet --code` prints a file without its proofs.
+
+**Checked at run time.** The proofs don't rule out a panic, or a call that never ends. Indexes and counts are checked as the pool runs, and so is that `finish` and `give_back` are given a job that's running. A Run from another pool gets past that if it happens to name one.
+
+**Only tested:**
+- How much work a change of priority takes. tests/affected.tests gives a change a budget of steps that's too small to visit the 50,000 jobs or requests around it, in pools of five shapes. That counts all the work, and doesn't rely on `jobs_touched`.
+- When a request is done, and what `waiting_for`, `next_done`, `collect` and the counts of jobs and requests return. Also that serial numbers follow the jobs' ages, and that a Request which has left never comes to name a later one. Generated runs compare the pool, after every call, with a slow model that works everything out afresh.
+- The shared pool, which passes its calls on to a Pool. Its locking, its wake-ups, its count of workers and the loop that reaches each checkpoint are tested under simulated schedules and on real threads.
+- The simulated pictures.
