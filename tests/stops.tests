@@ -2,6 +2,7 @@
 // code runs afterward. The shared pool has to go on without it.
 import sim
 import tasks
+import upstream { Request }
 import upstream/workers
 import ./helpers { Chain, Step, editor, night }
 
@@ -9,25 +10,61 @@ locked port Renders = workers.SharedPool<Step, Int, Chain>
 
 with Renders = workers.new()
 
-// Runs `f` as a unit of work, in which another task panics unless `f` returns in time.
-fn stop_after(time: Duration, f: concurrent fn()) {
-  tasks.isolated(() => tasks.cancel_when(f, () => {
-    if tasks.sleep(time) is :woke { panic("a bug that has nothing to do with the pool") }
-  })) catch tasks.StopReport(_) {}
+type Ending = deadline | cancel | panic | cpu_limit
+
+// Runs `f` as a unit of work, which is ended from outside unless it returns in time.
+fn end_after(time: Duration, ending: Ending, f: concurrent fn()) {
+  tasks.isolated(limits: tasks.Limits { cpu: :total(100us) }, () => {
+    if ending is :deadline { return tasks.limit_waits(time, f) }
+    tasks.cancel_when(f, () => {
+      if tasks.sleep(time) is not :woke { return }
+      if ending is :panic { panic("a bug that has nothing to do with the pool") }
+      while ending is :cpu_limit {}
+    })
+  }) catch tasks.StopReport(_) {}
 }
 
-fn ask(chain: Chain, priority: Int) {
-  outputs = workers.wait(Renders, Renders.submit([chain], priority)) catch error {
-    panic("{error}")
-  }
-
-  expect outputs[0].value == chain
+fn wait(request: Request) {
+  _ = workers.wait(Renders, request) catch _ {}
 }
 
 test "an editor who is stopped while waiting takes the priority back" {
   sim.allow_panics(1)
   _ = Renders.submit([[:cutout]], night)
-  stop_after(1s, () => ask([:cutout, :red], editor))
+  sofa = Renders.submit([[:cutout, :red]], editor)
+  end_after(1s, :panic, () => wait(sofa))
   expect Renders.priority_of([:cutout]) == night
   expect Renders.job_count() == 1
+}
+
+data Editor { step: Step, priority: Int, ending: Ending }
+type Editors = List<Editor> where it.size <= 6
+
+test "however editors end, a job has the highest priority of those who still wait" (all: Editors) {
+  sim.allow_panics(all.size)
+  sim.set_max_delay(0ms)
+  sofas = all.map(one => Renders.submit([[:cutout, one.step]], one.priority))
+  tasks.each_index(all.size, index => {
+    end_after(1s * (index + 1), all[index].ending, () => wait(sofas[index]))
+    expect Renders.priority_of([:cutout]) == all[index + 1..].map(one => one.priority).max()
+  })
+
+  expect Renders.job_count() == 0
+}
+
+type Call = set_priority | cancel | waiting_for | priority_of | job_count | wait | work
+
+test "however a wait ends, the very next call finds that its request has left" {
+  sim.allow_panics(1)
+  sofa = Renders.submit([[:red]], editor)
+  end_after(1s, each(Ending.all), () => wait(sofa))
+  match each(Call.all) {
+    :set_priority => expect not Renders.set_priority(sofa, night)
+    :cancel => expect not Renders.cancel(sofa)
+    :waiting_for => expect Renders.waiting_for(sofa) is none
+    :priority_of => expect Renders.priority_of([:red]) is none
+    :job_count => expect Renders.job_count() == 0
+    :wait => expect tasks.limit_waits(1s, () => workers.wait(Renders, sofa)) fails :request_left
+    :work => tasks.limit_waits(1s, () => workers.work(Renders, (_, _, _) => panic("it's unwanted")))
+  }
 }
