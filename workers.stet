@@ -7,13 +7,18 @@
 pub module
 
 import tasks { Notify }
+import ./roster { Member, Roster }
 import ./upstream { EmptyChain, Pool, Priority, Request, Run, Verdict, Wait }
 
 pub port type SharedPool<Step: Key + Copy + Owned, Progress: Owned, Output: Owned> {
   pool: Pool<Step, Progress, Output>,
   work_added: Notify,
   awaited: Map<Request, Notify> = Map(),  // Each has its own, so that an output wakes nobody else.
+  waiters: Roster<Request> = Roster(),
 }
+
+// A call of `wait`, with the request that it has to collect or cancel.
+internal type Waiter = Member<Request>
 
 // Why a wait ended without outputs. Either the request was canceled or collected by another task,
 // or the waiting task was canceled or ran out of time, which cancels its request.
@@ -57,43 +62,54 @@ pub fn wait<Step: Key + Copy + Owned, Progress: Owned, Output: Owned>(
   pool: port SharedPool<Step, Progress, Output>,
   request: Request,
 ) -> List<Frozen<Output>> fails NoOutputs uses tasks {
+  waiter = pool.begin_wait(request)
   if pool.watch(request) is some(settled) {
     _ = settled.wait_until(forever, () => not pool.is_pending(request))
   }
 
-  if pool.collect(request) is some(outputs) { return outputs }
-  fail if pool.cancel(request) { NoOutputs.interrupted } else { NoOutputs.request_left }
+  pool.end_wait(waiter)
 }
 
 // These do what the Pool's methods of the same names do.
 
 pub fn SharedPool.submit(edit self, chains: [List<Step>], priority: Priority) -> Request
     fails EmptyChain uses tasks {
+  @clean_up_stops()
   request = @pool.submit(chains, priority)
   @work_added.wake_all()
   request
 }
 
-pub fn SharedPool.set_priority(edit self, request: Request, priority: Priority) -> Bool {
+pub fn SharedPool.set_priority(edit self, request: Request, priority: Priority) -> Bool uses tasks {
+  @clean_up_stops()
   @pool.set_priority(request, priority)
 }
 
 pub fn SharedPool.cancel(edit self, request: Request) -> Bool uses tasks {
+  @clean_up_stops()
   @wake_requester(request)
   @pool.cancel(request)
 }
 
-pub fn SharedPool.collect(edit self, request: Request) -> List<Frozen<Output>>? {
+pub fn SharedPool.collect(edit self, request: Request) -> List<Frozen<Output>>? uses tasks {
+  @clean_up_stops()
   @pool.collect(request)
 }
 
-pub fn SharedPool.waiting_for(self, request: Request) -> List<Wait<Step>>? {
+pub fn SharedPool.waiting_for(edit self, request: Request) -> List<Wait<Step>>? uses tasks {
+  @clean_up_stops()
   @pool.waiting_for(request)
 }
 
-pub fn SharedPool.priority_of(self, chain: [Step]) -> Priority? { @pool.priority_of(chain) }
+pub fn SharedPool.priority_of(edit self, chain: [Step]) -> Priority? uses tasks {
+  @clean_up_stops()
+  @pool.priority_of(chain)
+}
 
-pub fn SharedPool.job_count(self) -> Int { @pool.job_count() }
+pub fn SharedPool.job_count(edit self) -> Int uses tasks {
+  @clean_up_stops()
+  @pool.job_count()
+}
 
 fn work_until_canceled<Step: Key + Copy + Owned, Progress: Owned, Output: Owned, E>(
   pool: port SharedPool<Step, Progress, Output>,
@@ -136,15 +152,22 @@ internal fn SharedPool.remove_worker(edit self) { @pool.workers -= 1 }
 
 internal fn SharedPool.work_signal(self) -> Notify { @work_added }
 
-internal fn SharedPool.can_start(self) -> Bool { @pool.can_start() }
+internal fn SharedPool.can_start(edit self) -> Bool uses tasks {
+  @clean_up_stops()
+  @pool.can_start()
+}
 
-internal fn SharedPool.start(edit self) -> Run<Step, Progress, Output>? { @pool.start() }
+internal fn SharedPool.start(edit self) -> Run<Step, Progress, Output>? uses tasks {
+  @clean_up_stops()
+  @pool.start()
+}
 
 // A yield needs no wake, since it happens only if there's already a ready job for each idle worker.
 internal fn SharedPool.checkpoint(
   edit self,
   take run: Run<Step, Progress, Output>,
-) -> Verdict<Step, Progress, Output> {
+) -> Verdict<Step, Progress, Output> uses tasks {
+  @clean_up_stops()
   @pool.checkpoint(run)
 }
 
@@ -160,6 +183,18 @@ internal fn SharedPool.finish(edit self, take run: Run<Step, Progress, Output>, 
   while @pool.next_done() is some(request) { @wake_requester(request) }
 }
 
+internal fn SharedPool.begin_wait(edit self, request: Request) -> Waiter uses tasks {
+  @clean_up_stops()
+  @waiters.add(request, @work_added)
+}
+
+internal fn SharedPool.end_wait(edit self, waiter: Waiter) -> List<Frozen<Output>> fails NoOutputs
+    uses tasks {
+  request = @waiters.remove(waiter)
+  if @collect(request) is some(outputs) { return outputs }
+  fail if @cancel(request) { NoOutputs.interrupted } else { NoOutputs.request_left }
+}
+
 internal fn SharedPool.is_pending(self, request: Request) -> Bool {
   @pool.is_live(request) and not @pool.is_done(request)
 }
@@ -172,4 +207,13 @@ internal fn SharedPool.watch(edit self, request: Request) -> Notify? uses tasks 
 
 fn SharedPool.wake_requester(edit self, request: Request) uses tasks {
   if @awaited.swap_remove(request) is some(settled) { settled.wake_all() }
+}
+
+// Does what callers would have done on their way out, if a panic or a limit hadn't stopped them. A
+// stop wakes an idle worker to call this, but there may be none, so the other calls begin with it.
+fn SharedPool.clean_up_stops(edit self) uses tasks {
+  for request in @waiters.remove_stopped() {
+    @wake_requester(request)
+    _ = @pool.cancel(request)
+  }
 }

@@ -1,0 +1,39 @@
+// Keeps what each of a shared pool's callers has to undo before it leaves. A panic or a limit stops
+// a caller without running any more of its code, and then someone else has to do that for it.
+import tasks { EndWake, Notify, UnitId }
+
+pub type Member<Duty> { serial: Int }
+
+type Entry<Duty: Copy + Owned> { duty: Duty, unit: UnitId, end_wake: EndWake }
+
+pub type Roster<Duty: Copy + Owned> {
+  entries: Map<Member<Duty>, Entry<Duty>> = Map(),
+  next_serial: Int = 0,
+  end_wakes_seen: Int = 0,
+}
+
+pub fn Roster.new() -> Roster<Duty> { Roster {} }
+
+// Adds the caller. If it's stopped before it's removed, a task that waits on `on_stop` is woken.
+pub fn Roster.add(edit self, take duty: Duty, on_stop: Notify) -> Member<Duty> uses tasks {
+  member = Member<Duty> { serial: @next_serial }
+  @next_serial += 1
+  @entries[member] = Entry { duty, unit: tasks.current_unit(), end_wake: on_stop.wake_one_at_end() }
+  member
+}
+
+pub fn Roster.remove(edit self, member: Member<Duty>) -> Duty uses tasks {
+  entry = @entries.swap_remove(member) else panic("a member is removed only once")
+  entry.end_wake.cancel()
+  entry.duty
+}
+
+// Removes the members that were stopped, and returns their duties. It looks at them only if some
+// work has been stopped since it last did, so it's cheap to call often.
+pub fn Roster.remove_stopped(edit self) -> List<Duty> uses tasks {
+  end_wakes = tasks.end_wake_count()
+  if end_wakes == @end_wakes_seen { return [] }
+  @end_wakes_seen = end_wakes
+  stopped = @entries.filter((_, entry) => entry.unit.has_ended()).keys()
+  stopped.map(member => @remove(member))
+}
