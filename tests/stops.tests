@@ -68,3 +68,47 @@ test "however a wait ends, the very next call finds that its request has left" {
     :work => tasks.limit_waits(1s, () => workers.work(Renders, (_, _, _) => panic("it's unwanted")))
   }
 }
+
+const slices = 3
+const slice_time = 10ms
+
+fn advance(step: Step, input: Frozen<Chain>?, edit progress: Int?) -> Chain? {
+  if tasks.sleep(slice_time) is not :woke { return none }
+  progress = (progress else 0) + 1
+  if progress == slices { (input?.value else []) + [step] } else { none }
+}
+
+fn work() { workers.work(Renders, advance) }
+
+test "an idle worker takes over from one that panics" {
+  sim.allow_panics(1)
+  sim.set_max_delay(0ms)
+  sofa = Renders.submit([[:red]], editor)
+  outputs = tasks.cancel_when(
+    () => tasks.limit_waits(1s, () => workers.wait(Renders, sofa)),
+    () => {
+      _ = tasks.all(
+        () => end_after(15ms, :panic, work),
+        () => {
+          _ = tasks.sleep(1ms)
+          work()
+        },
+      )
+    },
+  )
+
+  expect outputs[0].value == [:red]
+}
+
+test "a worker that was stopped while idle doesn't keep a job from yielding" {
+  sim.allow_panics(1)
+  sim.set_max_delay(0ms)
+  end_after(1ms, :panic, work)
+  _ = Renders.submit([[:blue]], night)
+  tasks.cancel_when(() => {
+    _ = tasks.sleep(5ms)
+    sofa = Renders.submit([[:red]], editor)
+    _ = tasks.sleep(slice_time)
+    expect Renders.waiting_for(sofa) is some([red]) and red.stage == :running
+  }, work)
+}
