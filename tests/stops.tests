@@ -1,5 +1,6 @@
 // A panic or a limit stops a whole unit of work, such as a request to a server, and none of its
 // code runs afterward. The shared pool has to go on without it.
+import cores
 import sim
 import tasks
 import upstream { Request }
@@ -8,7 +9,18 @@ import ./helpers { Chain, Step, editor, night }
 
 locked port Renders = workers.SharedPool<Step, Int, Chain>
 
-with Renders = workers.new()
+// The unit of work that's in the middle of a slice of each job.
+locked port Slices = Owners { enter, leave }
+
+type Owners { units: Map<Chain, tasks.UnitId> = Map() }
+
+fn Owners.enter(edit self, job: Chain) -> Bool {
+  @units.put(job, tasks.current_unit())?.has_ended() else true
+}
+
+fn Owners.leave(edit self, job: Chain) { @units.swap_remove(job) }
+
+with Renders = workers.new(), Slices = Owners {}
 
 type Ending = deadline | cancel | panic | cpu_limit
 
@@ -73,9 +85,12 @@ const slices = 3
 const slice_time = 10ms
 
 fn advance(step: Step, input: Frozen<Chain>?, edit progress: Int?) -> Chain? {
-  if tasks.sleep(slice_time) is not :woke { return none }
+  job: Chain = (input?.value else []) + [step]
+  expect Slices.enter(job)
+  _ = tasks.sleep(slice_time)
+  Slices.leave(job)
   progress = (progress else 0) + 1
-  if progress == slices { (input?.value else []) + [step] } else { none }
+  if progress == slices { job } else { none }
 }
 
 fn work() { workers.work(Renders, advance) }
@@ -100,10 +115,8 @@ test "an idle worker takes over from one that panics" {
   expect outputs[0].value == [:red]
 }
 
-test "a worker that was stopped while idle doesn't keep a job from yielding" {
-  sim.allow_panics(1)
+fn expect_a_lone_worker_to_yield() {
   sim.set_max_delay(0ms)
-  end_after(1ms, :panic, work)
   _ = Renders.submit([[:blue]], night)
   tasks.cancel_when(() => {
     _ = tasks.sleep(5ms)
@@ -111,4 +124,40 @@ test "a worker that was stopped while idle doesn't keep a job from yielding" {
     _ = tasks.sleep(slice_time)
     expect Renders.waiting_for(sofa) is some([red]) and red.stage == :running
   }, work)
+}
+
+test "a worker that was stopped while idle doesn't keep a job from yielding" {
+  sim.allow_panics(1)
+  end_after(1ms, :panic, work)
+  expect_a_lone_worker_to_yield()
+}
+
+// A visitor is one unit of work, which may both wait for a sofa and run workers.
+data Visitor { wants: Step?, workers: Workers, stays_for_ms: u8, ending: Ending }
+type Workers = Int where 0 <= it <= 2
+type Visitors = List<Visitor> where it.size <= 4
+
+fn visit(visitor: Visitor) {
+  end_after(Duration.from_ms(visitor.stays_for_ms) + 1ms, visitor.ending, () => {
+    _ = tasks.all(
+      () => tasks.each_index(visitor.workers, _ => work()),
+      () => {
+        step = visitor.wants else return
+        wait(Renders.submit([[:cutout, step]], editor) catch _ { panic("the chain has steps") })
+      },
+    )
+  })
+}
+
+test "however others end, one worker finishes the catalog and is left alone" (visitors: Visitors) {
+  sim.allow_panics(visitors.size)
+  chains: List<Chain> = [[:cutout, :red, :shadow], [:cutout, :blue, :shadow], [:shadow]]
+  catalog = Renders.submit(chains, night)
+  simulate(only: [], () => cores.each(visitors.size + 1, index => {
+    if visitors.get(index) is some(visitor) { visit(visitor) } else { tasks.limit_waits(1h, work) }
+  }))
+
+  expect Renders.collect(catalog)?.map(output => output.value) == chains
+  expect Renders.job_count() == 0
+  expect_a_lone_worker_to_yield()
 }
