@@ -61,7 +61,7 @@ A request keeps its jobs and their outputs in memory until it leaves, so collect
 | `finish(run, output)` | End the job. |
 | `give_back(run)` | Stop for now, and keep the progress. |
 
-The compiler won't let a `Run` be copied or forgotten. `workers.work` makes these four calls for you. It returns a job to the pool if `advance` fails, but can't after a panic, so have `advance` put code that might panic inside `tasks.isolated`.
+The compiler won't let a `Run` be copied or forgotten. `workers.work` makes these four calls for you. If `advance` fails, it returns the job to the pool with its progress. If a panic or a limit stops the worker, as it can inside `tasks.isolated`, the job goes back in line and starts from the beginning.
 
 ## Speed
 A change of priority walks up a chain, and stops at the first job whose priority stays the same. Each job on the way takes logarithmic time at most, however many requests share it. These times are from test/scale.stet, on one core, with a million requests and 2.25 million jobs in the pool. The whole script peaks at 360 MB.

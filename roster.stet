@@ -22,6 +22,11 @@ pub fn Roster.add(edit self, take duty: Duty, on_stop: Notify) -> Member<Duty> u
   member
 }
 
+pub fn Roster.set_duty(edit self, member: Member<Duty>, take duty: Duty) {
+  edit entry = @entries.get(member) else panic("a member isn't kept once it's removed")
+  entry.duty = duty
+}
+
 pub fn Roster.remove(edit self, member: Member<Duty>) -> Duty uses tasks {
   entry = @entries.swap_remove(member) else panic("a member is removed only once")
   entry.end_wake.cancel()

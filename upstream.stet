@@ -31,7 +31,7 @@ EmptyChain is Shown {
 // The right to work on one job. It can't be copied, so no two workers have the same job, and it
 // can't be dropped, so no job is forgotten. Give it back to the pool that it came from.
 pub unique type Run<Step: Key + Copy + Owned, Progress: Owned, Output: Owned> {
-  job: JobSlot,
+  internal readonly job: JobSlot,
   pub readonly step: Step,
   pub readonly input: Frozen<Output>?,  // This is none for the first job of a chain.
   pub progress: Progress?,  // This is the worker's to change, and is none until it does.
@@ -321,6 +321,11 @@ pub fn Pool.give_back(edit self, take run: Run<Step, Progress, Output>) {
   @runs = proof_only(@runs.without(job))
   @forest.suspend(job, progress)
   proof @keeps_needed_work(old self, job)
+}
+
+// Ends a run that was lost with its worker. Its progress was lost too, so the job starts again.
+internal fn Pool.give_back_lost(edit self, job: JobSlot) {
+  @give_back(Run { job, step: @forest.job(job).step, input: none, progress: none })
 }
 
 // Ends a run. Its output is kept for as long as a live request needs the job.

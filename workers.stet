@@ -7,6 +7,7 @@
 pub module
 
 import tasks { Notify }
+import ./forest { JobSlot }
 import ./roster { Member, Roster }
 import ./upstream { EmptyChain, Pool, Priority, Request, Run, Verdict, Wait }
 
@@ -15,10 +16,14 @@ pub port type SharedPool<Step: Key + Copy + Owned, Progress: Owned, Output: Owne
   work_added: Notify,
   awaited: Map<Request, Notify> = Map(),  // Each has its own, so that an output wakes nobody else.
   waiters: Roster<Request> = Roster(),
+  workers: Roster<JobSlot?> = Roster(),
 }
 
 // A call of `wait`, with the request that it has to collect or cancel.
 internal type Waiter = Member<Request>
+
+// A call of `work`, with the job that it's running, if any.
+internal type Worker = Member<JobSlot?>
 
 // Why a wait ended without outputs. Either the request was canceled or collected by another task,
 // or the waiting task was canceled or ran out of time, which cancels its request.
@@ -43,18 +48,22 @@ pub fn new<Step: Key + Copy + Owned, Progress: Owned, Output: Owned>() -> Shared
 //
 // `advance` is given a job's step, input and progress. It does the work up to the next checkpoint,
 // and returns the output if that was the last of it. If it fails, so does this call, and the job
-// goes back in line with its progress as `advance` left it.
+// goes back in line with its progress as `advance` left it. If a panic or a limit stops this
+// call, the job goes back with no progress.
+//
+// Other requests may share the job, so if a cancel cuts `advance` short, it mustn't count that part
+// as done.
 pub fn work<Step: Key + Copy + Owned, Progress: Owned, Output: Owned, E>(
   pool: port SharedPool<Step, Progress, Output>,
   advance: fn(Step, Frozen<Output>?, edit Progress?) -> Output? fails E,
 ) fails E uses tasks {
-  pool.add_worker()
-  work_until_canceled(pool, advance) catch error {
-    pool.remove_worker()
+  worker = pool.add_worker()
+  work_until_canceled(pool, worker, advance) catch error {
+    pool.remove_worker(worker)
     fail error
   }
 
-  pool.remove_worker()
+  pool.remove_worker(worker)
 }
 
 // Waits until a request is done, and collects it. However this ends, the request has then left.
@@ -113,12 +122,13 @@ pub fn SharedPool.job_count(edit self) -> Int uses tasks {
 
 fn work_until_canceled<Step: Key + Copy + Owned, Progress: Owned, Output: Owned, E>(
   pool: port SharedPool<Step, Progress, Output>,
+  worker: Worker,
   advance: fn(Step, Frozen<Output>?, edit Progress?) -> Output? fails E,
 ) fails E uses tasks {
   work_added = pool.work_signal()
   while tasks.yield_now() {
-    match pool.start() {
-      some(run) => work_on(pool, run, advance)
+    match pool.start(worker) {
+      some(run) => work_on(pool, worker, run, advance)
       none => _ = work_added.wait_until(forever, () => pool.can_start())
     }
   }
@@ -127,28 +137,36 @@ fn work_until_canceled<Step: Key + Copy + Owned, Progress: Owned, Output: Owned,
 // The pool is locked only between the calls of `advance`, and never during one.
 fn work_on<Step: Key + Copy + Owned, Progress: Owned, Output: Owned, E>(
   pool: port SharedPool<Step, Progress, Output>,
+  worker: Worker,
   take started: Run<Step, Progress, Output>,
   advance: fn(Step, Frozen<Output>?, edit Progress?) -> Output? fails E,
 ) fails E uses tasks {
   var run = started
   loop {
     finished = advance(run.step, run.input, edit run.progress) catch error {
-      pool.give_back(run)
+      pool.give_back(worker, run)
       fail error
     }
 
-    if take finished is some(output) { return pool.finish(run, output) }
-    if not tasks.yield_now() { return pool.give_back(run) }
-    match pool.checkpoint(run) {
+    if take finished is some(output) { return pool.finish(worker, run, output) }
+    if not tasks.yield_now() { return pool.give_back(worker, run) }
+    match pool.checkpoint(worker, run) {
       :carry_on(same) => run = same
       :yielded | :dropped => return
     }
   }
 }
 
-internal fn SharedPool.add_worker(edit self) { @pool.workers += 1 }
+internal fn SharedPool.add_worker(edit self) -> Worker uses tasks {
+  @pool.workers += 1
+  @workers.add(none, @work_added)
+}
 
-internal fn SharedPool.remove_worker(edit self) { @pool.workers -= 1 }
+internal fn SharedPool.remove_worker(edit self, worker: Worker) uses tasks {
+  @clean_up_stops()  // This may be the one worker that a stop woke.
+  _ = @workers.remove(worker)
+  @pool.workers -= 1
+}
 
 internal fn SharedPool.work_signal(self) -> Notify { @work_added }
 
@@ -157,28 +175,40 @@ internal fn SharedPool.can_start(edit self) -> Bool uses tasks {
   @pool.can_start()
 }
 
-internal fn SharedPool.start(edit self) -> Run<Step, Progress, Output>? uses tasks {
+internal fn SharedPool.start(edit self, worker: Worker) -> Run<Step, Progress, Output>? uses tasks {
   @clean_up_stops()
-  @pool.start()
+  run = try @pool.start()
+  @workers.set_duty(worker, run.job)
+  run
 }
 
 // A yield needs no wake, since it happens only if there's already a ready job for each idle worker.
 internal fn SharedPool.checkpoint(
   edit self,
+  worker: Worker,
   take run: Run<Step, Progress, Output>,
 ) -> Verdict<Step, Progress, Output> uses tasks {
   @clean_up_stops()
-  @pool.checkpoint(run)
+  verdict = @pool.checkpoint(run)
+  if verdict is not :carry_on(_) { @workers.set_duty(worker, none) }
+  verdict
 }
 
-internal fn SharedPool.give_back(edit self, take run: Run<Step, Progress, Output>) uses tasks {
+internal fn SharedPool.give_back(edit self, worker: Worker, take run: Run<Step, Progress, Output>)
+    uses tasks {
   @pool.give_back(run)
+  @workers.set_duty(worker, none)
   @work_added.wake_all()
 }
 
-internal fn SharedPool.finish(edit self, take run: Run<Step, Progress, Output>, take output: Output)
-    uses tasks {
+internal fn SharedPool.finish(
+  edit self,
+  worker: Worker,
+  take run: Run<Step, Progress, Output>,
+  take output: Output,
+) uses tasks {
   @pool.finish(run, output)
+  @workers.set_duty(worker, none)
   if @pool.can_start() { @work_added.wake_all() }
   while @pool.next_done() is some(request) { @wake_requester(request) }
 }
@@ -215,5 +245,12 @@ fn SharedPool.clean_up_stops(edit self) uses tasks {
   for request in @waiters.remove_stopped() {
     @wake_requester(request)
     _ = @pool.cancel(request)
+  }
+
+  for running in @workers.remove_stopped() {
+    @pool.workers -= 1
+    job = running else continue
+    @pool.give_back_lost(job)
+    @work_added.wake_all()
   }
 }

@@ -1,0 +1,57 @@
+// Panics stop workers and editors on real threads, where tests/stops.tests has simulated ones. Each
+// worker's core then ends, so only an idle worker on another core can take its job over.
+import cores
+import tasks
+import upstream/workers
+
+const rounds = 20
+const threads = 4
+
+locked port Renders = workers.SharedPool<Int, Int, Int>
+locked port Tries = Counter { next }
+
+type Counter { count: Int = 0 }
+
+fn Counter.next(edit self) -> Int {
+  @count += 1
+  @count
+}
+
+// Only the last worker to try the job finishes it.
+fn advance(step: Int, _input: Frozen<Int>?, edit _progress: Int?) -> Int? {
+  _ = tasks.sleep(2ms)
+  if Tries.next() < threads { panic("this worker is meant to stop") }
+  step
+}
+
+fn work() {
+  tasks.isolated(() => workers.work(Renders, advance)) catch tasks.StopReport(_) {}
+}
+
+fn ask() {
+  abandoned = Renders.submit([List.filled(100_000, 7)], 9)
+  _ = tasks.isolated(
+    () => tasks.cancel_when(
+      () => workers.wait(Renders, abandoned),
+      () => {
+        if tasks.sleep(1ms) is :woke { panic("this editor is meant to stop") }
+      },
+    )
+  ) catch tasks.StopReport(_) {}
+
+  outputs = tasks.limit_waits(30s, () => workers.wait(Renders, Renders.submit([[7]], 0)))
+  if outputs[0].value != 7 { panic("the output is wrong") }
+
+  // A job of the abandoned chain may be running, and is dropped once this one has had its turn.
+  _ = tasks.limit_waits(30s, () => workers.wait(Renders, Renders.submit([[8]], 0)))
+  if Renders.job_count() != 0 { panic("jobs were left behind") }
+  tasks.cancel_siblings()
+}
+
+fn main() {
+  for _ in 0..rounds {
+    with Renders = workers.new(), Tries = Counter {} {
+      _ = tasks.all(() => cores.each(threads, _ => work()), ask)
+    }
+  }
+}
