@@ -16,6 +16,7 @@ type Order<Step: Key + Copy + Owned> {
 type Target { job: JobSlot, order: Slot<Orders>, next: Slot<Targets>? = none }
 
 type Book<Step: Key + Copy + Owned> {
+  key: PoolKey?,
   orders: Arena<Orders, Order<Step>> = Arena(),
   targets: Arena<Targets, Target> = Arena(),
   unreported: Ring<Orders> = Ring(),
@@ -36,7 +37,7 @@ fn Book.open(edit self, priority: Priority) -> Request {
 
   serial = @next_serial
   @next_serial += 1
-  Request { slot: @orders.add(Order { serial, priority }), serial }
+  Request { key: @key, slot: @orders.add(Order { serial, priority }), serial }
 }
 
 // Adds a chain to an order, after `previous`, which has to be its last.

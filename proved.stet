@@ -5,6 +5,7 @@ import ./upstream { Pool, Request }
 
 pub fn use_with_pictures(
   edit pool: Pool<Step, Progress, Picture>,
+  other: Pool<Step, Progress, Picture>,
   request: Request,
   chain: [Step],
 ) -> Int? {
@@ -15,6 +16,7 @@ pub fn use_with_pictures(
     pool.priorities_are_highest()
     pool.identical_jobs_are_one(chain)
     pool.has_just_what_is_needed(chain)
+    pool.shares_no_request(other, request)
   }
 
   pool.priority_of(chain)

@@ -90,3 +90,9 @@ pub proof fn Pool.has_just_what_is_needed(self, chain: [Step]) {
   @keeps_only_what_is_needed(chain)
   @forest.keeps_inputs_of_runs(chain)
 }
+
+// A Request is live in at most one of two pools with different keys. In the other, every call
+// treats it as one that has left, so it can't reach anyone else's request.
+pub proof fn Pool.shares_no_request(self, other: Pool<Step, Progress, Output>, request: Request) {
+  claim if @book.key != other.book.key { not (@is_live(request) and other.is_live(request)) }
+}

@@ -10,14 +10,18 @@ pub module
 
 part book, proofs/book, rules
 
+import tasks { Notify }
 import ./forest { ChainId, Demand, Forest, JobSlot, Orders, Targets }
 import ./arena { Arena, Ring, Slot }
 
 // A higher number is more urgent.
 pub type Priority = Int
 
+// Tells pools apart. Nothing waits on it, but `Notify.new` never returns the same one twice.
+pub type PoolKey = Notify
+
 // Refers to a request until it leaves, and to nothing afterward. Use it only with its own pool.
-pub type Request { slot: Slot<Orders>, serial: Int }
+pub type Request { key: PoolKey?, slot: Slot<Orders>, serial: Int }
 
 pub Request is Equal
 
@@ -59,7 +63,7 @@ pub unique type Pool<Step: Key + Copy + Owned, Progress: Owned, Output: Owned> {
   pub workers: Size,  // If this is lowered, the runs that are over it yield at their checkpoints.
   pub readonly running: Size = 0,
   forest: Forest<Step, Progress, Output> = Forest(),
-  book: Book<Step> = Book {},
+  book: Book<Step>,
   runs: ProofOnly<SpecSet<JobSlot>> = proof_only(SpecSet()),
 }
   // The forest lends to just the live requests' chains, each at its request's priority.
@@ -75,13 +79,15 @@ pub unique type Pool<Step: Key + Copy + Owned, Progress: Owned, Output: Owned> {
   claim every pub method except [submit, set_priority, cancel, collect] {
     @book.has_wishes_of(old @book, none)
   }
+  claim every pub method { @book.key == old @book.key }
 
-// Makes a pool that runs at most `workers` jobs at a time.
-pub fn Pool.new(workers: Size) -> Pool<Step, Progress, Output> {
-  claim result.workers == workers and result.running == 0
+// Makes a pool that runs at most `workers` jobs at a time. If a program has several, give each a
+// `key` from `tasks.Notify.new()`. A pool can't make its own without a grant from every importer.
+pub fn Pool.new(workers: Size, key: PoolKey? = none) -> Pool<Step, Progress, Output> {
+  claim result.workers == workers and result.running == 0 and result.book.key == key
   claim every request: Request { result.book.wish(request) is none }
 
-  Pool { workers }
+  Pool { workers, book: Book { key } }
 }
 
 // Adds a request, which shares every job that the pool already has. A refusal changes nothing.
@@ -215,7 +221,7 @@ pub fn Pool.collect(edit self, request: Request) -> List<Frozen<Output>>? {
 pub fn Pool.next_done(edit self) -> Request? {
   slot = try @book.unreported.first
   @book.clear_report(slot)
-  Request { slot, serial: @book.orders.at(slot).serial }
+  Request { key: @book.key, slot, serial: @book.orders.at(slot).serial }
 }
 
 // Gives a worker the most urgent job whose input is done, or the oldest if several tie. Returns

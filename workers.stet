@@ -41,7 +41,7 @@ NoOutputs is Shown {
 // Makes a pool with no workers. Each call of `work` is one, for as long as it lasts.
 pub fn new<Step: Key + Copy + Owned, Progress: Owned, Output: Owned>() -> SharedPool<Step, Progress, Output>
     uses tasks {
-  SharedPool { pool: Pool(0), work_added: Notify.new() }
+  SharedPool { pool: Pool(0, key: Notify.new()), work_added: Notify.new() }
 }
 
 // Works on the pool's jobs until this task is canceled.

@@ -34,7 +34,8 @@ spec fn Book.demand(self, id: ChainId) -> Demand<Step>? {
 
 // Apart from one order, only what's known of their progress differs.
 spec fn Book.has_orders_of(self, before: Book<Step>, changed: Slot<Orders>?) -> Bool {
-  (every id: ChainId { id.order == changed or @demand(id) == before.demand(id) })
+  @key == before.key
+    and (every id: ChainId { id.order == changed or @demand(id) == before.demand(id) })
     and every slot: Slot<Orders> {
       slot == changed or match @orders.get(slot) {
         some(order) => before.orders.get(slot) is some(was)
@@ -85,7 +86,10 @@ proof fn Pool.job_has_highest(self, slot: JobSlot) {
       }
     } by {
       if @book.orders.get(id.order) is some(order) {
-        prove @book.needs(Request { slot: id.order, serial: order.serial }, job.chain)
+        prove @book.needs(
+          Request { key: @book.key, slot: id.order, serial: order.serial },
+          job.chain,
+        )
       }
     }
   }
