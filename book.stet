@@ -25,7 +25,7 @@ type Book<Step: Key + Copy + Owned> {
 
 fn Book.order(self, request: Request) -> Order<Step>? {
   order = try @orders.get(request.slot)
-  if order.serial == request.serial { order } else { none }
+  if request.key == @key and request.serial == order.serial { order } else { none }
 }
 
 // Adds an order with no chains.

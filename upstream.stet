@@ -20,7 +20,7 @@ pub type Priority = Int
 // Tells pools apart. Nothing waits on it, but `Notify.new` never returns the same one twice.
 pub type PoolKey = Notify
 
-// Refers to a request until it leaves, and to nothing afterward. Use it only with its own pool.
+// Refers to a request until it leaves, and to nothing afterward, or in a pool with another key.
 pub type Request { key: PoolKey?, slot: Slot<Orders>, serial: Int }
 
 pub Request is Equal

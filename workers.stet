@@ -25,14 +25,15 @@ internal type Waiter = Member<Request>
 // A call of `work`, with the job that it's running, if any.
 internal type Worker = Member<JobSlot?>
 
-// Why a wait ended without outputs. Either the request was canceled or collected by another task,
-// or the waiting task was canceled or ran out of time, which cancels its request.
+// Why a wait ended without outputs. Either the request isn't in this pool, as when another task has
+// canceled or collected it, or the waiting task was canceled or ran out of time, which cancels its
+// request.
 pub type NoOutputs = request_left | interrupted
 
 NoOutputs is Shown {
   fn text(self) -> Text {
     match self {
-      :request_left => "the request was canceled or already collected"
+      :request_left => "the request was canceled or already collected, or is from another pool"
       :interrupted => "the wait was interrupted, so the request was canceled"
     }
   }

@@ -1,7 +1,7 @@
 // A program with two pools of the same type can hand one of them what came from the other.
 import tasks
 import upstream/workers
-import ./helpers { Step, editor, night }
+import ./helpers { Step, TestPool, collect, drain, editor, night }
 
 locked port Prints = workers.SharedPool<Step, Int, Step>
 locked port Previews = workers.SharedPool<Step, Int, Step>
@@ -18,4 +18,22 @@ test "waiting at the wrong pool doesn't take someone else's picture" {
   print_everything()
   expect workers.wait(Prints, sofa) fails :request_left
   expect workers.wait(Prints, catalog)[0].value == :blue
+}
+
+fn new_pool() -> TestPool { TestPool.new(1, key: tasks.Notify.new()) }
+
+test "every call treats another pool's Request as one that has left" {
+  var pool = new_pool(), other = new_pool()
+  catalog = pool.submit([[:blue]], night)
+  sofa = other.submit([[:red]], editor)
+  _ = drain(edit pool)
+  expect not pool.is_live(sofa) and not pool.is_done(sofa)
+  expect pool.waiting_for(sofa) is none
+  expect not pool.set_priority(sofa, editor)
+  expect pool.collect(sofa) is none
+  expect not pool.cancel(sofa)
+
+  expect pool.priority_of([:blue]) == night
+  expect pool.next_done() == catalog
+  expect collect(edit pool, catalog) == [[:blue]]
 }
