@@ -73,7 +73,7 @@ pub unique type Pool<Step: Key + Copy + Owned, Progress: Owned, Output: Owned> {
   claim @running == @runs.size()
     and every slot: JobSlot { @runs.has(slot) == @forest.is_running(slot) }
   // Only a worker's own call starts or ends its run, and no call loses work that's still needed.
-  claim every pub method except [start, checkpoint, give_back, finish] {
+  claim every pub method except [start, checkpoint, give_back, give_back_lost, finish] {
     @running == old @running and @book.keeps_work(old @forest, @forest, none)
   }
   claim every pub method except [submit, set_priority, cancel, collect] {
@@ -331,6 +331,9 @@ pub fn Pool.give_back(edit self, take run: Run<Step, Progress, Output>) {
 
 // Ends a run that was lost with its worker. Its progress was lost too, so the job starts again.
 internal fn Pool.give_back_lost(edit self, job: JobSlot) {
+  claim if @forest.get(job) is not none { @forest.is_waiting_at(job, none) }
+  claim @running == old @running - 1 and @book.keeps_work(old @forest, @forest, job)
+
   @give_back(Run { job, step: @forest.job(job).step, input: none, progress: none })
 }
 
