@@ -1,7 +1,8 @@
 // A program with two pools of the same type can hand one of them what came from the other.
+import sim
 import tasks
 import upstream/workers
-import ./helpers { Step, TestPool, collect, drain, editor, night }
+import ./helpers { Step, TestPool, collect, drain, editor, finish, night, start, submit }
 
 locked port Prints = workers.SharedPool<Step, Int, Step>
 locked port Previews = workers.SharedPool<Step, Int, Step>
@@ -36,4 +37,18 @@ test "every call treats another pool's Request as one that has left" {
   expect pool.priority_of([:blue]) == night
   expect pool.next_done() == catalog
   expect collect(edit pool, catalog) == [[:blue]]
+}
+
+test "two pools' runs can't be swapped, so that each gets the other's picture" {
+  sim.allow_panics(1)
+  expect tasks.isolated(() => {
+    var pool = new_pool(), other = new_pool()
+    sofa = submit(edit pool, [[:red]], editor)
+    _ = submit(edit other, [[:blue]], night)
+    red = start(edit pool)
+    blue = start(edit other)
+    finish(edit pool, blue)
+    finish(edit other, red)
+    collect(edit pool, sofa)
+  }) fails tasks.StopReport { reason: :panic, .. }
 }
