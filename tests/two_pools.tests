@@ -2,7 +2,9 @@
 import sim
 import tasks
 import upstream/workers
-import ./helpers { Step, TestPool, collect, drain, editor, finish, night, start, submit }
+import ./helpers {
+  Outcome, Step, TestPool, TestRun, collect, drain, editor, finish, night, start, submit,
+}
 
 locked port Prints = workers.SharedPool<Step, Int, Step>
 locked port Previews = workers.SharedPool<Step, Int, Step>
@@ -50,5 +52,41 @@ test "two pools' runs can't be swapped, so that each gets the other's picture" {
     finish(edit pool, blue)
     finish(edit other, red)
     collect(edit pool, sofa)
+  }) fails tasks.StopReport { reason: :panic, .. }
+}
+
+type RunCall = checkpoint | give_back | finish
+
+fn hand_in(edit pool: TestPool, take run: TestRun, call: RunCall) -> TestRun? {
+  match call {
+    :checkpoint => match pool.checkpoint(run) {
+      :carry_on(same) => return same
+      :yielded | :dropped => {}
+    }
+    :give_back => pool.give_back(run)
+    :finish => finish(edit pool, run)
+  }
+
+  none
+}
+
+test "every call refuses another pool's Run, whatever they're running" (mine: Step, theirs: Step) {
+  sim.allow_panics(1)
+  call = each(RunCall.all)
+  verdict = each(Outcome.all)  // This is what a checkpoint would tell the pool's own run.
+  expect tasks.isolated(() => {
+    var pool = new_pool(), other = new_pool()
+    catalog = submit(edit pool, [[mine]], night)
+    _ = submit(edit other, [[theirs]], night)
+    own = start(edit pool)
+    stray = start(edit other)
+    if verdict is :yielded { _ = submit(edit pool, Step.all.map(step => [step]), editor) }
+    if verdict is :dropped { expect pool.cancel(catalog) }
+    kept = hand_in(edit pool, stray, call)
+    expect false  // That call has to be the one that panics.
+
+    // A Run can't be dropped, even here.
+    pool.give_back(own)
+    if take kept is some(run) { other.give_back(run) }
   }) fails tasks.StopReport { reason: :panic, .. }
 }
