@@ -20,4 +20,4 @@
 - If a job's last requester leaves while it runs, it has no priority, and it's dropped with its inputs when its worker next reports. A request that comes before then takes it over, with its progress.
 - A request with no chains is done at once.
 - A `workers.wait` that's canceled, runs out of time, or is stopped by a panic or a limit cancels its request. A request that nobody is waiting for outlives the task that submitted it.
-- A Request or a Run means something only to the pool that it came from. A pool panics if it's asked to finish or take back a Run whose job it isn't running.
+- A pool panics if it's asked to finish or take back a Run whose job it isn't running, even if it has no key.

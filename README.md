@@ -63,6 +63,8 @@ A request keeps its jobs and their outputs in memory until it leaves, so collect
 
 The compiler won't let a `Run` be copied or forgotten. `workers.work` makes these four calls for you. If `advance` fails, it returns the job to the pool with its progress. If a panic or a limit stops the worker, as it can inside `tasks.isolated`, the job goes back in line and starts from the beginning.
 
+If a program has several plain Pools, give each a key, as in `Pool.new(4, key: tasks.Notify.new())`. A pool then treats another's Request as one that has left, and panics if it's given another's Run. Two pools without keys can't tell, and would take each other's for their own. A shared pool always has one.
+
 ## Speed
 A change of priority walks up a chain, and stops at the first job whose priority stays the same. Each job on the way takes logarithmic time at most, however many requests share it. These times are from test/scale.stet, on one core, with a million requests and 2.25 million jobs in the pool. The whole script peaks at 360 MB.
 

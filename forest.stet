@@ -78,8 +78,8 @@ internal fn Forest.has_ready_job(self) -> Bool {
 
 pub fn Forest.job(self, slot: JobSlot) -> read Job<Step, Progress, Output> { @jobs.at(slot) }
 
-// A Run from another pool could name any job, and ending one that isn't running would queue it
-// twice or lose its work.
+// Pools without keys can't tell their Runs apart. One from another could name any job, and ending
+// one that isn't running would queue it twice or lose its work.
 pub fn Forest.expect_running(self, slot: JobSlot) {
   claim @is_running(slot)
 

@@ -35,6 +35,7 @@ EmptyChain is Shown {
 // The right to work on one job. It can't be copied, so no two workers have the same job, and it
 // can't be dropped, so no job is forgotten. Give it back to the pool that it came from.
 pub unique type Run<Step: Key + Copy + Owned, Progress: Owned, Output: Owned> {
+  key: PoolKey?,
   internal readonly job: JobSlot,
   pub readonly step: Step,
   pub readonly input: Frozen<Output>?,  // This is none for the first job of a chain.
@@ -253,7 +254,7 @@ pub fn Pool.start(edit self) -> Run<Step, Progress, Output>? {
   proof @keeps_needed_work(old self, slot)
   job = @forest.job(slot)
   input = job.input.map(source => @forest.job(source).output())
-  Run { job: slot, step: job.step, input, progress }
+  Run { key: @book.key, job: slot, step: job.step, input, progress }
 }
 
 pub fn Pool.can_start(self) -> Bool {
@@ -269,6 +270,8 @@ pub fn Pool.checkpoint(
   edit self,
   take run: Run<Step, Progress, Output>,
 ) -> Verdict<Step, Progress, Output> {
+  require run.key == @book.key
+
   // Progress is lost only if nothing lends the job a priority.
   claim match result {
     :carry_on(same) => identical(same, old run) and identical(self, old self)
@@ -310,6 +313,8 @@ pub fn Pool.checkpoint(
 
 // Yields without being asked to, as a worker does when it shuts down.
 pub fn Pool.give_back(edit self, take run: Run<Step, Progress, Output>) {
+  require run.key == @book.key
+
   // The job keeps exactly the run's progress, unless no live request needs it.
   claim (old @forest).get(old run.job) is some(job)
     and if @book.is_needed(job.chain) {
@@ -334,11 +339,13 @@ internal fn Pool.give_back_lost(edit self, job: JobSlot) {
   claim if @forest.get(job) is not none { @forest.is_waiting_at(job, none) }
   claim @running == old @running - 1 and @book.keeps_work(old @forest, @forest, job)
 
-  @give_back(Run { job, step: @forest.job(job).step, input: none, progress: none })
+  @give_back(Run { key: @book.key, job, step: @forest.job(job).step, input: none, progress: none })
 }
 
 // Ends a run. Its output is kept for as long as a live request needs the job.
 pub fn Pool.finish(edit self, take run: Run<Step, Progress, Output>, take output: Output) {
+  require run.key == @book.key
+
   // The job keeps exactly this output, unless no live request needs it.
   claim (old @forest).get(old run.job) is some(job)
     and if @book.is_needed(job.chain) {
