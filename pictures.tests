@@ -28,3 +28,9 @@ test "recoloring a photograph leaves its backdrop and its legs alone" {
   sofa = run(Step { product: 1, effect: :recolor(:blue) }, none)
   expect "{sofa.value}" == studio.join("\n").replace("#", "B") + "\n"
 }
+
+test "a picture with no rows is done at once" {
+  blank = Picture { product: 1, rows: [] }
+  var progress: Progress? = none
+  expect advance(Step { product: 1, effect: :shadow }, Frozen.of(blank), edit progress) == blank
+}
