@@ -34,3 +34,12 @@ test "a picture with no rows is done at once" {
   var progress: Progress? = none
   expect advance(Step { product: 1, effect: :shadow }, Frozen.of(blank), edit progress) == blank
 }
+
+test "any job on any picture ends, with one of the same size" (step: Step, source: Picture) {
+  input = Frozen.of(source)
+  var progress: Progress? = none
+  for _ in 1..source.rows.size { expect advance(step, input, edit progress) is none }
+  expect advance(step, input, edit progress) is some(output)
+    and output.product == source.product
+    and output.rows.size == source.rows.size
+}
