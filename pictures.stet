@@ -37,6 +37,7 @@ pub fn chain(product: Int, effects: [Effect]) -> List<Step> {
 // Draws a job's next row, and returns the picture if that was its last.
 pub fn advance(step: Step, input: Frozen<Picture>?, edit progress: Progress?) -> Picture? {
   source = input else Frozen.of(photograph(step.product))
+  if source.rows.is_empty() { return source.value }
   var rows = progress.take() else []
   y = rows.size
   var row = source.rows[y]
