@@ -118,6 +118,11 @@ pub spec fn Forest.is_done_with(self, slot: JobSlot, output: Output) -> Bool {
   @get(slot)?.state is some(:done(kept)) and identical(kept.value, output)
 }
 
+// Whether the job that ends this chain is done, with this output.
+pub spec fn Forest.has_output(self, chain: [Step], output: Frozen<Output>) -> Bool {
+  any slot: JobSlot { @holds(slot, chain) and @is_done_with(slot, output.value) }
+}
+
 // Returns the last job of a chain.
 internal fn Forest.find(self, chain: [Step]) -> JobSlot? {
   proved require @is_well_formed()

@@ -211,9 +211,29 @@ pub fn Pool.collect(edit self, request: Request) -> List<Frozen<Output>>? {
   claim if result is none { identical(self, old self) } else { @book.wish(request) is none }
   claim @book.has_wishes_of(old @book, request)
 
+  // Nobody gets the wrong picture. Each chain, in order, gets the output of the job that ends it.
+  claim if result is some(outputs) {
+    (old @book).wish(request) is some(wish)
+      and outputs.size == wish.chains.size
+      and every index, output in outputs { (old @forest).has_output(wish.chains[index], output) }
+  }
+
   if not @is_done(request) { return none }
-  outputs =
-    @book.orders.at(request.slot).last_jobs(@book.targets).map(job => @forest.job(job).output())
+  order = @book.orders.at(request.slot)
+  var outputs = List<Frozen<Output>>()
+  prove @book.links(request.slot, order.targets, 0)
+  for job in order.last_jobs(@book.targets) {
+    invariant identical(_rest.targets, @book.targets)
+      and _rest.rest == order.targets.get(outputs.size)
+    invariant outputs.size <= order.chains.size
+    invariant every index, output in outputs { @forest.has_output(order.chains[index], output) }
+
+    prove @book.demand(ChainId { order: request.slot, index: outputs.size }) is some(demand)
+      and demand.job == job
+    prove @forest.get(job) is none or @forest.holds(job, order.chains[outputs.size])
+    outputs.push(@forest.job(job).output())
+  }
+
   _ = @cancel(request)
   outputs
 }
