@@ -32,7 +32,7 @@ fn Book.order(self, request: Request) -> Order<Step>? {
 fn Book.open(edit self, priority: Priority) -> Request {
   proved require @is_valid()
   claim @is_valid() and @has_orders_of(old self, result.slot)
-  claim (old @orders).get(result.slot) is none
+  claim (old @orders).get(result.slot) is none and old @next_serial <= result.serial < @next_serial
   claim @order(result) is some(order) and order.priority == priority and order.chains.is_empty()
 
   serial = @next_serial

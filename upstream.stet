@@ -81,6 +81,8 @@ pub unique type Pool<Step: Key + Copy + Owned, Progress: Owned, Output: Owned> {
     @book.has_wishes_of(old @book, none)
   }
   claim every pub method { @book.key == old @book.key }
+  // With `submit`'s claim, this means that no two requests ever have the same serial.
+  claim every pub method { @book.next_serial >= old @book.next_serial }
 
 // Makes a pool that runs at most `workers` jobs at a time. If a program has several, give each a
 // `key` from `tasks.Notify.new()`. A pool can't make its own without a grant from every importer.
@@ -97,6 +99,7 @@ pub fn Pool.submit(edit self, chains: [List<Step>], priority: Priority) -> Reque
   claim fails == chains.any(chain => chain.is_empty())
   claim if fails { identical(self, old self) }
   claim @forest.extends(old @forest)
+  claim if succeeds { old @book.next_serial <= result.serial < @book.next_serial }
   claim if succeeds {
     (old @book).wish(result) is none
       and @book.wish(result) == Wish { chains, priority }
@@ -109,6 +112,7 @@ pub fn Pool.submit(edit self, chains: [List<Step>], priority: Priority) -> Reque
   for index, chain in chains {
     invariant every id: ChainId { @forest.demand(id) == @book.demand(id) }
     invariant @book.has_orders_of(old @book, request.slot) and @forest.extends(old @forest)
+    invariant request.serial < @book.next_serial
     invariant @book.order(request) is some(order)
       and order.priority == priority
       and order.chains == chains[..index]

@@ -35,6 +35,7 @@ spec fn Book.demand(self, id: ChainId) -> Demand<Step>? {
 // Apart from one order, only what's known of their progress differs.
 spec fn Book.has_orders_of(self, before: Book<Step>, changed: Slot<Orders>?) -> Bool {
   @key == before.key
+    and @next_serial >= before.next_serial
     and (every id: ChainId { id.order == changed or @demand(id) == before.demand(id) })
     and every slot: Slot<Orders> {
       slot == changed or match @orders.get(slot) {
