@@ -116,13 +116,15 @@ fn World.next_done(edit self) {
     return
   }
 
-  expect due.any(order => order.request == request)
+  longest = due.map(order => order.done_for).max()
+  expect due.any(order => order.request == request and order.done_for == longest)
   for edit order in @model.orders {
     if order.request == request { order.is_reported = true }
   }
 }
 
 fn World.expect_agreement(self) {
+  expect @pool.workers == @model.workers
   expect @pool.job_count() == @model.jobs.size
   expect @pool.request_count() == @model.orders.size
   for job in @model.jobs {
@@ -158,6 +160,7 @@ fn compare(workers: Int, actions: [Action]) {
     }
 
     world.model.drop_unneeded()
+    world.model.age_done_orders()
     world.expect_agreement()
   }
 

@@ -5,7 +5,14 @@ import ./helpers { Chain, Outcome, Step }
 
 pub type State = idle | running | done
 pub data Job { chain: Chain, state: State = :idle, progress: Int? = none }
-pub data Order { request: Request, chains: List<Chain>, priority: Int, is_reported: Bool = false }
+
+pub data Order {
+  request: Request,
+  chains: List<Chain>,
+  priority: Int,
+  done_for: Size = 0,  // This is how many calls have ended with it done.
+  is_reported: Bool = false,
+}
 
 // The jobs are in order of age.
 pub data Model { workers: Int, jobs: List<Job> = [], orders: List<Order> = [] }
@@ -36,6 +43,12 @@ pub fn Model.drop_unneeded(edit self) {
     @priority_of(job.chain) is not none
       or running.any(other => other.chain.first_items(job.chain.size) == job.chain)
   })
+}
+
+pub fn Model.age_done_orders(edit self) {
+  for index in 0..@orders.size {
+    if @waiting_for(@orders[index]).is_empty() { @orders[index].done_for += 1 }
+  }
 }
 
 pub fn Model.idle_workers(self) -> Int { @workers - @jobs.count(job => job.state is :running) }
