@@ -132,6 +132,43 @@ test "a worker that was stopped while idle doesn't keep a job from yielding" {
   expect_a_lone_worker_to_yield()
 }
 
+test "with no idle worker to notice, a stopped editor's job is dropped at its next checkpoint" {
+  sim.allow_panics(1)
+  sim.set_max_delay(0ms)
+  start = Clock.monotonic()
+  catalog = Renders.submit([[:blue]], night)
+  sofa = Renders.submit([[:red]], editor)
+  tasks.cancel_when(
+    () => wait(catalog),
+    () => {
+      _ = tasks.all(() => end_after(5ms, :panic, () => wait(sofa)), work)
+    },
+  )
+
+  expect Clock.monotonic() - start == slice_time * (1 + slices)
+}
+
+test "the jobs of workers that are stopped together start again at once" {
+  sim.allow_panics(1)
+  sim.set_max_delay(0ms)
+  start = Clock.monotonic()
+  catalog = Renders.submit([[:red], [:blue]], night)
+  tasks.cancel_when(
+    () => wait(catalog),
+    () => {
+      _ = tasks.all(
+        () => end_after(5ms, :panic, () => tasks.each_index(2, _ => work())),
+        () => {
+          _ = tasks.sleep(1ms)
+          tasks.each_index(2, _ => work())
+        },
+      )
+    },
+  )
+
+  expect Clock.monotonic() - start == 5ms + slice_time * slices
+}
+
 // A visitor is one unit of work, which may both wait for a sofa and run workers.
 data Visitor { wants: Step?, workers: Workers, stays_for_ms: u8, ending: Ending }
 type Workers = Int where 0 <= it <= 2
