@@ -112,7 +112,6 @@ pub fn Pool.submit(edit self, chains: [List<Step>], priority: Priority) -> Reque
   for index, chain in chains {
     invariant every id: ChainId { @forest.demand(id) == @book.demand(id) }
     invariant @book.has_orders_of(old @book, request.slot) and @forest.extends(old @forest)
-    invariant request.serial < @book.next_serial
     invariant @book.order(request) is some(order)
       and order.priority == priority
       and order.chains == chains[..index]
@@ -225,16 +224,14 @@ pub fn Pool.collect(edit self, request: Request) -> List<Frozen<Output>>? {
   if not @is_done(request) { return none }
   order = @book.orders.at(request.slot)
   var outputs = List<Frozen<Output>>()
-  prove @book.links(request.slot, order.targets, 0)
   for job in order.last_jobs(@book.targets) {
+    // The outputs so far are those of the first chains, and the next chain's job comes next.
+    invariant every index, output in outputs { @forest.has_output(order.chains[index], output) }
     invariant identical(_rest.targets, @book.targets)
       and _rest.rest == order.targets.get(outputs.size)
-    invariant outputs.size <= order.chains.size
-    invariant every index, output in outputs { @forest.has_output(order.chains[index], output) }
 
     prove @book.demand(ChainId { order: request.slot, index: outputs.size }) is some(demand)
       and demand.job == job
-    prove @forest.get(job) is none or @forest.holds(job, order.chains[outputs.size])
     outputs.push(@forest.job(job).output())
   }
 

@@ -158,7 +158,6 @@ pub proof fn Forest.traces_to_a_run(self, slot: JobSlot) {
   @lent_jobs_exist()
   if @get(slot) is some(job) and job.followers.first is some(follower) {
     prove @get(follower) is some(next) and next.input == slot
-    prove @ledger.loan_by(:follower(follower)) == @passed_on(follower)
     @traces_to_a_run(follower)
   }
 }

@@ -93,10 +93,7 @@ proof fn Forest.is_left_over(self, slot: JobSlot) {
   decreases @next_serial - (@get(slot)?.serial else @next_serial)
 
   @lent_jobs_exist()
-  if @get(slot) is some(job) and job.followers.first is some(follower) {
-    prove @get(follower) is some(next) and next.input == slot
-    @is_left_over(follower)
-  }
+  if @get(slot) is some(job) and job.followers.first is some(follower) { @is_left_over(follower) }
 }
 
 proof fn Forest.queue_is_exact(self) {
