@@ -76,13 +76,17 @@ A change of priority walks up a chain, and stops at the first job whose priority
 | Collect a request | 0.2 µs |
 | Cancel the most urgent of a million requests that share one job | 0.3 µs |
 
+A shared pool wakes all of its idle workers when a job becomes ready, which takes about 70 ns for each on one core. After a panic or a limit has stopped a caller, its next call looks through the workers and waiters once, which takes about 5 ns for each.
+
 ## What's proved, and what's tested
 These are proved for a Pool of the simulated pictures, after any series of calls that return. The code is the same for other types, but isn't proved for them, and a program that imports it has nothing to prove.
 
 | Rule | What's proved | Where it's stated |
 |-|-|-|
 | Priorities | Each job's priority is the highest among the live requests that need it, and that's what `priority_of` returns. | rules.stet |
-| Requests | `submit`, `set_priority`, `cancel` and `collect` each add, change or remove just the one request, and no other call changes any. A request is refused exactly when one of its chains is empty, and a refusal changes nothing. | upstream.stet |
+| Requests | `submit`, `set_priority`, `cancel` and `collect` each add, change or remove just the one request, and no other call changes any. A request is refused exactly when one of its chains is empty, and a refusal changes nothing. A Request that has left never names a later one. | upstream.stet |
+| Several pools | A Request is never live in two pools with different keys. | rules.stet |
+| Outputs | If `collect` returns outputs, there's one for each of the request's chains, in order, and it's that of the job which ends the chain. When it does return them is only tested. | `collect` |
 | Sharing | Identical chains are one job, and `start` never hands out a job that's running. So identical jobs never run at the same time. | rules.stet, `start` |
 | Dropping | The pool has a job exactly while a live request needs it, or it's running or upstream of a running job. So it stays until its last requester leaves, and goes then, or when that run ends. | rules.stet |
 | Resuming | If a job is still needed, a yield or `give_back` saves exactly its run's progress, and `finish` its output. No other call changes those while it's needed, and `start` hands out exactly that progress, with the job's own step and input. | upstream.stet |
@@ -92,10 +96,10 @@ These are proved for a Pool of the simulated pictures, after any series of calls
 
 They rest on proofs of the arena, the loan ledger and the ready queue. The lemmas are in proofs/, and `stet doc forest.stet --code` prints a file without its proofs.
 
-**Checked at run time.** The proofs don't rule out a panic, or a call that never ends. Indexes and counts are checked as the pool runs, and so is that `finish` and `give_back` are given a job that's running. A Run from another pool gets past that if it happens to name one.
+**Checked at run time.** The proofs don't rule out a panic, or a call that never ends. Indexes and counts are checked as the pool runs, and so is that a Run has its pool's key, and that `finish` and `give_back` are given a job that's running. If two pools have no keys and are given each other's Runs, a job may get the wrong output or run twice at once.
 
 **Only tested:**
 - How much work a change of priority takes. tests/affected.tests gives a change a budget of steps that's too small to visit the 50,000 jobs or requests around it, in pools of five shapes. That counts all the work, and doesn't rely on `jobs_touched`.
-- When a request is done, and what `waiting_for`, `next_done`, `collect` and the counts of jobs and requests return. Also that serial numbers follow the jobs' ages, and that a Request which has left never comes to name a later one. Generated runs compare the pool, after every call, with a slow model that works everything out afresh.
-- The shared pool, which passes its calls on to a Pool. Its locking, its wake-ups, its count of workers and the loop that reaches each checkpoint are tested under simulated schedules and on real threads.
+- When a request is done, and what `waiting_for`, `next_done` and the counts of jobs and requests return. Also that serial numbers follow the jobs' ages, and that no call changes `workers`. Generated runs compare the pool, after every call, with a slow model that works everything out afresh.
+- The shared pool, which passes its calls on to a Pool. Its locking, its wake-ups, its count of workers, what it does about callers that are stopped, and the loop that reaches each checkpoint are tested under simulated schedules and on real threads.
 - The simulated pictures.
