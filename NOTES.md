@@ -2,10 +2,7 @@
 
 ## Open questions
 - May a job have several inputs, as a picture of a whole room would? SPEC.md speaks of chains, so a job has at most one. A request may have many chains.
-- May urgent work hold up the night's work forever? It does here, since aging would break rule 1.
 - Can a job fail for good? SPEC.md's simulated jobs can't, so the pool has no such state. A job that can should say so in its output. If `advance` itself fails or panics, that worker stops and the job goes back in line, so a job that always does so stops every worker in turn. The alternative is to fail its requests after a few tries.
-- Should a plain Pool always have a key? Two without keys take each other's Requests and Runs for their own. Making one in `Pool.new` would need `may use tasks` from every importer, so it's optional.
-- Should a job keep its checkpoint when a panic or a limit stops its worker? It starts again here. Keeping it would take a copy of its progress at every checkpoint.
 
 ## Rules that must always hold
 1. A job's priority always equals the highest among the live requests that need it.
@@ -17,10 +14,12 @@
 
 ## Other rules
 - Among jobs of equal priority the oldest starts first, and a job keeps its age through loans and yields. A job never yields to an equal.
+- There's no aging, so urgent work may hold up the night's work forever.
 - A job yields only if the more urgent ready jobs outnumber the idle workers, or `workers` was lowered. The first to reach a checkpoint yields, even if a less urgent one is running too.
 - A request needs every job of its chains, including the finished ones, until it leaves. Nothing is cached after that.
 - If a job's last requester leaves while it runs, it has no priority, and it's dropped with its inputs when its worker next reports. A request that comes before then takes it over, with its progress.
 - A request with no chains is done at once.
 - A `workers.wait` that's canceled, runs out of time, or is stopped by a panic or a limit cancels its request. A request that nobody is waiting for outlives the task that submitted it.
-- A stopped worker's job may start again before the cleanups of that worker's own values have run.
+- A stopped worker's job starts from the beginning, and may do so before the cleanups of that worker's own values have run.
+- A plain Pool's key is optional. Two without keys take each other's Requests and Runs for their own.
 - A pool panics if it's asked to finish or take back a Run whose job it isn't running, even if it has no key.
