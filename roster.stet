@@ -14,6 +14,8 @@ pub type Roster<Duty: Copy + Owned> {
 
 pub fn Roster.new() -> Roster<Duty> { Roster {} }
 
+pub fn Roster.size(self) -> Size { @entries.size }
+
 // Adds the caller. If it's stopped before it's removed, a task that waits on `on_stop` is woken.
 pub fn Roster.add(edit self, take duty: Duty, on_stop: Notify) -> Member<Duty> uses tasks {
   member = Member<Duty> { serial: @next_serial }
