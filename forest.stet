@@ -21,6 +21,18 @@ pub type Orders {}
 pub data ChainId { order: Slot<Orders>, index: Int }
 type Consumer = chain(ChainId) | follower(JobSlot)
 
+// Why a try failed.
+pub type Reason = error(Text) | worker_stopped
+
+Reason is Shown {
+  fn text(self) -> Text {
+    match self {
+      :error(message) => message
+      :worker_stopped => "the worker was stopped"
+    }
+  }
+}
+
 // A job is blocked until its input is done. It's in the ready queue exactly while it's `ready`,
 // where it holds its last checkpoint. Few jobs have one, so a Box keeps the others small.
 pub type State<Progress: Owned, Output: Owned> =

@@ -60,6 +60,10 @@ spec fn Book.keeps_work<Step: Key + Copy + Owned, Progress: Owned, Output: Owned
   }
 }
 
+spec fn Pool.is_result_of(self, chain: [Step], given: ChainResult<Step, Output>) -> Bool {
+  given is :output(output) and @forest.has_output(chain, output)
+}
+
 // A job's priority always equals the highest among the live requests that need it.
 pub proof fn Pool.priorities_are_highest(self) {
   claim every slot: JobSlot {

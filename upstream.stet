@@ -48,6 +48,17 @@ pub type Verdict<Step: Key + Copy + Owned, Progress: Owned, Output: Owned> =
   | yielded
   | dropped
 
+// What became of one of a request's chains.
+pub type ChainResult<Step: Key + Copy + Owned, Output: Owned> =
+  | output(Frozen<Output>)
+  | failure(Failure<Step>)
+
+// The step whose job failed for good, and the reason for its last try.
+pub data Failure<Step: Key + Copy + Owned> { step: Step, reason: Reason }
+
+// This is `:error(text)`, or `:worker_stopped` after a panic or a limit. It prints as a message.
+pub type Reason = forest.Reason
+
 // A queued job and a paused one both wait for a worker, but a paused one has saved progress.
 pub type Stage = queued | paused | running
 
@@ -207,36 +218,36 @@ pub fn Pool.cancel(edit self, request: Request) -> Bool {
   true
 }
 
-// Returns the output of each of a request's chains, and then the request leaves, as if canceled.
+// Returns the result of each of a request's chains, and then the request leaves, as if canceled.
 // Returns none, and changes nothing, unless the request is live and done.
-pub fn Pool.collect(edit self, request: Request) -> List<Frozen<Output>>? {
+pub fn Pool.collect(edit self, request: Request) -> List<ChainResult<Step, Output>>? {
   claim (result is not none) == (old self).is_done(request)
   claim if result is none { identical(self, old self) } else { @book.wish(request) is none }
   claim @book.has_wishes_of(old @book, request)
 
   // Nobody gets the wrong picture. Each chain, in order, gets the output of the job that ends it.
-  claim if result is some(outputs) {
+  claim if result is some(results) {
     (old @book).wish(request) is some(wish)
-      and outputs.size == wish.chains.size
-      and every index, output in outputs { (old @forest).has_output(wish.chains[index], output) }
+      and results.size == wish.chains.size
+      and every index, each in results { (old self).is_result_of(wish.chains[index], each) }
   }
 
   if not @is_done(request) { return none }
   order = @book.orders.at(request.slot)
-  var outputs = List<Frozen<Output>>()
+  var results = List<ChainResult<Step, Output>>()
   for job in order.last_jobs(@book.targets) {
-    // The outputs so far are those of the first chains, and the next chain's job comes next.
-    invariant every index, output in outputs { @forest.has_output(order.chains[index], output) }
+    // The results so far are those of the first chains, and the next chain's job comes next.
+    invariant every index, each in results { @is_result_of(order.chains[index], each) }
     invariant identical(_rest.targets, @book.targets)
-      and _rest.rest == order.targets.get(outputs.size)
+      and _rest.rest == order.targets.get(results.size)
 
-    prove @book.demand(ChainId { order: request.slot, index: outputs.size }) is some(demand)
+    prove @book.demand(ChainId { order: request.slot, index: results.size }) is some(demand)
       and demand.job == job
-    outputs.push(@forest.job(job).output())
+    results.push(:output(@forest.job(job).output()))
   }
 
   _ = @cancel(request)
-  outputs
+  results
 }
 
 // Returns a live request that's done. Each is returned once, in the order that they became done.

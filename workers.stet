@@ -9,7 +9,7 @@ pub module
 import tasks { Notify }
 import ./forest { JobSlot }
 import ./roster { Member, Roster }
-import ./upstream { EmptyChain, Pool, Priority, Request, Run, Verdict, Wait }
+import ./upstream { ChainResult, EmptyChain, Pool, Priority, Request, Run, Verdict, Wait }
 
 pub port type SharedPool<Step: Key + Copy + Owned, Progress: Owned, Output: Owned> {
   pool: Pool<Step, Progress, Output>,
@@ -71,7 +71,7 @@ pub fn work<Step: Key + Copy + Owned, Progress: Owned, Output: Owned, E>(
 pub fn wait<Step: Key + Copy + Owned, Progress: Owned, Output: Owned>(
   pool: port SharedPool<Step, Progress, Output>,
   request: Request,
-) -> List<Frozen<Output>> fails NoOutputs uses tasks {
+) -> List<ChainResult<Step, Output>> fails NoOutputs uses tasks {
   waiter = pool.begin_wait(request)
   if pool.watch(request) is some(settled) {
     _ = settled.wait_until(forever, () => not pool.is_pending(request))
@@ -101,7 +101,8 @@ pub fn SharedPool.cancel(edit self, request: Request) -> Bool uses tasks {
   @pool.cancel(request)
 }
 
-pub fn SharedPool.collect(edit self, request: Request) -> List<Frozen<Output>>? uses tasks {
+pub fn SharedPool.collect(edit self, request: Request) -> List<ChainResult<Step, Output>>?
+    uses tasks {
   @clean_up_stops()
   @pool.collect(request)
 }
@@ -219,10 +220,10 @@ internal fn SharedPool.begin_wait(edit self, request: Request) -> Waiter uses ta
   @waiters.add(request, @work_added)
 }
 
-internal fn SharedPool.end_wait(edit self, waiter: Waiter) -> List<Frozen<Output>> fails NoOutputs
-    uses tasks {
+internal fn SharedPool.end_wait(edit self, waiter: Waiter) -> List<ChainResult<Step, Output>>
+    fails NoOutputs uses tasks {
   request = @waiters.remove(waiter)
-  if @collect(request) is some(outputs) { return outputs }
+  if @collect(request) is some(results) { return results }
   fail if @cancel(request) { NoOutputs.interrupted } else { NoOutputs.request_left }
 }
 

@@ -25,11 +25,12 @@ fn main() {
   Console.print("The editor cancels, and asks for sofa 3 in red. The catalog is waiting for:")
   print_waits(pool, catalog)
   work(edit pool, rows: 21)
-  if pool.collect(red) is some(outputs) { Console.print("The editor gets:\n{outputs[0].value}") }
+  if pool.collect(red) is some([:output(sofa)]) { Console.print("The editor gets:\n{sofa.value}") }
 
   work(edit pool, rows: 100)
-  if pool.collect(catalog) is some(outputs) {
-    Console.print("The catalog gets {outputs.size} pictures, and {pool.job_count()} jobs are left.")
+  if pool.collect(catalog) is some(results) {
+    made = results.count(chain => chain is :output(_))
+    Console.print("The catalog gets {made} pictures, and {pool.job_count()} jobs are left.")
   }
 }
 

@@ -12,8 +12,9 @@ fn ask() {
 
   // This shares the catalog's last cutout, and lends it a priority of 10.
   urgent = Renders.submit([pictures.chain(9999, [:cutout, :recolor(:red), :shadow])], 10)
-  Console.print("{workers.wait(Renders, urgent)[0].value}")
-  Console.print("The catalog has {workers.wait(Renders, catalog).size} pictures.")
+  if workers.wait(Renders, urgent) is [:output(sofa)] { Console.print("{sofa.value}") }
+  made = workers.wait(Renders, catalog).count(chain => chain is :output(_))
+  Console.print("The catalog has {made} pictures.")
   tasks.cancel_siblings()  // This stops the workers.
 }
 

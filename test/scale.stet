@@ -67,7 +67,10 @@ fn one_long_chain() {
   _ = pool.set_priority(request, editor)
   confirm(pool.waiting_for(request) is some([wait]) and wait.jobs_left == count, "it's all to do")
   _ = drain(edit pool)
-  confirm(pool.collect(request) is some([last]) and last.value == count, "each job fed the next")
+  confirm(
+    pool.collect(request) is some([:output(last)]) and last.value == count,
+    "each job fed the next",
+  )
   report(edit lap, "a step, from submit to collect", count)
 }
 

@@ -39,8 +39,8 @@ fn ask() {
     )
   ) catch tasks.StopReport(_) {}
 
-  outputs = tasks.limit_waits(30s, () => workers.wait(Renders, Renders.submit([[7]], 0)))
-  if outputs[0].value != 7 { panic("the output is wrong") }
+  results = tasks.limit_waits(30s, () => workers.wait(Renders, Renders.submit([[7]], 0)))
+  if not (results is [:output(output)] and output.value == 7) { panic("the output is wrong") }
 
   // A job of the abandoned chain may be running, and is dropped once this one has had its turn.
   _ = tasks.limit_waits(30s, () => workers.wait(Renders, Renders.submit([[8]], 0)))

@@ -2,6 +2,7 @@
 // that was restarted, run twice or left behind shows in the total.
 import cores
 import tasks
+import upstream { ChainResult }
 import upstream/pictures { Step }
 import upstream/workers
 
@@ -28,12 +29,16 @@ fn advance(_step: Step, input: Frozen<Int>?, edit progress: Int?) -> Int? {
 
 fn sofa(product: Int) -> List<Step> { pictures.chain(product, [:cutout, :recolor(:red), :shadow]) }
 
+fn is_finished(chain: ChainResult<Step, Int>) -> Bool {
+  chain is :output(total) and total.value == 3 * slices
+}
+
 fn edit_sofas(editor: Int) {
   for visit in 0..visits {
     chain = sofa(products - 1 - visit)
     _ = Renders.cancel(Renders.submit([chain], 100))
-    outputs = workers.wait(Renders, Renders.submit([chain], 1 + editor))
-    if outputs[0].value != 3 * slices { panic("an editor got an unfinished sofa") }
+    results = workers.wait(Renders, Renders.submit([chain], 1 + editor))
+    if not is_finished(results[0]) { panic("an editor got an unfinished sofa") }
   }
 }
 
@@ -42,9 +47,9 @@ fn ask() {
   catalog = Renders.submit(List.filled_by(products, product => sofa(product)), 0)
   tasks.each_index(editors, editor => edit_sofas(editor))
   Console.print("The editors were done after {Slices.total()} slices.")
-  outputs = workers.wait(Renders, catalog)
+  results = workers.wait(Renders, catalog)
   Console.print("The catalog took {Slices.total()} slices, in {Clock.monotonic() - start}.")
-  if outputs.any(output => output.value != 3 * slices) { panic("a picture is unfinished") }
+  if not results.all(is_finished) { panic("a picture is unfinished") }
   if Slices.total() != products * 3 * slices { panic("work was repeated or skipped") }
   if Renders.job_count() != 0 { panic("jobs were left behind") }
   tasks.cancel_siblings()

@@ -1,4 +1,4 @@
-import upstream { Pool, Request, Run }
+import upstream { ChainResult, Pool, Request, Run }
 
 pub type Step = cutout | red | blue | shadow
 
@@ -48,6 +48,11 @@ pub fn drain(edit pool: TestPool) -> List<Step> {
   }
 }
 
+pub fn output_of<S: Key + Copy + Owned, T: Copy + Owned>(chain: ChainResult<S, T>) -> T {
+  :output(output) = chain else panic("the chain failed")
+  output.value
+}
+
 pub fn collect(edit pool: TestPool, request: Request) -> List<Chain>? {
-  (try pool.collect(request)).map(output => output.value)
+  (try pool.collect(request)).map(output_of)
 }

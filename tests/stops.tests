@@ -5,7 +5,7 @@ import sim
 import tasks
 import upstream { Request }
 import upstream/workers
-import ./helpers { Chain, Step, editor, night }
+import ./helpers { Chain, Step, editor, night, output_of }
 
 locked port Renders = workers.SharedPool<Step, Int, Chain>
 
@@ -99,7 +99,7 @@ test "an idle worker takes over from one that panics" {
   sim.allow_panics(1)
   sim.set_max_delay(0ms)
   sofa = Renders.submit([[:red]], editor)
-  outputs = tasks.cancel_when(
+  results = tasks.cancel_when(
     () => tasks.limit_waits(1s, () => workers.wait(Renders, sofa)),
     () => {
       _ = tasks.all(
@@ -112,7 +112,7 @@ test "an idle worker takes over from one that panics" {
     },
   )
 
-  expect outputs[0].value == [:red]
+  expect output_of(results[0]) == [:red]
 }
 
 fn expect_a_lone_worker_to_yield() {
@@ -194,7 +194,7 @@ test "however others end, one worker finishes the catalog and is left alone" (vi
     if visitors.get(index) is some(visitor) { visit(visitor) } else { tasks.limit_waits(1h, work) }
   }))
 
-  expect Renders.collect(catalog)?.map(output => output.value) == chains
+  expect Renders.collect(catalog)?.map(output_of) == chains
   expect Renders.job_count() == 0
   expect_a_lone_worker_to_yield()
 }

@@ -3,7 +3,7 @@ import sim
 import tasks
 import upstream/workers
 import ./helpers {
-  Outcome, Step, TestPool, TestRun, collect, drain, editor, finish, night, start, submit,
+  Outcome, Step, TestPool, TestRun, collect, drain, editor, finish, night, output_of, start, submit,
 }
 
 locked port Prints = workers.SharedPool<Step, Int, Step>
@@ -20,7 +20,7 @@ test "waiting at the wrong pool doesn't take someone else's picture" {
   sofa = Previews.submit([[:red]], editor)
   print_everything()
   expect workers.wait(Prints, sofa) fails :request_left
-  expect workers.wait(Prints, catalog)[0].value == :blue
+  expect output_of(workers.wait(Prints, catalog)[0]) == :blue
 }
 
 fn new_pool() -> TestPool { TestPool.new(1, key: tasks.Notify.new()) }

@@ -3,7 +3,7 @@ import sim
 import tasks
 import upstream { Wait }
 import upstream/workers
-import ./helpers { Chain, Step, editor, night }
+import ./helpers { Chain, Step, editor, night, output_of }
 
 const slices = 3
 const slice_time = 10ms
@@ -39,7 +39,7 @@ fn advance(step: Step, input: Frozen<Chain>?, edit progress: Int?) -> Chain? {
 fn work() { workers.work(Renders, advance) }
 
 fn render(chain: Chain, priority: Int) -> Chain {
-  workers.wait(Renders, Renders.submit([chain], priority))[0].value
+  output_of(workers.wait(Renders, Renders.submit([chain], priority))[0])
 }
 
 fn history() -> Text {
@@ -192,7 +192,7 @@ test "with workers on several cores, editors who come and go never repeat the ca
         {
           pictures = tasks.map_index(wanted.size, index => hesitate(wanted[index], index + 1))
           expect pictures == wanted
-          expect workers.wait(Renders, request).map(output => output.value) == catalog
+          expect workers.wait(Renders, request).map(output_of) == catalog
         } catch error {
           panic("{error}")
         }
