@@ -6,7 +6,7 @@ type Order<Step: Key + Copy + Owned> {
   serial: Int,
   priority: Priority,
   first_target: Slot<Targets>? = none,
-  unfinished_chains: u32 = 0,
+  unfinished_chains: u32 = 0,   // These have no output yet, and haven't failed.
   is_unreported: Bool = false,  // It's done, and `next_done` has yet to say so.
   chains: ProofOnly<List<List<Step>>> = proof_only([]),
   targets: ProofOnly<List<Slot<Targets>>> = proof_only([]),
@@ -91,7 +91,7 @@ fn Book.wait_for_job<Step: Key + Copy + Owned, Progress: Owned, Output: Owned>(
   job = forest.job(target.job)
   if job.state is :done(_) { return }
   forest.set_waiters(target.job, @targets.link(job.waiters, slot))
-  @orders.at(target.order).unfinished_chains += 1
+  if not forest.is_doomed(target.job) { @orders.at(target.order).unfinished_chains += 1 }
 }
 
 fn Book.stop_waiting<Step: Key + Copy + Owned, Progress: Owned, Output: Owned>(
@@ -123,6 +123,27 @@ fn Book.finish_chains(edit self, waiters: Ring<Targets>) {
     @report_if_done(order)
     next = @targets.after(waiters, target)
   }
+}
+
+// Notes that some chains have failed, and reports the orders that this settles, oldest first. The
+// chains stay among their jobs' waiters until they leave, but those jobs never run again.
+fn Book.fail_chains(edit self, rings: [Ring<Targets>]) {
+  proved require @is_valid()
+  claim @is_valid() and @has_orders_of(old self, none)
+
+  var settled = List<Slot<Orders>>()
+  for waiters in rings {
+    var next = waiters.first
+    while next is some(target) {
+      order = @targets.at(target).order
+      @orders.at(order).unfinished_chains -= 1
+      if @orders.at(order).unfinished_chains == 0 { settled.push(order) }
+      next = @targets.after(waiters, target)
+    }
+  }
+
+  settled.sort_by_int(order => @orders.at(order).serial)
+  for order in settled { @report_if_done(order) }
 }
 
 fn Book.report_if_done(edit self, slot: Slot<Orders>) {

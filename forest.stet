@@ -12,6 +12,9 @@ import ./arena { Arena, Ring, Slot }
 import ./loans { Ledger, Loan, Loans }
 import ./ready_queue { Entry, ReadyQueue }
 
+// A job fails for good once this many of its tries have failed.
+const max_tries = 3
+
 pub type Jobs {}
 pub type JobSlot = Slot<Jobs>
 pub type Targets {}
@@ -35,11 +38,13 @@ Reason is Shown {
 
 // A job is blocked until its input is done. It's in the ready queue exactly while it's `ready`,
 // where it holds its last checkpoint. Few jobs have one, so a Box keeps the others small.
+// A job that has failed is never done, so the jobs after it stay blocked.
 pub type State<Progress: Owned, Output: Owned> =
   | blocked
   | ready(Box<Progress>?)
   | running
   | done(Frozen<Output>)
+  | failed(Box<Reason>)
 
 pub type Job<Step: Key + Copy + Owned, Progress: Owned, Output: Owned> {
   pub readonly step: Step,
@@ -48,6 +53,7 @@ pub type Job<Step: Key + Copy + Owned, Progress: Owned, Output: Owned> {
   pub readonly waiters: Ring<Targets> = Ring(),  // The chains that end here, until it's done.
   pub readonly chain: ProofOnly<List<Step>>,     // These are the steps up to and including its own.
   pub readonly serial: Int,
+  pub readonly failed_tries: u8 = 0,
   is_indexed: Bool,
   loans: Loans = Loans(),
   followers: Ring<Jobs> = Ring(),  // These are the jobs that have this one as their input.
@@ -122,7 +128,7 @@ pub spec fn Forest.is_waiting_at(self, slot: JobSlot, progress: Progress?) -> Bo
   @jobs.get(slot) is some(job) and match job.state {
     :ready(some(saved)) => progress is some(expected) and identical(saved.value, expected)
     :ready(none) => progress is none
-    :blocked | :running | :done(_) => false
+    :blocked | :running | :done(_) | :failed(_) => false
   }
 }
 
@@ -172,6 +178,27 @@ pub fn Forest.first_unblocked(self, start: JobSlot) -> (JobSlot, Size) {
   }
 
   (slot, count)
+}
+
+// Says whether a job, or one before it, has failed for good.
+pub fn Forest.is_doomed(self, slot: JobSlot) -> Bool {
+  @job(@first_unblocked(slot).0).state is :failed(_)
+}
+
+// Returns the waiters of a job and of all the jobs after it.
+pub fn Forest.waiters_from(self, start: JobSlot) -> List<Ring<Targets>> {
+  var waiters = List<Ring<Targets>>(), unvisited: List<JobSlot> = [start]
+  while unvisited.pop() is some(slot) {
+    job = @job(slot)
+    waiters.push(job.waiters)
+    var next = job.followers.first
+    while next is some(follower) {
+      unvisited.push(follower)
+      next = @jobs.after(job.followers, follower)
+    }
+  }
+
+  waiters
 }
 
 // Adds those of a chain's jobs that are missing, lends it a priority, and returns its last job.
@@ -298,6 +325,26 @@ internal fn Forest.suspend(edit self, slot: JobSlot, take progress: Progress?) {
     some(saved) => @make_ready(slot, priority, Box.of(saved))
     none => @make_ready(slot, priority)
   }
+}
+
+// Counts a failed try of a running job. It fails for good if that was its last and it's still
+// needed, and is otherwise suspended. Returns whether it failed for good.
+internal fn Forest.fail_try(
+  edit self,
+  slot: JobSlot,
+  take progress: Progress?,
+  take reason: Reason,
+) -> Bool {
+  proved require @is_valid() and @is_running(slot)
+
+  @jobs.at(slot).failed_tries += 1
+  if @job(slot).failed_tries < max_tries or @job(slot).priority() is none {
+    @suspend(slot, progress)
+    return false
+  }
+
+  @set_state(slot, :failed(Box.of(reason)))
+  true
 }
 
 // Says whether more than `count` of the ready jobs have a higher priority than the given one, which

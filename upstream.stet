@@ -85,7 +85,7 @@ pub unique type Pool<Step: Key + Copy + Owned, Progress: Owned, Output: Owned> {
   claim @running == @runs.size()
     and every slot: JobSlot { @runs.has(slot) == @forest.is_running(slot) }
   // Only a worker's own call starts or ends its run, and no call loses work that's still needed.
-  claim every pub method except [start, checkpoint, give_back, give_back_lost, finish] {
+  claim every pub method except [start, checkpoint, give_back, give_back_lost, fail_try, finish] {
     @running == old @running and @book.keeps_work(old @forest, @forest, none)
   }
   claim every pub method except [submit, set_priority, cancel, collect] {
@@ -243,14 +243,24 @@ pub fn Pool.collect(edit self, request: Request) -> List<ChainResult<Step, Outpu
 
     prove @book.demand(ChainId { order: request.slot, index: results.size }) is some(demand)
       and demand.job == job
-    results.push(:output(@forest.job(job).output()))
+    results.push(@result_of(job))
   }
 
   _ = @cancel(request)
   results
 }
 
-// Returns a live request that's done. Each is returned once, in the order that they became done.
+fn Pool.result_of(self, last_job: JobSlot) -> ChainResult<Step, Output> {
+  job = @forest.job(@forest.first_unblocked(last_job).0)
+  if job.state is :failed(reason) {
+    return :failure(Failure { step: job.step, reason: reason.value })
+  }
+
+  :output(@forest.job(last_job).output())
+}
+
+// Returns a live request that's done. Each is returned once, in the order that they became done,
+// and the oldest first if several did so together.
 pub fn Pool.next_done(edit self) -> Request? {
   slot = try @book.unreported.first
   @book.clear_report(slot)
@@ -374,6 +384,18 @@ internal fn Pool.give_back_lost(edit self, job: JobSlot) {
   @give_back(Run { key: @book.key, job, step: @forest.job(job).step, input: none, progress: none })
 }
 
+// Ends a run that went wrong. After its first two failed tries, the job goes back in line with the
+// run's progress. The third fails it for good, and with it every chain that goes through it.
+pub fn Pool.fail_try(edit self, take run: Run<Step, Progress, Output>, take reason: Reason) {
+  require run.key == @book.key
+
+  Run { job, progress, .. } = take run
+  @forest.expect_running(job)
+  @running -= 1
+  @runs = proof_only(@runs.without(job))
+  if @forest.fail_try(job, progress, reason) { @book.fail_chains(@forest.waiters_from(job)) }
+}
+
 // Ends a run. Its output is kept for as long as a live request needs the job.
 pub fn Pool.finish(edit self, take run: Run<Step, Progress, Output>, take output: Output) {
   require run.key == @book.key
@@ -406,11 +428,11 @@ pub fn Pool.is_live(self, request: Request) -> Bool {
   @book.order(request) is not none
 }
 
-// Says whether a request is ready to be collected.
+// Says whether each of a request's chains has an output or has failed, so that it can be collected.
 pub fn Pool.is_done(self, request: Request) -> Bool { @book.order(request)?.unfinished_chains == 0 }
 
-// Returns the first unfinished job of each of a request's chains, so the list is empty once the
-// request is done. Returns none if it has left.
+// Returns the first unfinished job of each of a request's chains that hasn't failed, so the list is
+// empty once the request is done. Returns none if it has left.
 pub fn Pool.waiting_for(self, request: Request) -> List<Wait<Step>>? {
   order = try @book.order(request)
   var waits = List<Wait<Step>>()
@@ -421,7 +443,7 @@ pub fn Pool.waiting_for(self, request: Request) -> List<Wait<Step>>? {
       :ready(none) => :queued
       :ready(some(_)) => :paused
       :running => :running
-      :done(_) => continue
+      :done(_) | :failed(_) => continue
       :blocked => panic("the job was found as one that isn't blocked")
     }
 

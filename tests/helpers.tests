@@ -1,4 +1,4 @@
-import upstream { ChainResult, Pool, Request, Run }
+import upstream { ChainResult, Failure, Pool, Reason, Request, Run }
 
 pub type Step = cutout | red | blue | shadow
 
@@ -6,6 +6,7 @@ pub type Step = cutout | red | blue | shadow
 pub type Chain = List<Step>
 pub type TestPool = Pool<Step, Int, Chain>
 pub type TestRun = Run<Step, Int, Chain>
+pub type TestResult = ChainResult<Step, Chain>
 pub type Outcome = carried_on | yielded | dropped
 
 pub const night = 0
@@ -24,6 +25,13 @@ pub fn start(edit pool: TestPool) -> TestRun { pool.start() else panic("no job c
 pub fn finish(edit pool: TestPool, take run: TestRun) {
   chain = chain_of(run)
   pool.finish(run, chain)
+}
+
+// Starts the next job, which has to have this step, and fails that try.
+pub fn fail_next(edit pool: TestPool, step: Step, error: Str) {
+  run = start(edit pool)
+  expect run.step == step
+  pool.fail_try(run, :error(error))
 }
 
 // Returns the pool's verdict. If that's to carry on, the job is then finished.
@@ -47,6 +55,10 @@ pub fn drain(edit pool: TestPool) -> List<Step> {
     finish(edit pool, run)
   }
 }
+
+pub fn made(chain: Chain) -> TestResult { :output(Frozen.of(chain)) }
+
+pub fn failed(step: Step, reason: Reason) -> TestResult { :failure(Failure { step, reason }) }
 
 pub fn output_of<S: Key + Copy + Owned, T: Copy + Owned>(chain: ChainResult<S, T>) -> T {
   :output(output) = chain else panic("the chain failed")

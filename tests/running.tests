@@ -83,9 +83,11 @@ test "an abandoned job and its inputs are dropped when it finishes" {
   expect pool.job_count() == 0 and pool.next_done() is none
 }
 
+type Ending = finish | give_back | fail_try
+
 test "a run from another pool can't end a job that isn't running" {
   sim.allow_panics(1)
-  is_finished = each(false, true)
+  ending = each(Ending.all)
   expect tasks.isolated(() => {
     var pool = TestPool.new(1), other = TestPool.new(1)
     _ = submit(edit pool, [[:cutout], [:red]], night)
@@ -94,12 +96,12 @@ test "a run from another pool can't end a job that isn't running" {
     blue = start(edit other)
     finish(edit other, blue)
     stray = start(edit other)
-    if is_finished {
-      finish(edit pool, stray)
-      finish(edit other, cutout)
-    } else {
-      pool.give_back(stray)
-      other.give_back(cutout)
+    match ending {
+      :finish => finish(edit pool, stray)
+      :give_back => pool.give_back(stray)
+      :fail_try => pool.fail_try(stray, :error("unreadable"))
     }
+
+    pool.give_back(cutout)
   }) fails tasks.StopReport { reason: :panic, .. }
 }

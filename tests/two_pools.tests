@@ -55,7 +55,7 @@ test "two pools' runs can't be swapped, so that each gets the other's picture" {
   }) fails tasks.StopReport { reason: :panic, .. }
 }
 
-type RunCall = checkpoint | give_back | finish
+type RunCall = checkpoint | give_back | fail_try | finish
 
 fn hand_in(edit pool: TestPool, take run: TestRun, call: RunCall) -> TestRun? {
   match call {
@@ -64,6 +64,7 @@ fn hand_in(edit pool: TestPool, take run: TestRun, call: RunCall) -> TestRun? {
       :yielded | :dropped => {}
     }
     :give_back => pool.give_back(run)
+    :fail_try => pool.fail_try(run, :error("unreadable"))
     :finish => finish(edit pool, run)
   }
 
