@@ -1,7 +1,8 @@
-// A change of priority may work only on the jobs that it affects. These tests don't rely on
-// `jobs_touched`. In a test, a CPU limit counts every call and every pass of a loop, so it sees all
-// of the pool's work, and is the same on any machine.
+// A change of priority, or a failure, may work only on the jobs that it affects. These tests don't
+// rely on `jobs_touched`. In a test, a CPU limit counts every call and every pass of a loop, so it
+// sees all of the pool's work, and is the same on any machine.
 import tasks
+import upstream { Pool, Request }
 import upstream/workers
 
 // One visit to each bystander would take several times the budget.
@@ -51,4 +52,55 @@ test "a change does no work upstream of a job that a more urgent request needs" 
     expect Renders.set_priority(branch, 5)
     expect Renders.cancel(branch)
   })
+}
+
+// A plain Pool is behind a port here, since that's how work with a budget can change it.
+locked port Studio = Failing { submit, finish_next, fail_next, next_done }
+
+type Failing { pool: Pool<Int, Int, Int> = Pool(1) }
+
+with Studio = Failing {}
+
+fn Failing.submit(edit self, chains: [List<Int>]) -> Request {
+  @pool.submit(chains, 0) catch _ { panic("a chain is empty") }
+}
+
+fn Failing.finish_next(edit self) {
+  run = @pool.start() else panic("no job could start")
+  @pool.finish(run, 0)
+}
+
+fn Failing.fail_next(edit self) {
+  run = @pool.start() else panic("no job could start")
+  @pool.fail_try(run, :error("unreadable"))
+}
+
+fn Failing.next_done(edit self) -> Request? { @pool.next_done() }
+
+// Fails the oldest ready job for good, which has to settle just this request.
+fn expect_to_settle(request: Request) {
+  tasks.isolated(limits: tasks.Limits { cpu: :total(budget) }, () => {
+    for _ in 0..3 { Studio.fail_next() }
+    expect Studio.next_done() == request
+    expect Studio.next_done() is none
+  })
+}
+
+test "a failure does no work on the other jobs and requests that have the same input" {
+  bad = Studio.submit([[0, -1, 0]])
+  for color in 0..bystanders { _ = Studio.submit([[0, color]]) }
+  Studio.finish_next()
+  expect_to_settle(bad)
+}
+
+test "a failure does no work on its requests' other chains" {
+  bad = Studio.submit([[0]])
+  _ = Studio.submit(List.filled_by(bystanders, product => [product]))
+  expect_to_settle(bad)
+}
+
+test "a failure does no work on the jobs upstream" {
+  bad = Studio.submit([List.filled(bystanders + 2, 0)])
+  for _ in 0..bystanders { Studio.finish_next() }
+  expect_to_settle(bad)
 }

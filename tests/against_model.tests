@@ -1,6 +1,6 @@
 import random
 import upstream { Request }
-import ./helpers { Chain, Step, TestPool, TestRun, chain_of, collect, drain, finish, submit }
+import ./helpers { Chain, Step, TestPool, TestRun, chain_of, drain, finish, submit }
 import ./model { Model, Order }
 
 type ShortChain = List<Step> where 1 <= it.size <= 4
@@ -17,7 +17,7 @@ type Action =
   | set_workers(Workers)
 
 type RequestAction = set_priority(Level) | cancel | collect
-type RunAction = checkpoint | give_back | finish
+type RunAction = checkpoint | give_back | fail_try | finish
 
 // The pool and the model, side by side.
 type World { pool: TestPool, model: Model, departed: List<Request> = [], ticks: Int = 0 }
@@ -44,10 +44,10 @@ fn World.on_request(edit self, index: Int, action: RequestAction) {
       @departed.push(@model.orders.remove(index).request)
     }
     :collect => if @model.waiting_for(order).is_empty() {
-      expect collect(edit @pool, order.request) == order.chains
+      expect @pool.collect(order.request) == @model.results(order)
       @departed.push(@model.orders.remove(index).request)
     } else {
-      expect collect(edit @pool, order.request) is none
+      expect @pool.collect(order.request) is none
     }
   }
 
@@ -100,6 +100,11 @@ fn World.on_run(edit self, edit runs: List<TestRun>, index: Int, action: RunActi
       @pool.give_back(run)
       @model.job(chain).state = :idle
     }
+    :fail_try => {
+      @pool.fail_try(run, :error("try {@ticks}"))
+      @model.job(chain).state = :idle
+      @model.job(chain).failed_tries.push(:error("try {@ticks}"))
+    }
     :finish => {
       finish(edit @pool, run)
       @model.job(chain).state = :done
@@ -117,7 +122,7 @@ fn World.next_done(edit self) {
   }
 
   longest = due.map(order => order.done_for).max()
-  expect due.any(order => order.request == request and order.done_for == longest)
+  expect due.first_where(order => order.done_for == longest)?.request == request
   for edit order in @model.orders {
     if order.request == request { order.is_reported = true }
   }
@@ -164,12 +169,12 @@ fn compare(workers: Int, actions: [Action]) {
     world.expect_agreement()
   }
 
-  // Whatever happened, those who stayed get their pictures, and nothing is left behind.
+  // Whatever happened, those who stayed get their results, and nothing is left behind.
   for run in take runs { finish(edit world.pool, run) }
   world.pool.workers = 1
   _ = drain(edit world.pool)
   for order in world.model.orders {
-    expect collect(edit world.pool, order.request) == order.chains
+    expect world.pool.collect(order.request) == world.model.results(order)
   }
 
   expect world.pool.job_count() == 0
@@ -182,6 +187,16 @@ test "the pool agrees with the model" (actions: List<Action>) { compare(each(1, 
 test "the pool agrees with the model through a long, busy run" (seed: u32) {
   var rng = random.new(seed)
   compare(1 + rng.below(4), List.filled_by(300, _ => random_action(edit rng)))
+}
+
+// Here most runs end in a failed try, so that many jobs reach their third.
+test "the pool agrees with the model through a run with many failures" (seed: u32) {
+  var rng = random.new(seed)
+  compare(1 + rng.below(4), List.filled_by(300, _ => match rng.below(5) {
+    0 => Action.start
+    1 => Action.on_run(u8(rng.below(256)), :fail_try)
+    else => random_action(edit rng)
+  }))
 }
 
 fn random_action(edit rng: random.Rng) -> Action {

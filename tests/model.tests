@@ -1,10 +1,16 @@
-// A slow pool that's written from SPEC.md. A job is named by its whole chain, and every priority is
-// worked out afresh from the live requests.
-import upstream { Request, Stage, Wait }
-import ./helpers { Chain, Outcome, Step }
+// A slow pool that's written from the rules. A job is named by its whole chain, and every priority
+// is worked out afresh from the live requests.
+import upstream { Reason, Request, Stage, Wait }
+import ./helpers { Chain, Outcome, Step, TestResult, failed, made }
 
 pub type State = idle | running | done
-pub data Job { chain: Chain, state: State = :idle, progress: Int? = none }
+
+pub data Job {
+  chain: Chain,
+  state: State = :idle,
+  progress: Int? = none,
+  failed_tries: List<Reason> = [],
+}
 
 pub data Order {
   request: Request,
@@ -24,6 +30,20 @@ pub fn Model.job(self, chain: [Step]) -> edit Job {
 pub fn Model.priority_of(self, job: [Step]) -> Int? {
   needing = @orders.filter(order => order.chains.any(chain => chain.first_items(job.size) == job))
   needing.map(order => order.priority).max()
+}
+
+// A chain has failed if one of its jobs has had three failed tries.
+fn Model.failure_of(self, chain: [Step]) -> TestResult? {
+  for position, step in chain {
+    if @job(chain[..position + 1]).failed_tries is [_, _, last] { return failed(step, last) }
+  }
+
+  none
+}
+
+// What a request will collect, if no more tries fail.
+pub fn Model.results(self, order: Order) -> List<TestResult> {
+  order.chains.map(chain => @failure_of(chain) else made(chain))
 }
 
 pub fn Model.submit(edit self, order: Order) {
@@ -56,7 +76,9 @@ pub fn Model.idle_workers(self) -> Int { @workers - @jobs.count(job => job.state
 fn Model.ready(self) -> List<Job> {
   @jobs.filter(job => {
     input = job.chain[..job.chain.size - 1]
-    job.state is :idle and (input.is_empty() or @job(input).state is :done)
+    job.state is :idle
+      and @failure_of(job.chain) is none
+      and (input.is_empty() or @job(input).state is :done)
   })
 }
 
@@ -79,6 +101,7 @@ pub fn Model.verdict(self, chain: [Step]) -> Outcome {
 pub fn Model.waiting_for(self, order: Order) -> List<Wait<Step>> {
   var waits = List<Wait<Step>>()
   for index, chain in order.chains {
+    if @failure_of(chain) is not none { continue }
     for position, step in chain {
       job = @job(chain[..position + 1])
       stage: Stage = match job.state {
