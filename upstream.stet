@@ -85,7 +85,7 @@ pub unique type Pool<Step: Key + Copy + Owned, Progress: Owned, Output: Owned> {
   claim @running == @runs.size()
     and every slot: JobSlot { @runs.has(slot) == @forest.is_running(slot) }
   // Only a worker's own call starts or ends its run, and no call loses work that's still needed.
-  claim every pub method except [start, checkpoint, give_back, give_back_lost, fail_try, finish] {
+  claim every pub method except [start, checkpoint, give_back, fail_try, fail_lost_try, finish] {
     @running == old @running and @book.keeps_work(old @forest, @forest, none)
   }
   claim every pub method except [submit, set_priority, cancel, collect] {
@@ -376,12 +376,20 @@ pub fn Pool.give_back(edit self, take run: Run<Step, Progress, Output>) {
   proof @keeps_needed_work(old self, job)
 }
 
-// Ends a run that was lost with its worker. Its progress was lost too, so the job starts again.
-internal fn Pool.give_back_lost(edit self, job: JobSlot) {
+// Fails a try whose run was lost with its worker. Its progress was lost too.
+internal fn Pool.fail_lost_try(edit self, job: JobSlot) {
   claim if @forest.get(job) is not none { @forest.is_waiting_at(job, none) }
   claim @running == old @running - 1 and @book.keeps_work(old @forest, @forest, job)
 
-  @give_back(Run { key: @book.key, job, step: @forest.job(job).step, input: none, progress: none })
+  run = Run<Step, Progress, Output> {
+    key: @book.key,
+    job,
+    step: @forest.job(job).step,
+    input: none,
+    progress: none,
+  }
+
+  @fail_try(run, :worker_stopped)
 }
 
 // Ends a run that went wrong. After its first two failed tries, the job goes back in line with the

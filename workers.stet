@@ -48,20 +48,24 @@ pub fn new<Step: Key + Copy + Owned, Progress: Owned, Output: Owned>() -> Shared
 // Works on the pool's jobs until this task is canceled.
 //
 // `advance` is given a job's step, input and progress. It does the work up to the next checkpoint,
-// and returns the output if that was the last of it. If it fails, so does this call, and the job
-// goes back in line with its progress as `advance` left it. If a panic or a limit stops this
-// call, the job goes back with no progress.
+// and returns the output if that was the last of it. If it fails, that's a failed try with the
+// error's text as its reason, and the job keeps its progress as `advance` left it. It doesn't count
+// if this task has been canceled. If a panic or a limit stops this call, that's a failed try too,
+// and the job's progress is lost. A job's third failed try fails it for good.
 //
 // Other requests may share the job, so if a cancel cuts `advance` short, it mustn't count that part
 // as done.
-pub fn work<Step: Key + Copy + Owned, Progress: Owned, Output: Owned, E>(
+pub fn work<Step: Key + Copy + Owned, Progress: Owned, Output: Owned, E: Shown>(
   pool: port SharedPool<Step, Progress, Output>,
   advance: fn(Step, Frozen<Output>?, edit Progress?) -> Output? fails E,
-) fails E uses tasks {
+) uses tasks {
   worker = pool.add_worker()
-  work_until_canceled(pool, worker, advance) catch error {
-    pool.remove_worker(worker)
-    fail error
+  work_added = pool.work_signal()
+  while tasks.yield_now() {
+    match pool.start(worker) {
+      some(run) => work_on(pool, worker, run, advance)
+      none => _ = work_added.wait_until(forever, () => pool.can_start())
+    }
   }
 
   pool.remove_worker(worker)
@@ -122,32 +126,18 @@ pub fn SharedPool.job_count(edit self) -> Int uses tasks {
   @pool.job_count()
 }
 
-fn work_until_canceled<Step: Key + Copy + Owned, Progress: Owned, Output: Owned, E>(
-  pool: port SharedPool<Step, Progress, Output>,
-  worker: Worker,
-  advance: fn(Step, Frozen<Output>?, edit Progress?) -> Output? fails E,
-) fails E uses tasks {
-  work_added = pool.work_signal()
-  while tasks.yield_now() {
-    match pool.start(worker) {
-      some(run) => work_on(pool, worker, run, advance)
-      none => _ = work_added.wait_until(forever, () => pool.can_start())
-    }
-  }
-}
-
 // The pool is locked only between the calls of `advance`, and never during one.
-fn work_on<Step: Key + Copy + Owned, Progress: Owned, Output: Owned, E>(
+fn work_on<Step: Key + Copy + Owned, Progress: Owned, Output: Owned, E: Shown>(
   pool: port SharedPool<Step, Progress, Output>,
   worker: Worker,
   take started: Run<Step, Progress, Output>,
   advance: fn(Step, Frozen<Output>?, edit Progress?) -> Output? fails E,
-) fails E uses tasks {
+) uses tasks {
   var run = started
   loop {
     finished = advance(run.step, run.input, edit run.progress) catch error {
-      pool.give_back(worker, run)
-      fail error
+      if tasks.is_canceled() { return pool.give_back(worker, run) }
+      return pool.fail_try(worker, run, "{error}")
     }
 
     if take finished is some(output) { return pool.finish(worker, run, output) }
@@ -211,8 +201,18 @@ internal fn SharedPool.finish(
 ) uses tasks {
   @pool.finish(run, output)
   @workers.set_duty(worker, none)
-  if @pool.can_start() { @work_added.wake_all() }
-  while @pool.next_done() is some(request) { @wake_requester(request) }
+  @wake_after_run()
+}
+
+internal fn SharedPool.fail_try(
+  edit self,
+  worker: Worker,
+  take run: Run<Step, Progress, Output>,
+  take error: Text,
+) uses tasks {
+  @pool.fail_try(run, :error(error))
+  @workers.set_duty(worker, none)
+  @wake_after_run()
 }
 
 internal fn SharedPool.begin_wait(edit self, request: Request) -> Waiter uses tasks {
@@ -237,6 +237,11 @@ internal fn SharedPool.watch(edit self, request: Request) -> Notify? uses tasks 
   @awaited.get_or_insert(request, Notify.new())
 }
 
+fn SharedPool.wake_after_run(edit self) uses tasks {
+  if @pool.can_start() { @work_added.wake_all() }
+  while @pool.next_done() is some(request) { @wake_requester(request) }
+}
+
 fn SharedPool.wake_requester(edit self, request: Request) uses tasks {
   if @awaited.swap_remove(request) is some(settled) { settled.wake_all() }
 }
@@ -252,7 +257,7 @@ fn SharedPool.clean_up_stops(edit self) uses tasks {
   for running in @workers.remove_stopped() {
     @pool.workers -= 1
     job = running else continue
-    @pool.give_back_lost(job)
-    @work_added.wake_all()
+    @pool.fail_lost_try(job)
+    @wake_after_run()
   }
 }

@@ -5,7 +5,7 @@ import tasks
 import upstream/workers
 
 const rounds = 20
-const threads = 4
+const threads = 3
 
 locked port Renders = workers.SharedPool<Int, Int, Int>
 locked port Tries = Counter { next }

@@ -81,5 +81,33 @@ test "a photograph that causes a panic costs one picture, and three restarts" {
   expect Events.count(:stop) == 3
 }
 
+// Draws one row, and fails once it's canceled.
+fn work_until_interrupted() {
+  workers.work(Renders, (_, _, rows) => {
+    rows = (rows else 0) + 1
+    _ = tasks.sleep(forever)
+    fail Trouble.interrupted
+  })
+}
+
+test "workers that are canceled use up no tries, even if the cancel makes `advance` fail" {
+  is_deadline = each(false, true)
+  sofa = Renders.submit([[0]], night)
+  for _ in 0..5 {
+    if is_deadline {
+      tasks.limit_waits(1s, work_until_interrupted)
+    } else {
+      tasks.cancel_when(() => { _ = tasks.sleep(1s) }, work_until_interrupted)
+    }
+  }
+
+  results = tasks.cancel_when(
+    () => workers.wait(Renders, sofa),
+    () => workers.work(Renders, (_, _, rows) => rows else 0),
+  )
+
+  expect results.map(output_of) == [5]
+}
+
 expect "{Reason.error("unreadable")}" == "unreadable"
 expect "{Reason.worker_stopped}" == "the worker was stopped"

@@ -5,7 +5,7 @@ import sim
 import tasks
 import upstream { Request }
 import upstream/workers
-import ./helpers { Chain, Step, editor, night, output_of }
+import ./helpers { Chain, Step, TestResult, editor, failed, made, night, output_of }
 
 locked port Renders = workers.SharedPool<Step, Int, Chain>
 
@@ -20,7 +20,26 @@ fn Owners.enter(edit self, job: Chain) -> Bool {
 
 fn Owners.leave(edit self, job: Chain) { @units.swap_remove(job) }
 
-with Renders = workers.new(), Slices = Owners {}
+// How often each job has started from the beginning, and whether it reached its end.
+locked port Starts = Diary { begin, end, expected_result }
+
+type Diary { begun: Map<Chain, Int> = Map(), ended: Set<Chain> = Set() }
+
+fn Diary.begin(edit self, job: Chain) { @begun.increment(job) }
+
+fn Diary.end(edit self, job: Chain) { @ended.add(job) }
+
+// Only a stop makes a job start again, so one may be left unfinished only after three starts.
+fn Diary.expected_result(self, chain: Chain) -> TestResult {
+  for position, step in chain {
+    job = chain[..position + 1]
+    if @begun.get(job) == 3 and not @ended.has(job) { return failed(step, :worker_stopped) }
+  }
+
+  made(chain)
+}
+
+with Renders = workers.new(), Slices = Owners {}, Starts = Diary {}
 
 type Ending = deadline | cancel | panic | cpu_limit
 
@@ -87,10 +106,13 @@ const slice_time = 10ms
 fn advance(step: Step, input: Frozen<Chain>?, edit progress: Int?) -> Chain? {
   job: Chain = (input?.value else []) + [step]
   expect Slices.enter(job)
+  if progress is none { Starts.begin(job) }
   _ = tasks.sleep(slice_time)
   Slices.leave(job)
   progress = (progress else 0) + 1
-  if progress == slices { job } else { none }
+  if progress != slices { return none }
+  Starts.end(job)
+  job
 }
 
 fn work() { workers.work(Renders, advance) }
@@ -194,7 +216,7 @@ test "however others end, one worker finishes the catalog and is left alone" (vi
     if visitors.get(index) is some(visitor) { visit(visitor) } else { tasks.limit_waits(1h, work) }
   }))
 
-  expect Renders.collect(catalog)?.map(output_of) == chains
+  expect Renders.collect(catalog) == chains.map(chain => Starts.expected_result(chain))
   expect Renders.job_count() == 0
   expect_a_lone_worker_to_yield()
 }

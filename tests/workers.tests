@@ -163,7 +163,11 @@ test "workers that are stopped or fail leave their checkpoints, and no longer co
   sim.set_max_delay(0ms)
   catalog = Renders.submit([[:blue]], night)
   tasks.limit_waits(5ms, work)
-  expect workers.work(Renders, (_, _, _) => fail OutOfInk {}) fails OutOfInk {}
+  tasks.limit_waits(5ms, () => workers.work(Renders, (_, _, _) => {
+    _ = tasks.sleep(3ms)
+    fail OutOfInk {}
+  }))
+
   tasks.cancel_when(() => {
     _ = tasks.sleep(5ms)
     _ = render([:red], editor)
