@@ -1,10 +1,11 @@
 // Keeps what each of a shared pool's callers has to undo before it leaves. A panic or a limit stops
 // a caller without running any more of its code, and then someone else has to do that for it.
+import arrays
 import tasks { EndWake, Notify, UnitId }
 
 pub type Member<Duty> { serial: Int }
 
-type Entry<Duty: Copy + Owned> { duty: Duty, unit: UnitId, end_wake: EndWake }
+type Entry<Duty: Copy + Owned> { duty: Duty, unit: UnitId, end_wakes: [EndWake; 2] }
 
 pub type Roster<Duty: Copy + Owned> {
   entries: Map<Member<Duty>, Entry<Duty>> = Map(),
@@ -16,11 +17,12 @@ pub fn Roster.new() -> Roster<Duty> { Roster {} }
 
 pub fn Roster.size(self) -> Size { @entries.size }
 
-// Adds the caller. If it's stopped before it's removed, a task that waits on `on_stop` is woken.
-pub fn Roster.add(edit self, take duty: Duty, on_stop: Notify) -> Member<Duty> uses tasks {
+// Adds the caller. If it's stopped before it's removed, a task that waits on each key is woken.
+pub fn Roster.add(edit self, take duty: Duty, on_stop: [Notify; 2]) -> Member<Duty> uses tasks {
   member = Member<Duty> { serial: @next_serial }
   @next_serial += 1
-  @entries[member] = Entry { duty, unit: tasks.current_unit(), end_wake: on_stop.wake_one_at_end() }
+  end_wakes = arrays.map(on_stop, key => key.wake_one_at_end())
+  @entries[member] = Entry { duty, unit: tasks.current_unit(), end_wakes }
   member
 }
 
@@ -31,7 +33,7 @@ pub fn Roster.set_duty(edit self, member: Member<Duty>, take duty: Duty) {
 
 pub fn Roster.remove(edit self, member: Member<Duty>) -> Duty uses tasks {
   entry = @entries.swap_remove(member) else panic("a member is removed only once")
-  entry.end_wake.cancel()
+  for end_wake in entry.end_wakes { end_wake.cancel() }
   entry.duty
 }
 

@@ -14,6 +14,7 @@ import ./upstream { ChainResult, EmptyChain, Pool, Priority, Request, Run, Verdi
 pub port type SharedPool<Step: Key + Copy + Owned, Progress: Owned, Output: Owned> {
   pool: Pool<Step, Progress, Output>,
   work_added: Notify,
+  caller_stopped: Notify,
   awaited: Map<Request, Notify> = Map(),  // Each has its own, so that an output wakes nobody else.
   waiters: Roster<Request> = Roster(),
   workers: Roster<JobSlot?> = Roster(),
@@ -42,7 +43,11 @@ NoOutputs is Shown {
 // Makes a pool with no workers. Each call of `work` is one, for as long as it lasts.
 pub fn new<Step: Key + Copy + Owned, Progress: Owned, Output: Owned>() -> SharedPool<Step, Progress, Output>
     uses tasks {
-  SharedPool { pool: Pool(0, key: Notify.new()), work_added: Notify.new() }
+  SharedPool {
+    pool: Pool(0, key: Notify.new()),
+    work_added: Notify.new(),
+    caller_stopped: Notify.new(),
+  }
 }
 
 // Works on the pool's jobs until this task is canceled.
@@ -78,7 +83,11 @@ pub fn wait<Step: Key + Copy + Owned, Progress: Owned, Output: Owned>(
 ) -> List<ChainResult<Step, Output>> fails NoOutputs uses tasks {
   waiter = pool.begin_wait(request)
   if pool.watch(request) is some(settled) {
-    _ = settled.wait_until(forever, () => not pool.is_pending(request))
+    // A stop may fail a job when no worker is left to notice, so it wakes a waiter too.
+    caller_stopped = pool.stop_signal()
+    while pool.is_pending(request) and not tasks.is_canceled() {
+      _ = tasks.cancel_on_wake(caller_stopped, () => settled.wait())
+    }
   }
 
   pool.end_wait(waiter)
@@ -151,7 +160,7 @@ fn work_on<Step: Key + Copy + Owned, Progress: Owned, Output: Owned, E: Shown>(
 
 internal fn SharedPool.add_worker(edit self) -> Worker uses tasks {
   @pool.workers += 1
-  @workers.add(none, @work_added)
+  @workers.add(none, [@work_added, @caller_stopped])
 }
 
 internal fn SharedPool.remove_worker(edit self, worker: Worker) uses tasks {
@@ -161,6 +170,8 @@ internal fn SharedPool.remove_worker(edit self, worker: Worker) uses tasks {
 }
 
 internal fn SharedPool.work_signal(self) -> Notify { @work_added }
+
+internal fn SharedPool.stop_signal(self) -> Notify { @caller_stopped }
 
 internal fn SharedPool.can_start(edit self) -> Bool uses tasks {
   @clean_up_stops()
@@ -217,7 +228,7 @@ internal fn SharedPool.fail_try(
 
 internal fn SharedPool.begin_wait(edit self, request: Request) -> Waiter uses tasks {
   @clean_up_stops()
-  @waiters.add(request, @work_added)
+  @waiters.add(request, [@work_added, @caller_stopped])
 }
 
 internal fn SharedPool.end_wait(edit self, waiter: Waiter) -> List<ChainResult<Step, Output>>
@@ -227,7 +238,8 @@ internal fn SharedPool.end_wait(edit self, waiter: Waiter) -> List<ChainResult<S
   fail if @cancel(request) { NoOutputs.interrupted } else { NoOutputs.request_left }
 }
 
-internal fn SharedPool.is_pending(self, request: Request) -> Bool {
+internal fn SharedPool.is_pending(edit self, request: Request) -> Bool uses tasks {
+  @clean_up_stops()
   @pool.is_live(request) and not @pool.is_done(request)
 }
 
@@ -247,7 +259,8 @@ fn SharedPool.wake_requester(edit self, request: Request) uses tasks {
 }
 
 // Does what callers would have done on their way out, if a panic or a limit hadn't stopped them. A
-// stop wakes an idle worker to call this, but there may be none, so the other calls begin with it.
+// stop wakes an idle worker and a waiter to call this, but there may be neither, so the other calls
+// begin with it.
 fn SharedPool.clean_up_stops(edit self) uses tasks {
   for request in @waiters.remove_stopped() {
     @wake_requester(request)

@@ -2,10 +2,12 @@
 // worker's core then ends, so only an idle worker on another core can take its job over.
 import cores
 import tasks
+import upstream { Failure }
 import upstream/workers
 
 const rounds = 20
 const threads = 3
+const bad_step = 13
 
 locked port Renders = workers.SharedPool<Int, Int, Int>
 locked port Tries = Counter { next }
@@ -17,10 +19,10 @@ fn Counter.next(edit self) -> Int {
   @count
 }
 
-// Only the last worker to try the job finishes it.
+// Only the last worker to try the first job finishes it, and none finishes the bad one.
 fn advance(step: Int, _input: Frozen<Int>?, edit _progress: Int?) -> Int? {
   _ = tasks.sleep(2ms)
-  if Tries.next() < threads { panic("this worker is meant to stop") }
+  if Tries.next() < threads or step == bad_step { panic("this worker is meant to stop") }
   step
 }
 
@@ -48,10 +50,21 @@ fn ask() {
   tasks.cancel_siblings()
 }
 
+// Every worker is stopped by this job, so only the editor is left to notice that it has failed.
+fn ask_for_a_bad_photograph() {
+  start = Clock.monotonic()
+  results = tasks.limit_waits(30s, () => workers.wait(Renders, Renders.submit([[bad_step]], 0)))
+  if Clock.monotonic() - start >= 30s { panic("the editor wasn't woken") }
+  if results != [:failure(Failure { step: bad_step, reason: :worker_stopped })] {
+    panic("the job didn't fail")
+  }
+}
+
 fn main() {
   for _ in 0..rounds {
     with Renders = workers.new(), Tries = Counter {} {
       _ = tasks.all(() => cores.each(threads, _ => work()), ask)
+      _ = tasks.all(() => cores.each(threads, _ => work()), ask_for_a_bad_photograph)
     }
   }
 }

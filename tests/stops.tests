@@ -191,6 +191,45 @@ test "the jobs of workers that are stopped together start again at once" {
   expect Clock.monotonic() - start == 5ms + slice_time * slices
 }
 
+fn stop_three_workers() {
+  for _ in 0..3 { end_after(5ms, :panic, work) }
+}
+
+test "the third stop wakes all who wait for the job, even if no worker is left to notice" {
+  sim.allow_panics(3)
+  sim.set_max_delay(0ms)
+  start = Clock.monotonic()
+  chains: List<Chain> = [[:red], [:red, :shadow]]
+  sofas = chains.map(chain => Renders.submit([chain], editor))
+  catalog = Renders.submit([[:blue]], night)
+  tasks.cancel_when(
+    () => tasks.limit_waits(1h, () => tasks.each_index(sofas.size, index => {
+      expect workers.wait(Renders, sofas[index]) == [failed(:red, :worker_stopped)]
+    })),
+    () => { _ = tasks.all(() => wait(catalog), stop_three_workers) },
+  )
+
+  expect Clock.monotonic() - start == 15ms
+}
+
+test "a waiter that ends just as the last worker is stopped doesn't keep the news from the others" {
+  sim.allow_panics(4)
+  sim.set_max_delay(0ms)
+  ending = each(Ending.all)
+  start = Clock.monotonic()
+  sofa = Renders.submit([[:red]], editor)
+  catalog = Renders.submit([[:blue]], night)
+  simulate(only: [], () => {
+    _ = tasks.all(() => end_after(15ms, ending, () => wait(catalog)), stop_three_workers, () => {
+      _ = tasks.sleep(1ms)
+      expect tasks.limit_waits(1h, () => workers.wait(Renders, sofa))
+        == [failed(:red, :worker_stopped)]
+    })
+  })
+
+  expect Clock.monotonic() - start == 15ms
+}
+
 // A visitor is one unit of work, which may both wait for a sofa and run workers.
 data Visitor { wants: Step?, workers: Workers, stays_for_ms: u8, ending: Ending }
 type Workers = Int where 0 <= it <= 2
