@@ -141,6 +141,23 @@ pub spec fn Forest.has_output(self, chain: [Step], output: Frozen<Output>) -> Bo
   any slot: JobSlot { @holds(slot, chain) and @is_done_with(slot, output.value) }
 }
 
+pub spec fn Forest.has_failed_with(self, slot: JobSlot, reason: Reason) -> Bool {
+  @get(slot)?.state is some(:failed(kept)) and kept.value == reason
+}
+
+// Apart from one job, each has had as many failed tries as before, and a new one has had none.
+pub spec fn Forest.has_tries_of(
+  self,
+  before: Forest<Step, Progress, Output>,
+  changed: JobSlot?,
+) -> Bool {
+  every slot: JobSlot {
+    if slot != changed and @get(slot) is some(job) {
+      job.failed_tries == (before.get(slot)?.failed_tries else 0)
+    }
+  }
+}
+
 // Returns the last job of a chain.
 internal fn Forest.find(self, chain: [Step]) -> JobSlot? {
   proved require @is_well_formed()
@@ -170,9 +187,18 @@ internal fn Forest.find(self, chain: [Step]) -> JobSlot? {
 
 // Goes upstream to the first job that isn't blocked, and counts the jobs on the way, with both
 // ends.
-pub fn Forest.first_unblocked(self, start: JobSlot) -> (JobSlot, Size) {
+internal fn Forest.first_unblocked(self, start: JobSlot) -> (JobSlot, Size) {
+  proved require @is_well_formed()
+  claim @get(start) is some(last)
+    and @get(result.0) is some(job)
+    and job.chain.is_prefix_of(last.chain)
+    and job.chain.last() == job.step
+
   var slot = start, count = 1
   while @job(slot).state is :blocked {
+    invariant @chain_of(slot).is_prefix_of(@chain_of(start))
+    invariant slot == start or @get(start) is not none
+
     slot = @job(slot).input else panic("only its input can block a job")
     count += 1
   }
@@ -181,7 +207,9 @@ pub fn Forest.first_unblocked(self, start: JobSlot) -> (JobSlot, Size) {
 }
 
 // Says whether a job, or one before it, has failed for good.
-pub fn Forest.is_doomed(self, slot: JobSlot) -> Bool {
+internal fn Forest.is_doomed(self, slot: JobSlot) -> Bool {
+  proved require @is_well_formed()
+
   @job(@first_unblocked(slot).0).state is :failed(_)
 }
 
@@ -284,7 +312,7 @@ internal fn Forest.change_loan(
 // with the progress that it has to resume from.
 internal fn Forest.start(edit self) -> (JobSlot, Progress?)? {
   proved require @is_valid()
-  claim @is_valid() and @has_demands_of(old self, none)
+  claim @is_valid() and @has_demands_of(old self, none) and @has_tries_of(old self, none)
   claim match result {
     some((slot, progress)) => (old self).is_next(slot)
       and (old self).is_waiting_at(slot, progress)
@@ -307,6 +335,7 @@ internal fn Forest.start(edit self) -> (JobSlot, Progress?)? {
 internal fn Forest.suspend(edit self, slot: JobSlot, take progress: Progress?) {
   proved require @is_valid() and @is_running(slot)
   claim @is_valid() and @has_demands_of(old self, none) and @descends_from(old self, slot)
+  claim @has_tries_of(old self, none)
   claim if (old self).job(slot).priority() is none {
     @get(slot) is none
   } else {
@@ -336,8 +365,17 @@ internal fn Forest.fail_try(
   take reason: Reason,
 ) -> Bool {
   proved require @is_valid() and @is_running(slot)
+  claim @is_valid() and @has_demands_of(old self, none) and @descends_from(old self, slot)
+  claim (@get(slot) is none) == ((old self).job(slot).priority() is none)
+  claim if @get(slot) is some(job) {
+    job.failed_tries == (old self).job(slot).failed_tries + 1
+      and result == (job.failed_tries >= max_tries)
+      and if result { @has_failed_with(slot, reason) } else { @is_waiting_at(slot, progress) }
+  }
 
   @jobs.at(slot).failed_tries += 1
+  proof @keeps_shape(old self)
+  prove @is_valid()
   if @job(slot).failed_tries < max_tries or @job(slot).priority() is none {
     @suspend(slot, progress)
     return false
@@ -361,6 +399,7 @@ internal fn Forest.has_more_above(self, priority: Int, count: Int) -> Bool {
 internal fn Forest.finish(edit self, slot: JobSlot, take output: Output) {
   proved require @is_valid() and @is_running(slot)
   claim @is_valid() and @has_demands_of(old self, none) and @descends_from(old self, slot)
+  claim @has_tries_of(old self, none)
   claim if (old self).job(slot).priority() is none {
     @get(slot) is none
   } else {

@@ -60,8 +60,48 @@ spec fn Book.keeps_work<Step: Key + Copy + Owned, Progress: Owned, Output: Owned
   }
 }
 
+// Just this job has had one more failed try. It waits with exactly this progress, or after the
+// third has failed with this reason. But if no live request needs it, it's gone.
+spec fn Pool.has_failed_a_try(
+  self,
+  before: Pool<Step, Progress, Output>,
+  slot: JobSlot,
+  progress: Progress?,
+  reason: Reason,
+) -> Bool {
+  was = before.forest.get(slot) else return false
+  @forest.has_tries_of(before.forest, slot) and match @forest.get(slot) {
+    some(job) => @book.is_needed(was.chain)
+      and job.is_same_job_as(was)
+      and job.failed_tries == was.failed_tries + 1
+      and if job.failed_tries < 3 {
+        @forest.is_waiting_at(slot, progress)
+      } else {
+        @forest.has_failed_with(slot, reason)
+      }
+    none => not @book.is_needed(was.chain)
+  }
+}
+
+// An output is that of the chain's last job. A failure has the step and the reason of one of the
+// chain's own jobs, which has failed for good.
 spec fn Pool.is_result_of(self, chain: [Step], given: ChainResult<Step, Output>) -> Bool {
-  given is :output(output) and @forest.has_output(chain, output)
+  match given {
+    :output(output) => @forest.has_output(chain, output)
+    :failure(failure) => any slot: JobSlot {
+      @forest.get(slot) is some(job)
+        and job.chain.is_prefix_of(chain)
+        and job.chain.last() == failure.step
+        and @forest.has_failed_with(slot, failure.reason)
+    }
+  }
+}
+
+// Whether one of a chain's jobs has had three failed tries.
+spec fn Pool.is_out_of_tries(self, chain: [Step]) -> Bool {
+  any slot: JobSlot {
+    @forest.get(slot) is some(job) and job.chain.is_prefix_of(chain) and job.failed_tries == 3
+  }
 }
 
 // A job's priority always equals the highest among the live requests that need it.
@@ -93,6 +133,17 @@ pub proof fn Pool.has_just_what_is_needed(self, chain: [Step]) {
   @serves_requests(chain)
   @keeps_only_what_is_needed(chain)
   @forest.keeps_inputs_of_runs(chain)
+}
+
+// No job at or after one that has failed for good is running, or has an output.
+pub proof fn Pool.nothing_follows_a_failure(self, chain: [Step]) {
+  claim every slot: JobSlot {
+    if @forest.holds(slot, chain) and @is_out_of_tries(chain) {
+      @forest.get(slot)?.state is some(:blocked | :failed(_))
+    }
+  } by {
+    @forest.follows_done_jobs(slot)
+  }
 }
 
 // A Request is live in at most one of two pools with different keys. In the other, every call

@@ -84,6 +84,15 @@ pub unique type Pool<Step: Key + Copy + Owned, Progress: Owned, Output: Owned> {
   // `running` counts the jobs that are running.
   claim @running == @runs.size()
     and every slot: JobSlot { @runs.has(slot) == @forest.is_running(slot) }
+  // A job has failed for good exactly when three of its tries have, and nothing else counts as one.
+  claim every slot: JobSlot {
+    if @forest.get(slot) is some(job) {
+      if job.state is :failed(_) { job.failed_tries == 3 } else { job.failed_tries < 3 }
+    }
+  }
+  claim every pub method except [fail_try, fail_lost_try] {
+    @forest.has_tries_of(old @forest, none)
+  }
   // Only a worker's own call starts or ends its run, and no call loses work that's still needed.
   claim every pub method except [start, checkpoint, give_back, fail_try, fail_lost_try, finish] {
     @running == old @running and @book.keeps_work(old @forest, @forest, none)
@@ -225,11 +234,15 @@ pub fn Pool.collect(edit self, request: Request) -> List<ChainResult<Step, Outpu
   claim if result is none { identical(self, old self) } else { @book.wish(request) is none }
   claim @book.has_wishes_of(old @book, request)
 
-  // Nobody gets the wrong picture. Each chain, in order, gets the output of the job that ends it.
+  // Nobody gets the wrong picture. Each chain, in order, gets its own result, which is a failure
+  // exactly when one of its jobs has had three failed tries.
   claim if result is some(results) {
     (old @book).wish(request) is some(wish)
       and results.size == wish.chains.size
-      and every index, each in results { (old self).is_result_of(wish.chains[index], each) }
+      and every index, each in results {
+        (old self).is_result_of(wish.chains[index], each)
+          and (each is :failure(_)) == (old self).is_out_of_tries(wish.chains[index])
+      }
   }
 
   if not @is_done(request) { return none }
@@ -237,7 +250,11 @@ pub fn Pool.collect(edit self, request: Request) -> List<ChainResult<Step, Outpu
   var results = List<ChainResult<Step, Output>>()
   for job in order.last_jobs(@book.targets) {
     // The results so far are those of the first chains, and the next chain's job comes next.
-    invariant every index, each in results { @is_result_of(order.chains[index], each) }
+    invariant every index, each in results {
+      @is_result_of(order.chains[index], each)
+        and (each is :failure(_)) == @is_out_of_tries(order.chains[index])
+    }
+
     invariant identical(_rest.targets, @book.targets)
       and _rest.rest == order.targets.get(results.size)
 
@@ -251,6 +268,11 @@ pub fn Pool.collect(edit self, request: Request) -> List<ChainResult<Step, Outpu
 }
 
 fn Pool.result_of(self, last_job: JobSlot) -> ChainResult<Step, Output> {
+  claim @forest.get(last_job) is some(last)
+    and @is_result_of(last.chain, result)
+    and (result is :failure(_)) == @is_out_of_tries(last.chain)
+
+  proof if @forest.get(last_job) is some(last) { @nothing_follows_a_failure(last.chain) }
   job = @forest.job(@forest.first_unblocked(last_job).0)
   if job.state is :failed(reason) {
     return :failure(Failure { step: job.step, reason: reason.value })
@@ -289,12 +311,18 @@ pub fn Pool.start(edit self) -> Run<Step, Progress, Output>? {
       and @forest.has_input_of(job, run.input)
   }
 
+  // Neither that job nor any before it has failed for good.
+  claim if result is some(run) and (old @forest).get(run.job) is some(job) {
+    not (old self).is_out_of_tries(job.chain)
+  }
+
   if not @can_start() { return none }
   (slot, progress) = try @forest.start()
   @running += 1
   @runs = proof_only(@runs.with_key(slot))
   proof @keeps_needed_work(old self, slot)
   job = @forest.job(slot)
+  proof { (old self).nothing_follows_a_failure(job.chain) }
   input = job.input.map(source => @forest.job(source).output())
   Run { key: @book.key, job: slot, step: job.step, input, progress }
 }
@@ -378,7 +406,7 @@ pub fn Pool.give_back(edit self, take run: Run<Step, Progress, Output>) {
 
 // Fails a try whose run was lost with its worker. Its progress was lost too.
 internal fn Pool.fail_lost_try(edit self, job: JobSlot) {
-  claim if @forest.get(job) is not none { @forest.is_waiting_at(job, none) }
+  claim @has_failed_a_try(old self, job, none, :worker_stopped)
   claim @running == old @running - 1 and @book.keeps_work(old @forest, @forest, job)
 
   run = Run<Step, Progress, Output> {
@@ -396,12 +424,16 @@ internal fn Pool.fail_lost_try(edit self, job: JobSlot) {
 // run's progress. The third fails it for good, and with it every chain that goes through it.
 pub fn Pool.fail_try(edit self, take run: Run<Step, Progress, Output>, take reason: Reason) {
   require run.key == @book.key
+  claim @has_failed_a_try(old self, old run.job, old run.progress, reason)
+  claim @running == old @running - 1 and @book.keeps_work(old @forest, @forest, old run.job)
 
+  proof @job_has_highest(run.job)
   Run { job, progress, .. } = take run
   @forest.expect_running(job)
   @running -= 1
   @runs = proof_only(@runs.without(job))
   if @forest.fail_try(job, progress, reason) { @book.fail_chains(@forest.waiters_from(job)) }
+  proof @keeps_needed_work(old self, job)
 }
 
 // Ends a run. Its output is kept for as long as a live request needs the job.

@@ -3,7 +3,10 @@ part of forest
 
 // Only the job's rings differ.
 pub spec fn Job.is_as(self, was: Job<Step, Progress, Output>) -> Bool {
-  @is_same_job_as(was) and identical(@state, was.state) and @loans == was.loans
+  @is_same_job_as(was)
+    and identical(@state, was.state)
+    and @failed_tries == was.failed_tries
+    and @loans == was.loans
 }
 
 pub spec fn Forest.has_jobs_of(self, before: Forest<Step, Progress, Output>) -> Bool {
@@ -19,6 +22,7 @@ spec fn Forest.changes_only(self, before: Forest<Step, Progress, Output>, slot: 
   @get(slot) is some(job)
     and before.get(slot) is some(was)
     and job.is_same_job_as(was)
+    and job.failed_tries == was.failed_tries
     and job.followers == was.followers
     and job.follower_list == was.follower_list
     and every other: JobSlot { other == slot or identical(@get(other), before.get(other)) }
@@ -51,8 +55,8 @@ spec fn Forest.has_one_more_than(
     }
 }
 
-// No job is new. Only the changed one may have stopped running or lost its state, though its
-// followers may have been unblocked.
+// No job is new. Only the changed one may have stopped running, lost its state or failed a try,
+// though its followers may have been unblocked.
 pub spec fn Forest.descends_from(
   self,
   before: Forest<Step, Progress, Output>,
@@ -62,6 +66,7 @@ pub spec fn Forest.descends_from(
     match @get(slot) {
       some(job) => before.get(slot) is some(was)
         and job.is_same_job_as(was)
+        and (slot == changed or job.failed_tries == was.failed_tries)
         and (slot == changed
           or identical(job.state, was.state)
           or (changed is not none and was.state is :blocked and job.state is :ready(none)))
@@ -72,7 +77,7 @@ pub spec fn Forest.descends_from(
 
 // Each job is still there in the same state, and any new one has yet to start.
 pub spec fn Forest.extends(self, before: Forest<Step, Progress, Output>) -> Bool {
-  every slot: JobSlot {
+  @has_tries_of(before, none) and every slot: JobSlot {
     match before.get(slot) {
       some(was) =>
         @get(slot) is some(job) and job.is_same_job_as(was) and identical(job.state, was.state)

@@ -17,7 +17,7 @@ pub spec fn Forest.has_input_of(
 
 // Whether a job lacks only a worker. This doesn't rely on the queue, or on the job's being marked.
 pub spec fn Forest.is_ready(self, slot: JobSlot) -> Bool {
-  @get(slot) is some(job) and @has_input(job) and job.state is not :running | :done(_)
+  @get(slot) is some(job) and @has_input(job) and job.state is not :running | :done(_) | :failed(_)
 }
 
 pub spec fn Forest.is_more_urgent(self, slot: JobSlot, priority: Int) -> Bool {
@@ -77,6 +77,7 @@ spec fn Forest.has_finished(
 ) -> Bool {
   @is_done_with(done, output)
     and @descends_from(before, done)
+    and @has_tries_of(before, none)
     and (every slot in blocked {
       @get(slot) is some(follower) and follower.input == done and follower.state is :blocked
     })
@@ -94,6 +95,23 @@ proof fn Forest.is_left_over(self, slot: JobSlot) {
 
   @lent_jobs_exist()
   if @get(slot) is some(job) and job.followers.first is some(follower) { @is_left_over(follower) }
+}
+
+// Unless a job is blocked, all those before it in its chain are done.
+pub proof fn Forest.follows_done_jobs(self, slot: JobSlot) {
+  require @is_valid()
+  claim if @get(slot) is some(job) and job.state is not :blocked {
+    every other: JobSlot {
+      if other != slot and @get(other) is some(earlier) and earlier.chain.is_prefix_of(job.chain) {
+        earlier.state is :done(_)
+      }
+    }
+  }
+
+  decreases @chain_of(slot).size
+
+  @has_no_twins(@chain_of(slot))
+  if @get(slot)?.input is some(source) { @follows_done_jobs(source) }
 }
 
 proof fn Forest.queue_is_exact(self) {
