@@ -28,7 +28,9 @@ test "nothing is kept for an editor's requests, one after another" {
   expect_nothing_kept()
 }
 
-type Departure = finished | canceled | interrupted | stopped
+data Unreadable {}
+
+type Departure = finished | failed | canceled | interrupted | stopped
 
 test "nothing is kept for a request, however it leaves and however many wait for it" {
   sim.allow_panics(1)
@@ -44,6 +46,7 @@ test "nothing is kept for a request, however it leaves and however many wait for
         _ = tasks.sleep(1s)
         match departure {
           :finished => work(Renders, advance)
+          :failed => work(Renders, (_, _, _) => fail Unreadable {})
           :canceled => expect Renders.cancel(request)
           :interrupted => {}
           :stopped => panic("a bug that has nothing to do with the pool")

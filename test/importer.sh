@@ -17,6 +17,8 @@ fn main() {
   request = pool.submit([["cutout"]], 4)
   _ = pool.set_priority(request, 5)
   Console.print("priority {pool.priority_of(["cutout"]) else 0}")
+  first = pool.start() else return
+  pool.fail_try(first, :error("unreadable"))
   run = pool.start() else return
   :carry_on(same) = pool.checkpoint(run) else return
   pool.finish(same, Map())

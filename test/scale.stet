@@ -12,6 +12,8 @@ fn main() {
   catalog()
   one_popular_job()
   one_long_chain()
+  one_bad_cutout()
+  one_long_failed_chain()
 }
 
 fn catalog() {
@@ -72,6 +74,42 @@ fn one_long_chain() {
     "each job fed the next",
   )
   report(edit lap, "a step, from submit to collect", count)
+}
+
+fn one_bad_cutout() {
+  Console.print("{count} requests that all share one cutout, which fails")
+  var pool = Renders.new(4)
+  cutout = Step { product: 0, effect: :cutout }
+  requests =
+    List.filled_by(count, product => pool.submit([[cutout, Step { product, effect: :shadow }]], 0))
+  var lap = Clock.monotonic()
+  fail_next_job(edit pool)
+  report(edit lap, "fail a request", count)
+  for request in requests {
+    confirm(pool.next_done() == request, "the oldest is reported first")
+    confirm(pool.collect(request) is some([:failure(_)]), "each has failed")
+  }
+
+  report(edit lap, "collect", count)
+  confirm(pool.job_count() == 0, "nothing is left")
+}
+
+fn one_long_failed_chain() {
+  Console.print("One chain of {count} steps, whose first fails")
+  var pool = Renders.new(4)
+  request = pool.submit([List.filled(count, Step { product: 0, effect: :shadow })], 0)
+  var lap = Clock.monotonic()
+  fail_next_job(edit pool)
+  confirm(pool.collect(request) is some([:failure(_)]), "it has failed")
+  report(edit lap, "a step, from the failure to collect", count)
+  confirm(pool.job_count() == 0, "nothing is left")
+}
+
+fn fail_next_job(edit pool: Renders) {
+  for _ in 0..3 {
+    run = pool.start() else panic("a job has three tries")
+    pool.fail_try(run, :error("unreadable"))
+  }
 }
 
 fn sofa(product: Int, color: Color) -> List<Step> {
