@@ -44,13 +44,48 @@ It's in examples/threads.stet. To see each decision that a pool makes, try `stet
 
 For jobs of your own, choose three types: a `Step` that can be a Map's key, the `Progress` that a checkpoint saves, and an `Output`. Then write a function like `pictures.advance`, which does the work up to the next checkpoint. Put everything that affects an output in its step, since equal steps on the same input are one job.
 
+## When a job fails
+A try fails when `advance` fails, when a panic or a limit stops the worker, or when a plain Pool's worker calls `fail_try`. Yielding, `give_back` and canceling a worker never count. After its first two failed tries a job goes back in line, with the progress that the try left. The third fails it for good, along with every chain that goes through it, and the other chains carry on.
+
+A request is done when each of its chains has an output or has failed, and `wait` and `collect` say which. A failure has the `step` that failed, and the `reason` for its last try, which is `:error(text)` or `:worker_stopped`. This reports a catalog's failures:
+
+```stet
+fn render_catalog(chains: [List<Step>]) {
+  var made = 0
+  for index, chain in workers.wait(Renders, Renders.submit(chains, 0)) {
+    match chain {
+      :output(_) => made += 1
+      :failure(why) => Console.print("Chain {index} failed at its {why.step.effect}: {why.reason}")
+    }
+  }
+
+  Console.print("The catalog has {made} pictures.")
+}
+```
+
+`work` goes on when `advance` fails. It keeps the error's text, so the error has to be `Shown`, as variants and `data` records usually are. A panic or a limit does stop it, and its job starts again from the beginning. To restart a stopped worker, run each one like this:
+
+```stet
+fn keep_working() {
+  while not tasks.is_canceled() {
+    tasks.isolated(() => workers.work(Renders, advance)) catch tasks.StopReport(stop) {
+      Log.line("restarting a worker: {stop}")
+    }
+  }
+}
+```
+
+A stop counts against every job that's running inside that `isolated` call, so give each worker its own. Its limits cover the worker's whole life, so a `:total` limit on CPU time will in the end stop a good job. Both functions are in examples/bad_photographs.stet.
+
+The count of tries belongs to the job, whoever needs it. While the pool holds a failed job, a new chain through it fails at once. Once its last requester has left, a new request gets three fresh tries.
+
 ## The pool's calls
 | A requester calls | To |
 |-|-|
 | `submit(chains, priority)` | Add a request. Any Int is a priority, and a higher one is more urgent. |
 | `set_priority(request, priority)` | Make it more or less urgent. |
-| `waiting_for(request)` | Get each chain's first unfinished job, with its priority, whether it's queued, paused or running, and how many jobs are left. |
-| `collect(request)` | Get each chain's output, and leave. A plain Pool's `next_done()` says which requests can. |
+| `waiting_for(request)` | Get each chain's first unfinished job, with its priority, whether it's queued, paused or running, and how many jobs are left. Failed chains are left out. |
+| `collect(request)` | Get each chain's output or failure, and leave. A plain Pool's `next_done()` says which requests can. |
 | `cancel(request)` | Leave without them. |
 
 A request keeps its jobs and their outputs in memory until it leaves, so collect or cancel each one.
@@ -60,9 +95,10 @@ A request keeps its jobs and their outputs in memory until it leaves, so collect
 | `start()` | Get a `Run` of the most urgent job that's ready, with its `step`, `input` and `progress`. |
 | `checkpoint(run)` | Hear `:carry_on(run)`, `:yielded` or `:dropped`. |
 | `finish(run, output)` | End the job. |
+| `fail_try(run, :error(text))` | Count a failed try, and keep the progress for the next. |
 | `give_back(run)` | Stop for now, and keep the progress. |
 
-The compiler won't let a `Run` be copied or forgotten. `workers.work` makes these four calls for you. If `advance` fails, it returns the job to the pool with its progress. If a panic or a limit stops the worker, as it can inside `tasks.isolated`, the job goes back in line and starts from the beginning.
+The compiler won't let a `Run` be copied or forgotten. `workers.work` makes these five calls for you.
 
 If a program has several plain Pools, give each a key, as in `Pool.new(4, key: tasks.Notify.new())`. A pool then treats another's Request as one that has left, and panics if it's given another's Run. Two pools without keys can't tell, and would take each other's for their own. A shared pool always has one.
 
@@ -76,6 +112,7 @@ A change of priority walks up a chain, and stops at the first job whose priority
 | Start a job, pass a checkpoint and finish | 0.08 µs |
 | Collect a request | 0.2 µs |
 | Cancel the most urgent of a million requests that share one job | 0.3 µs |
+| Fail a job for good, for each of a million requests that share it | 0.05 µs |
 
 A shared pool wakes all of its idle workers when a job becomes ready, which takes about 70 ns for each on one core. After a panic or a limit has stopped a caller, its next call looks through the workers and waiters once, which takes about 5 ns for each.
 
@@ -87,20 +124,23 @@ These are proved for a Pool of the simulated pictures, after any series of calls
 | Priorities | Each job's priority is the highest among the live requests that need it, and that's what `priority_of` returns. | rules.stet |
 | Requests | `submit`, `set_priority`, `cancel` and `collect` each add, change or remove just the one request, and no other call changes any. A request is refused exactly when one of its chains is empty, and a refusal changes nothing. A Request that has left never names a later one. | upstream.stet |
 | Several pools | A Request is never live in two pools with different keys. | rules.stet |
-| Outputs | If `collect` returns outputs, there's one for each of the request's chains, in order, and it's that of the job which ends the chain. When it does return them is only tested. | `collect` |
+| Results | If `collect` returns results, there's one for each of the request's chains, in order. It's a failure exactly when one of that chain's jobs has had three failed tries, and then has that job's step and last reason. Otherwise it's the output of the job which ends the chain. When it does return them is only tested. | `collect` |
+| Tries | A new job has no failed tries. `fail_try` adds one to just its own job, or drops the job if no live request needs it. So does the shared pool's call for a stopped worker, and no other call changes a count. A job has failed for good exactly when it has three. | upstream.stet, rules.stet |
+| Failed jobs | `start` never hands out a job that has failed for good, or any job after one. The other rows hold for those jobs too. | `start` |
 | Sharing | Identical chains are one job, and `start` never hands out a job that's running. So identical jobs never run at the same time. | rules.stet, `start` |
 | Dropping | The pool has a job exactly while a live request needs it, or it's running or upstream of a running job. So it stays until its last requester leaves, and goes then, or when that run ends. | rules.stet |
-| Resuming | If a job is still needed, a yield or `give_back` saves exactly its run's progress, and `finish` its output. No other call changes those while it's needed, and `start` hands out exactly that progress, with the job's own step and input. | upstream.stet |
+| Resuming | If a job is still needed, a yield, a `give_back` or one of its first two calls of `fail_try` saves exactly its run's progress, and `finish` its output. No other call changes those while it's needed, and `start` hands out exactly that progress, with the job's own step and input. | upstream.stet |
 | Order | `start` returns a run exactly when a worker is idle and some job lacks only a worker. It's the most urgent such job, and of any that tie, the one with the lowest serial number. | `start`, `can_start` |
 | Yielding | A needed job carries on exactly when the idle workers can take all the more urgent jobs that are ready, and then nothing changes. A checkpoint says `:dropped` exactly when no live request needs the job. | `checkpoint` |
 | Affected jobs | The function that works out a job's priority again is called only when a loan to that job changes. Other work is only tested. | `replace_loan` in forest.stet |
 
 They rest on proofs of the arena, the loan ledger and the ready queue. The lemmas are in proofs/, and `stet doc forest.stet --code` prints a file without its proofs.
 
-**Checked at run time.** The proofs don't rule out a panic, or a call that never ends. Indexes and counts are checked as the pool runs, and so is that a Run has its pool's key, and that `finish` and `give_back` are given a job that's running. If two pools have no keys and are given each other's Runs, a job may get the wrong output or run twice at once.
+**Checked at run time.** The proofs don't rule out a panic, or a call that never ends. Indexes and counts are checked as the pool runs, and so is that a Run has its pool's key, and that `finish`, `fail_try` and `give_back` are given a job that's running. If two pools have no keys and are given each other's Runs, a job may get the wrong output or run twice at once.
 
 **Only tested:**
-- How much work a change of priority takes. tests/affected.tests gives a change a budget of steps that's too small to visit the 50,000 jobs or requests around it, in pools of five shapes. That counts all the work, and doesn't rely on `jobs_touched`.
+- How much work a change of priority or a failure takes. tests/affected.tests gives each a budget of steps that's too small to visit the 50,000 jobs or requests around it, in pools of eight shapes. That counts all the work, and doesn't rely on `jobs_touched`.
 - When a request is done, and what `waiting_for`, `next_done` and the counts of jobs and requests return. Also that serial numbers follow the jobs' ages, and that no call changes `workers`. Generated runs compare the pool, after every call, with a slow model that works everything out afresh.
-- The shared pool, which passes its calls on to a Pool. Its locking, its wake-ups, its count of workers, what it does about callers that are stopped, and the loop that reaches each checkpoint are tested under simulated schedules and on real threads.
+- The shared pool, which passes its calls on to a Pool. Its locking, its wake-ups, its count of workers, what it does about callers that are stopped, which endings it counts as failed tries, and the loop that reaches each checkpoint are tested under simulated schedules and on real threads.
+- That a shared pool keeps nothing for a request that has left. workers.tests looks inside one, and test/editor.stet watches its memory over a million requests.
 - The simulated pictures.
