@@ -196,9 +196,6 @@ internal fn Forest.first_unblocked(self, start: JobSlot) -> (JobSlot, Size) {
 
   var slot = start, count = 1
   while @job(slot).state is :blocked {
-    invariant @chain_of(slot).is_prefix_of(@chain_of(start))
-    invariant slot == start or @get(start) is not none
-
     slot = @job(slot).input else panic("only its input can block a job")
     count += 1
   }

@@ -158,6 +158,7 @@ pub fn Pool.set_priority(edit self, request: Request, priority: Priority) -> Boo
   prove @book.is_valid() and @book.has_orders_of(old @book, request.slot)
   prove @book.links(request.slot, order.targets, 0)
   for index, job in order.last_jobs(@book.targets) {
+    // Only priorities change, and the chains before this one have the new one.
     invariant @forest.is_valid() and @forest.descends_from(old @forest, none)
     invariant identical(_rest.targets, @book.targets) and _rest.rest == order.targets.get(index)
     invariant every id: ChainId {
@@ -180,6 +181,7 @@ pub fn Pool.set_priority(edit self, request: Request, priority: Priority) -> Boo
     )
   }
 
+  // The same jobs are needed as before, so none has been dropped.
   proof @keeps_needed_work(old self, none)
   true
 }

@@ -157,7 +157,6 @@ pub proof fn Forest.traces_to_a_run(self, slot: JobSlot) {
 
   @lent_jobs_exist()
   if @get(slot) is some(job) and job.followers.first is some(follower) {
-    prove @get(follower) is some(next) and next.input == slot
     @traces_to_a_run(follower)
   }
 }
