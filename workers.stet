@@ -226,6 +226,7 @@ internal fn SharedPool.fail_try(
   @wake_after_run()
 }
 
+// A waiter's own stop wakes another, in case it was the one that had been woken for a worker's.
 internal fn SharedPool.begin_wait(edit self, request: Request) -> Waiter uses tasks {
   @clean_up_stops()
   @waiters.add(request, [@work_added, @caller_stopped])

@@ -43,7 +43,8 @@ fn index_of(job: [Step]) -> Int {
 fn attempt(plan: Plan, job: Chain, shut_down: tasks.Notify) -> Chain {
   run = Runs.begin(index_of(job))
   _ = tasks.sleep(10ms)
-  match plan[index_of(job)].get(run) else return job {
+  mishap = plan[index_of(job)].get(run) else return job
+  match mishap {
     :error => {}
     :panic => panic("a bug in the decoder")
     :cpu_limit => loop {}
@@ -112,6 +113,7 @@ test "a chain fails exactly when one of its jobs fails three tries" (plan: Plan,
         })
 
         expect workers.wait(Renders, catalog) == expected
+        expect not tasks.is_canceled()  // No wait had to be ended by its deadline.
       }),
       () => cores.each(count, _ => keep_working(plan)),
     ),

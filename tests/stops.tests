@@ -230,6 +230,43 @@ test "a waiter that ends just as the last worker is stopped doesn't keep the new
   expect Clock.monotonic() - start == 15ms
 }
 
+test "a waiter that panics at its worker's third stop doesn't keep the news from the others" {
+  sim.allow_panics(4)
+  sim.set_max_delay(0ms)
+  start = Clock.monotonic()
+  sofa = Renders.submit([[:red]], editor)
+  catalog = Renders.submit([[:blue]], night)
+  simulate(only: [], () => {
+    _ = tasks.all(
+      () => tasks.isolated(
+        () => tasks.cancel_when(
+          () => wait(catalog),
+          () => {
+            stop_three_workers()
+            panic("too many restarts")
+          },
+        )
+      ) catch tasks.StopReport(_) {},
+      () => {
+        _ = tasks.sleep(1ms)
+        expect tasks.limit_waits(1h, () => workers.wait(Renders, sofa))
+          == [failed(:red, :worker_stopped)]
+      },
+    )
+  })
+
+  expect Clock.monotonic() - start == 15ms
+}
+
+type Trouble = unreadable | missing
+
+test "a worker that's stopped after its job has failed isn't taken to be running it" {
+  sim.allow_panics(1)
+  sofa = Renders.submit([[:red]], editor)
+  end_after(1s, :panic, () => workers.work(Renders, (_, _, _) => fail Trouble.unreadable))
+  expect Renders.collect(sofa) == [failed(:red, :error("unreadable"))]
+}
+
 // A visitor is one unit of work, which may both wait for a sofa and run workers.
 data Visitor { wants: Step?, workers: Workers, stays_for_ms: u8, ending: Ending }
 type Workers = Int where 0 <= it <= 2
