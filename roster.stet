@@ -1,6 +1,5 @@
 // Keeps what each of a shared pool's callers has to undo before it leaves. A panic or a limit stops
 // a caller without running any more of its code, and then someone else has to do that for it.
-import arrays
 import tasks { EndWake, Notify, UnitId }
 
 pub type Member<Duty> { serial: Int }
@@ -21,7 +20,7 @@ pub fn Roster.size(self) -> Size { @entries.size }
 pub fn Roster.add(edit self, take duty: Duty, on_stop: [Notify; 2]) -> Member<Duty> uses tasks {
   member = Member<Duty> { serial: @next_serial }
   @next_serial += 1
-  end_wakes = arrays.map(on_stop, key => key.wake_one_at_end())
+  end_wakes = [on_stop[0].wake_one_at_end(), on_stop[1].wake_one_at_end()]
   @entries[member] = Entry { duty, unit: tasks.current_unit(), end_wakes }
   member
 }
