@@ -1,7 +1,7 @@
 # Notes
 
 ## Open questions
-- May a job have several inputs, as a picture of a whole room would? SPEC.md speaks of chains, so a job has at most one. A request may have many chains.
+None.
 
 ## Rules that must always hold
 1. A job's priority always equals the highest among the live requests that need it.
@@ -14,19 +14,26 @@
 8. A job that has failed for good is never handed to a worker, and nor is any job after it.
 9. Failing a job touches only the jobs and requests that it affects, and rules 1 to 6 hold for failed jobs too.
 10. A shared pool keeps nothing for a request that has left.
+11. Each chain's result is handed over at most once, under its own index. None is lost unless its chain is withdrawn or its request is canceled.
+12. A request needs exactly the jobs of its remaining chains, which are those that haven't been taken or withdrawn.
+13. Taking or withdrawing a chain touches only the jobs that it affects, however many chains its request has.
+14. No task sleeps on in `wait_for_next` while its request has a result to take, or has no more.
 
 ## Other rules
+- A job has at most one input.
 - Among jobs of equal priority the oldest starts first, and a job keeps its age through loans and yields. A job never yields to an equal.
 - There's no aging, so urgent work may hold up the night's work forever.
 - A job yields only if the more urgent ready jobs outnumber the idle workers, or `workers` was lowered. The first to reach a checkpoint yields, even if a less urgent one is running too.
-- A request needs every job of its chains, including the finished ones, until it leaves. Nothing is cached after that.
+- A request needs every job of a chain, including the finished ones, until that chain or the request leaves. Nothing is cached after that.
 - If a job's last requester leaves while it runs, it has no priority, and it's dropped with its inputs when its worker next reports. A request that comes before then takes it over, with its progress and its failed tries.
 - After its first and second failed tries, a job goes back in line with its age and priority, so it may be tried again at once.
 - A stop counts against whichever job the worker was running, even if another task caused it, or the worker had already been canceled.
 - If `advance` fails in a worker that has been canceled or is past its deadline, that doesn't count, whatever the error.
-- A request with no chains is done at once.
+- A request with no chains is done at once. Taking or withdrawing a chain of a request that's done doesn't change whether or when `next_done` reports it.
 - Of the requests that one failure or output settles, `next_done` reports the oldest first.
 - A `workers.wait` that's canceled, runs out of time, or is stopped by a panic or a limit cancels its request. A request that nobody is waiting for outlives the task that submitted it.
+- `wait_for_next` takes nothing in a task that's already canceled or past its deadline, even if a result is there, since that task couldn't save it. It still says if there are no more, or if the request has left.
+- If a request loses its last chain during a `wait_for_next`, that wait says that there are no more, even if the request is collected or canceled before the task runs again.
 - A stopped worker's job starts from the beginning, and may do so before the cleanups of that worker's own values have run.
 - A plain Pool's key is optional. Two without keys take each other's Requests and Runs for their own.
 - A pool panics if it's asked to finish or take back a Run whose job it isn't running, even if it has no key.
