@@ -5,15 +5,14 @@ part of upstream
 type Order<Step: Key + Copy + Owned> {
   serial: Int,
   priority: Priority,
-  first_target: Slot<Targets>? = none,
+  targets: SparseList<Slot<Targets>>,
   unfinished_chains: u32 = 0,   // These have no output yet, and haven't failed.
   is_unreported: Bool = false,  // It's done, and `next_done` has yet to say so.
   chains: ProofOnly<List<List<Step>>> = proof_only([]),
-  targets: ProofOnly<List<Slot<Targets>>> = proof_only([]),
 }
 
-// The last job of one of an order's chains. `next` is for the order's next chain.
-type Target { job: JobSlot, order: Slot<Orders>, next: Slot<Targets>? = none }
+// The last job of one of an order's chains, with that chain's index.
+type Target { job: JobSlot, order: Slot<Orders>, index: u32 }
 
 type Book<Step: Key + Copy + Owned> {
   key: PoolKey?,
@@ -28,8 +27,8 @@ fn Book.order(self, request: Request) -> Order<Step>? {
   if request.key == @key and request.serial == order.serial { order } else { none }
 }
 
-// Adds an order with no chains.
-fn Book.open(edit self, priority: Priority) -> Request {
+// Adds an order with no chains yet.
+fn Book.open(edit self, priority: Priority, capacity: Size) -> Request {
   proved require @is_valid()
   claim @is_valid() and @has_orders_of(old self, result.slot)
   claim (old @orders).get(result.slot) is none and old @next_serial <= result.serial < @next_serial
@@ -37,42 +36,37 @@ fn Book.open(edit self, priority: Priority) -> Request {
 
   serial = @next_serial
   @next_serial += 1
-  Request { key: @key, slot: @orders.add(Order { serial, priority }), serial }
+  slot = @orders.add(Order { serial, priority, targets: SparseList(capacity) })
+  Request { key: @key, slot, serial }
 }
 
-// Adds a chain to an order, after `previous`, which has to be its last.
+// Adds a chain to the end of an order.
 fn Book.add_target(
   edit self,
   order: Slot<Orders>,
-  previous: Slot<Targets>?,
   last_job: JobSlot,
   chain: ProofOnly<List<Step>>,
 ) -> Slot<Targets> {
-  proved require @is_valid()
-    and @orders.get(order) is some(held)
-    and previous == held.targets.last()
-    and held.targets.size < Int.max_value()
+  proved require @is_valid() and not chain.is_empty()
   claim @is_valid() and @has_orders_of(old self, order)
   claim (old @orders).get(order) is some(was)
     and @orders.get(order) is some(now)
     and now.serial == was.serial
     and now.priority == was.priority
     and now.chains == was.chains + [chain]
-    and now.targets == was.targets + [result]
-    and @targets.get(result)?.job == last_job
-  claim every slot: Slot<Targets> {
-    if (old @targets).get(slot) is some(was) { @targets.get(slot)?.job == was.job }
-  }
-
-  slot = @targets.add(Target { job: last_job, order })
-  match previous {
-    some(earlier) => @targets.at(earlier).next = slot
-    none => @orders.at(order).first_target = slot
-  }
+    and every id: ChainId {
+      @demand(id)
+        == if id == ChainId { order, index: was.targets.size() } {
+          Demand { job: last_job, chain, priority: was.priority }
+        } else {
+          (old self).demand(id)
+        }
+    }
 
   edit owner = @orders.at(order)
+  slot = @targets.add(Target { job: last_job, order, index: u32(owner.targets.size()) })
+  owner.targets.push(slot)
   owner.chains = proof_only(owner.chains + [chain])
-  owner.targets = proof_only(owner.targets + [slot])
   slot
 }
 
@@ -162,19 +156,4 @@ fn Book.clear_report(edit self, slot: Slot<Orders>) {
   if not @orders.at(slot).is_unreported { return }
   @orders.at(slot).is_unreported = false
   @unreported = @orders.unlink(@unreported, slot)
-}
-
-// Goes through the last jobs of an order's chains.
-type LastJobs { targets: read Arena<Targets, Target>, rest: Slot<Targets>? }
-
-LastJobs is Iterator {
-  fn next(edit self) -> JobSlot? {
-    target = @targets.at(try @rest)
-    @rest = target.next
-    target.job
-  }
-}
-
-fn Order.last_jobs(self, targets: Arena<Targets, Target>) -> LastJobs {
-  LastJobs { targets, rest: @first_target }
 }

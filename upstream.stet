@@ -13,6 +13,7 @@ part book, proofs/book, rules
 import tasks { Notify }
 import ./forest { ChainId, Demand, Forest, JobSlot, Orders, Targets }
 import ./arena { Arena, Ring, Slot }
+import ./sparse { SparseList }
 
 // A higher number is more urgent.
 pub type Priority = Int
@@ -127,20 +128,17 @@ pub fn Pool.submit(edit self, chains: [List<Step>], priority: Priority) -> Reque
   }
 
   if chains.find_where(chain => chain.is_empty()) is some(index) { fail EmptyChain { index } }
-  request = @book.open(priority)
-  var previous: Slot<Targets>? = none
+  request = @book.open(priority, chains.size)
   for index, chain in chains {
     invariant every id: ChainId { @forest.demand(id) == @book.demand(id) }
     invariant @book.has_orders_of(old @book, request.slot) and @forest.extends(old @forest)
     invariant @book.order(request) is some(order)
       and order.priority == priority
       and order.chains == chains[..index]
-      and previous == order.targets.last()
 
     job = @forest.add_chain(proof_only(ChainId { order: request.slot, index }), chain, priority)
-    target = @book.add_target(request.slot, previous, job, proof_only(chain))
+    target = @book.add_target(request.slot, job, proof_only(chain))
     @book.wait_for_job(edit @forest, target)
-    previous = target
   }
 
   @book.report_if_done(request.slot)
@@ -153,32 +151,29 @@ pub fn Pool.set_priority(edit self, request: Request, priority: Priority) -> Boo
     and @book.has_wishes_of(old @book, request)
   claim @book.wish(request) == (old @book).wish(request).map(wish => Wish { ..wish, priority })
 
-  order = @book.order(request) else return false
+  before = @book.order(request)?.priority else return false
   @book.orders.at(request.slot).priority = priority
   prove @book.is_valid() and @book.has_orders_of(old @book, request.slot)
-  prove @book.links(request.slot, order.targets, 0)
-  for index, job in order.last_jobs(@book.targets) {
+  var next = 0
+  while @book.orders.at(request.slot).targets.first_from(next) is some((index, target)) {
     // Only priorities change, and the chains before this one have the new one.
     invariant @forest.is_valid() and @forest.descends_from(old @forest, none)
-    invariant identical(_rest.targets, @book.targets) and _rest.rest == order.targets.get(index)
     invariant every id: ChainId {
       @forest.demand(id)
-        == if id.order == request.slot and id.index >= index {
+        == if id.order == request.slot and id.index >= next {
           (old @book).demand(id)
         } else {
           @book.demand(id)
         }
     }
 
-    prove order.targets.get(index) is some(slot)
-      and @book.targets.get(slot) is some(target)
-      and target.job == job
     @forest.change_loan(
       proof_only(ChainId { order: request.slot, index }),
-      job,
-      order.priority,
+      @book.targets.at(target).job,
+      before,
       priority,
     )
+    next = index + 1
   }
 
   // The same jobs are needed as before, so none has been dropped.
@@ -195,22 +190,20 @@ pub fn Pool.cancel(edit self, request: Request) -> Bool {
   if not @is_live(request) { return false }
   @book.clear_report(request.slot)
   order = @book.orders.remove(request.slot)
-  var next = order.first_target
-  spec var index = 0
-  while next is some(slot) {
+  var next = 0
+  while order.targets.first_from(next) is some((index, slot)) {
     invariant @forest.is_valid() and @book.is_valid() and @forest.descends_from(old @forest, none)
     invariant @book.has_orders_of(old @book, request.slot)
       and @book.orders.get(request.slot) is none
-    invariant 0 <= index
-      and next == order.targets.get(index)
-      and @book.links(request.slot, order.targets, index)
-    invariant every at, rest in order.targets {
-      if at >= index { @book.targets.get(rest) == (old @book.targets).get(rest) }
+    invariant every at: Int {
+      if at >= next and order.targets.get(at) is some(rest) {
+        @book.targets.get(rest) == (old @book.targets).get(rest)
+      }
     }
 
     invariant every id: ChainId {
       @forest.demand(id)
-        == if id.order == request.slot and id.index < index { none } else { (old @book).demand(id) }
+        == if id.order == request.slot and id.index < next { none } else { (old @book).demand(id) }
     }
 
     @book.stop_waiting(edit @forest, slot)
@@ -221,8 +214,7 @@ pub fn Pool.cancel(edit self, request: Request) -> Bool {
       order.priority,
       none,
     )
-    next = target.next
-    spec index += 1
+    next = index + 1
   }
 
   proof @keeps_needed_work(old self, none)
@@ -250,18 +242,17 @@ pub fn Pool.collect(edit self, request: Request) -> List<ChainResult<Step, Outpu
   if not @is_done(request) { return none }
   order = @book.orders.at(request.slot)
   var results = List<ChainResult<Step, Output>>()
-  for job in order.last_jobs(@book.targets) {
-    // The results so far are those of the first chains, and the next chain's job comes next.
+  for chain in 0..order.targets.size() {
+    // The results so far are those of the first chains.
+    invariant results.size == chain
     invariant every index, each in results {
       @is_result_of(order.chains[index], each)
         and (each is :failure(_)) == @is_out_of_tries(order.chains[index])
     }
 
-    invariant identical(_rest.targets, @book.targets)
-      and _rest.rest == order.targets.get(results.size)
-
-    prove @book.demand(ChainId { order: request.slot, index: results.size }) is some(demand)
-      and demand.job == job
+    target = order.targets.get(chain) else panic("each chain has a target")
+    job = @book.targets.at(target).job
+    prove @book.demand(ChainId { order: request.slot, index: chain })?.job == job
     results.push(@result_of(job))
   }
 
@@ -478,8 +469,10 @@ pub fn Pool.is_done(self, request: Request) -> Bool { @book.order(request)?.unfi
 pub fn Pool.waiting_for(self, request: Request) -> List<Wait<Step>>? {
   order = try @book.order(request)
   var waits = List<Wait<Step>>()
-  for chain, last_job in order.last_jobs(@book.targets) {
-    (slot, jobs_left) = @forest.first_unblocked(last_job)
+  var next = 0
+  while order.targets.first_from(next) is some((chain, target)) {
+    next = chain + 1
+    (slot, jobs_left) = @forest.first_unblocked(@book.targets.at(target).job)
     job = @forest.job(slot)
     stage: Stage = match job.state {
       :ready(none) => :queued

@@ -1,27 +1,21 @@
 // What the book asks of the forest.
 part of upstream
 
-// An order's targets are linked in the order of its chains, and belong to no other.
+// Each of an order's chains has a target of its own.
 spec fn Book.is_valid(self) -> Bool {
   opaque
-  every slot: Slot<Orders> {
-    if @orders.get(slot) is some(order) {
-      order.chains.size == order.targets.size <= Int.max_value()
-        and order.first_target == order.targets.get(0)
-        and @links(slot, order.targets, 0)
-    }
-  }
-}
-
-spec fn Book.links(self, order: Slot<Orders>, targets: [Slot<Targets>], from: Int) -> Bool {
-  (every j in 0..targets.size {
-    every i in 0..j { targets[i] != targets[j] }
+  (every slot: Slot<Orders> {
+    if @orders.get(slot) is some(order) { order.chains.size == order.targets.size() }
   })
-    and every index, slot in targets {
-      if index >= from {
-        @targets.get(slot) is some(target)
-          and target.order == order
-          and target.next == targets.get(index + 1)
+    and every slot: Slot<Orders> {
+      every index: Int {
+        if @orders.get(slot) is some(order) and order.chains.get(index) is some(chain) {
+          order.targets.get(index) is some(held)
+            and not chain.is_empty()
+            and @targets.get(held) is some(target)
+            and target.order == slot
+            and target.index == index
+        }
       }
     }
 }
@@ -43,7 +37,7 @@ spec fn Book.has_orders_of(self, before: Book<Step>, changed: Slot<Orders>?) -> 
           and order.serial == was.serial
           and order.priority == was.priority
           and order.chains == was.chains
-          and order.targets == was.targets
+          and identical(order.targets, was.targets)
         none => before.orders.get(slot) is none
       }
     }
