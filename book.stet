@@ -5,10 +5,10 @@ part of upstream
 type Order<Step: Key + Copy + Owned> {
   serial: Int,
   priority: Priority,
-  targets: SparseList<Slot<Targets>>,
-  unfinished_chains: u32 = 0,   // These have no output yet, and haven't failed.
+  targets: SparseList<Slot<Targets>>,  // A chain's is removed when it leaves.
+  unfinished_chains: u32 = 0,  // These have no output yet, and haven't failed.
   is_unreported: Bool = false,  // It's done, and `next_done` has yet to say so.
-  chains: ProofOnly<List<List<Step>>> = proof_only([]),
+  chains: ProofOnly<List<List<Step>>> = proof_only([]),  // One that has left is empty.
 }
 
 // The last job of one of an order's chains, with that chain's index.
@@ -22,7 +22,7 @@ type Book<Step: Key + Copy + Owned> {
   next_serial: Int = 0,
 }
 
-fn Book.order(self, request: Request) -> Order<Step>? {
+fn Book.order(self, request: Request) -> read Order<Step>? {
   order = try @orders.get(request.slot)
   if request.key == @key and request.serial == order.serial { order } else { none }
 }
@@ -68,6 +68,25 @@ fn Book.add_target(
   owner.targets.push(slot)
   owner.chains = proof_only(owner.chains + [chain])
   slot
+}
+
+// Takes a chain out of an order, and returns its last job.
+fn Book.remove_target(edit self, order: Slot<Orders>, index: Int) -> JobSlot {
+  proved require @is_valid()
+  claim @is_valid() and @has_orders_of(old self, order)
+  claim (old @orders).get(order) is some(was)
+    and @orders.get(order) is some(now)
+    and now.serial == was.serial
+    and now.wish() == was.wish().without(index)
+  claim (old self).demand(ChainId { order, index })?.job == result
+  claim every id: ChainId {
+    @demand(id) == if id == ChainId { order, index } { none } else { (old self).demand(id) }
+  }
+
+  edit owner = @orders.at(order)
+  slot = owner.targets.remove(index)
+  owner.chains = proof_only(owner.wish().without(index).chains)
+  @targets.remove(slot).job
 }
 
 fn Book.wait_for_job<Step: Key + Copy + Owned, Progress: Owned, Output: Owned>(

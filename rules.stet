@@ -2,20 +2,28 @@
 // including its own.
 part of upstream
 
-// What a request has asked for.
+// What a request still asks for. A chain that has left has no steps, and every other has some.
 spec data Wish<Step: Key + Copy + Owned> { chains: List<List<Step>>, priority: Priority }
 
-// This is none unless the request is live.
-spec fn Book.wish(self, request: Request) -> Wish<Step>? {
-  order = try @order(request)
-  Wish { chains: order.chains, priority: order.priority }
+spec fn Wish.has_chain(self, index: Int) -> Bool {
+  @chains.get(index) is some(chain) and not chain.is_empty()
 }
+
+// The same wish once one chain has left. The others keep their indexes.
+spec fn Wish.without(self, index: Int) -> Wish<Step> {
+  if @has_chain(index) { Wish { ..self, chains: @chains.with_item_at(index, []) } } else { self }
+}
+
+spec fn Order.wish(self) -> Wish<Step> { Wish { chains: @chains, priority: @priority } }
+
+// This is none unless the request is live.
+spec fn Book.wish(self, request: Request) -> Wish<Step>? { (try @order(request)).wish() }
 
 spec fn Book.has_wishes_of(self, before: Book<Step>, changed: Request?) -> Bool {
   every request: Request { request == changed or @wish(request) == before.wish(request) }
 }
 
-// A live request needs each job whose chain begins one of its own.
+// A live request needs each job whose chain begins one of its remaining chains.
 spec fn Book.needs(self, request: Request, job: [Step]) -> Bool {
   @wish(request) is some(wish)
     and not job.is_empty()
@@ -94,6 +102,7 @@ spec fn Pool.is_result_of(self, chain: [Step], given: ChainResult<Step, Output>)
         and job.chain.last() == failure.step
         and @forest.has_failed_with(slot, failure.reason)
     }
+    :left => chain.is_empty()
   }
 }
 

@@ -53,6 +53,7 @@ pub type Verdict<Step: Key + Copy + Owned, Progress: Owned, Output: Owned> =
 pub type ChainResult<Step: Key + Copy + Owned, Output: Owned> =
   | output(Frozen<Output>)
   | failure(Failure<Step>)
+  | left  // It had already been withdrawn.
 
 // The step whose job failed for good, and the reason for its last try.
 pub data Failure<Step: Key + Copy + Owned> { step: Step, reason: Reason }
@@ -98,7 +99,7 @@ pub unique type Pool<Step: Key + Copy + Owned, Progress: Owned, Output: Owned> {
   claim every pub method except [start, checkpoint, give_back, fail_try, fail_lost_try, finish] {
     @running == old @running and @book.keeps_work(old @forest, @forest, none)
   }
-  claim every pub method except [submit, set_priority, cancel, collect] {
+  claim every pub method except [submit, set_priority, cancel, collect, withdraw] {
     @book.has_wishes_of(old @book, none)
   }
   claim every pub method { @book.key == old @book.key }
@@ -221,6 +222,35 @@ pub fn Pool.cancel(edit self, request: Request) -> Bool {
   true
 }
 
+// Lets one of a request's chains leave without its result, as if just that chain were canceled.
+// Returns false if there's no such chain, or if it or its request has already left.
+pub fn Pool.withdraw(edit self, request: Request, index: Int) -> Bool {
+  claim result == ((old @book).wish(request) is some(wish) and wish.has_chain(index))
+  claim result or identical(self, old self)
+  claim @book.wish(request) == (old @book).wish(request)?.without(index)
+    and @book.has_wishes_of(old @book, request)
+
+  slot = @book.order(request)?.targets.get(index) else return false
+  job = @book.targets.at(slot).job
+  is_settled = @forest.job(job).state is :done(_) or @forest.is_doomed(job)
+  @book.stop_waiting(edit @forest, slot)
+  last_job = @book.remove_target(request.slot, index)
+  @forest.change_loan(
+    proof_only(ChainId { order: request.slot, index }),
+    last_job,
+    @book.orders.at(request.slot).priority,
+    none,
+  )
+
+  if not is_settled {
+    @book.orders.at(request.slot).unfinished_chains -= 1
+    @book.report_if_done(request.slot)
+  }
+
+  proof @keeps_needed_work(old self, none)
+  true
+}
+
 // Returns the result of each of a request's chains, and then the request leaves, as if canceled.
 // Returns none, and changes nothing, unless the request is live and done.
 pub fn Pool.collect(edit self, request: Request) -> List<ChainResult<Step, Output>>? {
@@ -228,8 +258,9 @@ pub fn Pool.collect(edit self, request: Request) -> List<ChainResult<Step, Outpu
   claim if result is none { identical(self, old self) } else { @book.wish(request) is none }
   claim @book.has_wishes_of(old @book, request)
 
-  // Nobody gets the wrong picture. Each chain, in order, gets its own result, which is a failure
-  // exactly when one of its jobs has had three failed tries.
+  // Nobody gets the wrong picture. Each chain, in order, gets its own result, which is `:left`
+  // exactly when it has left, and a failure exactly when one of its jobs has had three failed
+  // tries.
   claim if result is some(results) {
     (old @book).wish(request) is some(wish)
       and results.size == wish.chains.size
@@ -250,7 +281,11 @@ pub fn Pool.collect(edit self, request: Request) -> List<ChainResult<Step, Outpu
         and (each is :failure(_)) == @is_out_of_tries(order.chains[index])
     }
 
-    target = order.targets.get(chain) else panic("each chain has a target")
+    target = order.targets.get(chain) else {
+      results.push(:left)
+      continue
+    }
+
     job = @book.targets.at(target).job
     prove @book.demand(ChainId { order: request.slot, index: chain })?.job == job
     results.push(@result_of(job))
@@ -461,11 +496,12 @@ pub fn Pool.is_live(self, request: Request) -> Bool {
   @book.order(request) is not none
 }
 
-// Says whether each of a request's chains has an output or has failed, so that it can be collected.
+// Says whether each of a request's remaining chains is settled, so that it can be collected. A
+// chain is settled once it has an output or has failed.
 pub fn Pool.is_done(self, request: Request) -> Bool { @book.order(request)?.unfinished_chains == 0 }
 
-// Returns the first unfinished job of each of a request's chains that hasn't failed, so the list is
-// empty once the request is done. Returns none if it has left.
+// Returns the first unfinished job of each of a request's remaining chains that hasn't failed, so
+// the list is empty once the request is done. Returns none if it has left.
 pub fn Pool.waiting_for(self, request: Request) -> List<Wait<Step>>? {
   order = try @book.order(request)
   var waits = List<Wait<Step>>()

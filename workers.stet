@@ -120,6 +120,13 @@ pub fn SharedPool.collect(edit self, request: Request) -> List<ChainResult<Step,
   @pool.collect(request)
 }
 
+pub fn SharedPool.withdraw(edit self, request: Request, index: Int) -> Bool uses tasks {
+  @clean_up_stops()
+  if not @pool.withdraw(request, index) { return false }
+  if @pool.is_done(request) { @wake_requester(request) }
+  true
+}
+
 pub fn SharedPool.waiting_for(edit self, request: Request) -> List<Wait<Step>>? uses tasks {
   @clean_up_stops()
   @pool.waiting_for(request)

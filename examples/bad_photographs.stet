@@ -28,6 +28,7 @@ fn render_catalog(chains: [List<Step>]) {
     match chain {
       :output(_) => made += 1
       :failure(why) => Console.print("Chain {index} failed at its {why.step.effect}: {why.reason}")
+      :left => {}  // This catalog doesn't take or withdraw any chains.
     }
   }
 

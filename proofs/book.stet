@@ -1,7 +1,7 @@
 // What the book asks of the forest.
 part of upstream
 
-// Each of an order's chains has a target of its own.
+// Each of an order's remaining chains has a target of its own.
 spec fn Book.is_valid(self) -> Bool {
   opaque
   (every slot: Slot<Orders> {
@@ -10,11 +10,13 @@ spec fn Book.is_valid(self) -> Bool {
     and every slot: Slot<Orders> {
       every index: Int {
         if @orders.get(slot) is some(order) and order.chains.get(index) is some(chain) {
-          order.targets.get(index) is some(held)
-            and not chain.is_empty()
-            and @targets.get(held) is some(target)
-            and target.order == slot
-            and target.index == index
+          match order.targets.get(index) {
+            some(held) => not chain.is_empty()
+              and @targets.get(held) is some(target)
+              and target.order == slot
+              and target.index == index
+            none => chain.is_empty()
+          }
         }
       }
     }

@@ -1,6 +1,6 @@
-// A change of priority, or a failure, may work only on the jobs that it affects. These tests don't
-// rely on `jobs_touched`. In a test, a CPU limit counts every call and every pass of a loop, so it
-// sees all of the pool's work, and is the same on any machine.
+// A change of priority, a failure or a chain that leaves may work only on the jobs that it affects.
+// These tests don't rely on `jobs_touched`. In a test, a CPU limit counts every call and every pass
+// of a loop, so it sees all of the pool's work, and is the same on any machine.
 import tasks
 import upstream { Pool, Request }
 import upstream/workers
@@ -51,6 +51,28 @@ test "a change does no work upstream of a job that a more urgent request needs" 
   tasks.isolated(limits: tasks.Limits { cpu: :total(budget) }, () => {
     expect Renders.set_priority(branch, 5)
     expect Renders.cancel(branch)
+  })
+}
+
+test "a withdrawal does no work on its request's other chains" {
+  is_identical = each(false, true)
+  chains = List.filled_by(bystanders, color => List.filled(2, if is_identical { 0 } else { color }))
+  catalog = Renders.submit(chains, 0)
+  tasks.isolated(limits: tasks.Limits { cpu: :total(budget) }, () => {
+    for index in [bystanders / 2, 0, bystanders - 1] { expect Renders.withdraw(catalog, index) }
+  })
+}
+
+test "a change does no work on the chains that have left" {
+  catalog = Renders.submit(List.filled_by(bystanders, product => [product]), 0)
+  for index in 0..bystanders {
+    if index != bystanders / 2 { expect Renders.withdraw(catalog, index) }
+  }
+
+  tasks.isolated(limits: tasks.Limits { cpu: :total(budget) }, () => {
+    expect Renders.set_priority(catalog, 5)
+    expect Renders.waiting_for(catalog) is some([wait]) and wait.chain == bystanders / 2
+    expect Renders.cancel(catalog)
   })
 }
 

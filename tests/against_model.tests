@@ -5,6 +5,7 @@ import ./model { Model, Order }
 
 type ShortChain = List<Step> where 1 <= it.size <= 4
 type Level = Int where -2 <= it <= 2
+type Index = Int where -1 <= it <= 6
 type Workers = Int where 0 <= it <= 4
 
 // A number picks one of the live requests, or one of the runs.
@@ -16,7 +17,7 @@ type Action =
   | next_done
   | set_workers(Workers)
 
-type RequestAction = set_priority(Level) | cancel | collect
+type RequestAction = set_priority(Level) | cancel | collect | withdraw(Index)
 type RunAction = checkpoint | give_back | fail_try | finish
 
 // The pool and the model, side by side.
@@ -49,9 +50,15 @@ fn World.on_request(edit self, index: Int, action: RequestAction) {
     } else {
       expect @pool.collect(order.request) is none
     }
+    :withdraw(chain) => {
+      remains = 0 <= chain < order.chains.size and not order.left.has(chain)
+      expect @pool.withdraw(order.request, chain) == remains
+      if remains { @model.orders[index].left.add(chain) }
+    }
   }
 
-  @expect_few_touched(before, @pool.jobs_touched() - touched, order.chains.size)
+  chains = if action is :withdraw(_) { 1 } else { order.chains.size - order.left.size }
+  @expect_few_touched(before, @pool.jobs_touched() - touched, chains)
 }
 
 // Beyond the jobs whose priority changed, the pool may look at only one job for each chain.
@@ -195,6 +202,18 @@ test "the pool agrees with the model through a run with many failures" (seed: u3
   compare(1 + rng.below(4), List.filled_by(300, _ => match rng.below(5) {
     0 => Action.start
     1 => Action.on_run(u8(rng.below(256)), :fail_try)
+    else => random_action(edit rng)
+  }))
+}
+
+// Here requests have more chains, which leave one at a time.
+test "the pool agrees with the model through a run in which chains leave" (seed: u32) {
+  var rng = random.new(seed)
+  compare(1 + rng.below(4), List.filled_by(200, _ => match rng.below(16) {
+    0 => Action.submit(List.filled_by(rng.below(7), _ => random_chain(edit rng)), rng.below(5) - 2)
+    1..=3 => Action.start
+    4..=6 => Action.on_run(u8(rng.below(256)), :fail_try)
+    7..=8 => Action.on_request(u8(rng.below(256)), :withdraw(rng.below(8) - 1))
     else => random_action(edit rng)
   }))
 }

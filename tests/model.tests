@@ -16,8 +16,17 @@ pub data Order {
   request: Request,
   chains: List<Chain>,
   priority: Int,
-  done_for: Size = 0,  // This is how many calls have ended with it done.
+  left: Set<Int> = Set(),  // These are the indexes of the chains that have left.
+  done_for: Size = 0,      // This is how many calls have ended with it done.
   is_reported: Bool = false,
+}
+
+fn Order.needs(self, job: [Step]) -> Bool {
+  for index, chain in @chains {
+    if not @left.has(index) and chain.first_items(job.size) == job { return true }
+  }
+
+  false
 }
 
 // The jobs are in order of age.
@@ -28,8 +37,7 @@ pub fn Model.job(self, chain: [Step]) -> edit Job {
 }
 
 pub fn Model.priority_of(self, job: [Step]) -> Int? {
-  needing = @orders.filter(order => order.chains.any(chain => chain.first_items(job.size) == job))
-  needing.map(order => order.priority).max()
+  @orders.filter(order => order.needs(job)).map(order => order.priority).max()
 }
 
 // A chain has failed if one of its jobs has had three failed tries.
@@ -43,7 +51,10 @@ fn Model.failure_of(self, chain: [Step]) -> TestResult? {
 
 // What a request will collect, if no more tries fail.
 pub fn Model.results(self, order: Order) -> List<TestResult> {
-  order.chains.map(chain => @failure_of(chain) else made(chain))
+  List.filled_by(order.chains.size, index => {
+    chain = order.chains[index]
+    if order.left.has(index) { TestResult.left } else { @failure_of(chain) else made(chain) }
+  })
 }
 
 pub fn Model.submit(edit self, order: Order) {
@@ -101,7 +112,7 @@ pub fn Model.verdict(self, chain: [Step]) -> Outcome {
 pub fn Model.waiting_for(self, order: Order) -> List<Wait<Step>> {
   var waits = List<Wait<Step>>()
   for index, chain in order.chains {
-    if @failure_of(chain) is not none { continue }
+    if order.left.has(index) or @failure_of(chain) is not none { continue }
     for position, step in chain {
       job = @job(chain[..position + 1])
       stage: Stage = match job.state {

@@ -127,6 +127,19 @@ test "canceling a request wakes the task that waits for it" {
   )
 }
 
+test "withdrawing its last unsettled chain wakes the task that waits for a request" {
+  sofas = Renders.submit([[:red], [:blue]], editor)
+  _ = tasks.all(
+    () => { expect workers.wait(Renders, sofas) == [:left, :left] },
+    () => {
+      for index in 0..2 {
+        _ = tasks.sleep(1s)
+        expect Renders.withdraw(sofas, index)
+      }
+    },
+  )
+}
+
 test "a finished cutout wakes an idle worker, so its two colors run side by side" {
   sim.set_max_delay(0ms)
   start = Clock.monotonic()
