@@ -6,13 +6,20 @@ type Order<Step: Key + Copy + Owned> {
   serial: Int,
   priority: Priority,
   targets: SparseList<Slot<Targets>>,  // A chain's is removed when it leaves.
-  unfinished_chains: u32 = 0,  // These have no output yet, and haven't failed.
+  unfinished_chains: u32 = 0,          // These have no output yet, and haven't failed.
+  // These are the other remaining chains, in the order to take them.
+  settled: Ring<Targets> = Ring(),
   is_unreported: Bool = false,  // It's done, and `next_done` has yet to say so.
   chains: ProofOnly<List<List<Step>>> = proof_only([]),  // One that has left is empty.
 }
 
 // The last job of one of an order's chains, with that chain's index.
-type Target { job: JobSlot, order: Slot<Orders>, index: u32 }
+type Target { job: JobSlot, order: Slot<Orders>, index: u32, status: Status = :waiting }
+
+// A target is among its job's waiters while it's waiting, and then among its order's settled
+// chains. It keeps the job that failed, so that taking it needn't search a long chain that others
+// still need.
+type Status = waiting | made | failed_at(JobSlot)
 
 type Book<Step: Key + Copy + Owned> {
   key: PoolKey?,
@@ -70,7 +77,7 @@ fn Book.add_target(
   slot
 }
 
-// Takes a chain out of an order, and returns its last job.
+// Takes a chain out of an order, which that may make done. Returns the chain's last job.
 fn Book.remove_target(edit self, order: Slot<Orders>, index: Int) -> JobSlot {
   proved require @is_valid()
   claim @is_valid() and @has_orders_of(old self, order)
@@ -86,7 +93,11 @@ fn Book.remove_target(edit self, order: Slot<Orders>, index: Int) -> JobSlot {
   edit owner = @orders.at(order)
   slot = owner.targets.remove(index)
   owner.chains = proof_only(owner.wish().without(index).chains)
-  @targets.remove(slot).job
+  is_waiting = @targets.at(slot).status is :waiting
+  if not is_waiting { owner.settled = @targets.unlink(owner.settled, slot) }
+  target = @targets.remove(slot)
+  if is_waiting { @count_down(order) }
+  target.job
 }
 
 fn Book.wait_for_job<Step: Key + Copy + Owned, Progress: Owned, Output: Owned>(
@@ -95,16 +106,17 @@ fn Book.wait_for_job<Step: Key + Copy + Owned, Progress: Owned, Output: Owned>(
   slot: Slot<Targets>,
 ) {
   proved require @is_valid() and forest.is_valid()
-  claim @is_valid() and @has_orders_of(old self, none) and @has_targets_of(old self)
+  claim @is_valid() and @has_orders_of(old self, none)
   claim forest.is_valid()
     and forest.has_jobs_of(old forest)
     and forest.has_demands_of(old forest, none)
 
   target = @targets.at(slot)
   job = forest.job(target.job)
-  if job.state is :done(_) { return }
+  if job.state is :done(_) { return @settle(slot, :made) }
+  if forest.failed_job_of(target.job) is some(failed) { return @settle(slot, :failed_at(failed)) }
   forest.set_waiters(target.job, @targets.link(job.waiters, slot))
-  if not forest.is_doomed(target.job) { @orders.at(target.order).unfinished_chains += 1 }
+  @orders.at(target.order).unfinished_chains += 1
 }
 
 fn Book.stop_waiting<Step: Key + Copy + Owned, Progress: Owned, Output: Owned>(
@@ -119,9 +131,8 @@ fn Book.stop_waiting<Step: Key + Copy + Owned, Progress: Owned, Output: Owned>(
     and forest.has_demands_of(old forest, none)
 
   target = @targets.at(slot)
-  job = forest.job(target.job)
-  if job.state is :done(_) { return }
-  forest.set_waiters(target.job, @targets.unlink(job.waiters, slot))
+  if target.status is not :waiting { return }
+  forest.set_waiters(target.job, @targets.unlink(forest.job(target.job).waiters, slot))
 }
 
 // Notes that the chains which were waiting for a job are done.
@@ -130,33 +141,62 @@ fn Book.finish_chains(edit self, waiters: Ring<Targets>) {
   claim @is_valid() and @has_orders_of(old self, none)
 
   var next = waiters.first
-  while next is some(target) {
-    order = @targets.at(target).order
-    @orders.at(order).unfinished_chains -= 1
-    @report_if_done(order)
-    next = @targets.after(waiters, target)
+  while next is some(slot) {
+    next = @targets.after(waiters, slot)  // This comes first, since the target changes rings.
+    @settle(slot, :made)
+    @count_down(@targets.at(slot).order)
   }
 }
 
-// Notes that some chains have failed, and reports the orders that this settles, oldest first. The
-// chains stay among their jobs' waiters until they leave, but those jobs never run again.
-fn Book.fail_chains(edit self, rings: [Ring<Targets>]) {
-  proved require @is_valid()
+// Notes that the chains which go through a job have failed, from the oldest order to the newest,
+// and by index within each.
+fn Book.fail_chains<Step: Key + Copy + Owned, Progress: Owned, Output: Owned>(
+  edit self,
+  edit forest: Forest<Step, Progress, Output>,
+  failed: JobSlot,
+) {
+  proved require @is_valid() and forest.is_valid()
   claim @is_valid() and @has_orders_of(old self, none)
+  claim forest.is_valid()
+    and forest.has_jobs_of(old forest)
+    and forest.has_demands_of(old forest, none)
 
-  var settled = List<Slot<Orders>>()
-  for waiters in rings {
+  var doomed = List<Slot<Targets>>()
+  for job in forest.jobs_from(failed) {
+    waiters = forest.job(job).waiters
+    forest.set_waiters(job, Ring())
     var next = waiters.first
-    while next is some(target) {
-      order = @targets.at(target).order
-      @orders.at(order).unfinished_chains -= 1
-      if @orders.at(order).unfinished_chains == 0 { settled.push(order) }
-      next = @targets.after(waiters, target)
+    while next is some(slot) {
+      doomed.push(slot)
+      next = @targets.after(waiters, slot)
     }
   }
 
-  settled.sort_by_int(order => @orders.at(order).serial)
-  for order in settled { @report_if_done(order) }
+  doomed.sort_by_int(slot => @targets.at(slot).index)
+  doomed.sort_by_int(slot => @orders.at(@targets.at(slot).order).serial)
+  for slot in doomed {
+    @settle(slot, :failed_at(failed))
+    @count_down(@targets.at(slot).order)
+  }
+}
+
+// Puts a chain last among those that its order has to take.
+fn Book.settle(edit self, slot: Slot<Targets>, status: Status) {
+  proved require @is_valid()
+  claim @is_valid() and @has_orders_of(old self, none)
+
+  @targets.at(slot).status = status
+  edit order = @orders.at(@targets.at(slot).order)
+  order.settled = @targets.link(order.settled, slot)
+}
+
+// Notes that an order has one chain fewer to wait for.
+fn Book.count_down(edit self, slot: Slot<Orders>) {
+  proved require @is_valid()
+  claim @is_valid() and @has_orders_of(old self, none)
+
+  @orders.at(slot).unfinished_chains -= 1
+  @report_if_done(slot)
 }
 
 fn Book.report_if_done(edit self, slot: Slot<Orders>) {

@@ -203,27 +203,29 @@ internal fn Forest.first_unblocked(self, start: JobSlot) -> (JobSlot, Size) {
   (slot, count)
 }
 
-// Says whether a job, or one before it, has failed for good.
-internal fn Forest.is_doomed(self, slot: JobSlot) -> Bool {
+// Returns the job that has failed for good, if this one or one before it has.
+internal fn Forest.failed_job_of(self, slot: JobSlot) -> JobSlot? {
   proved require @is_well_formed()
 
-  @job(@first_unblocked(slot).0).state is :failed(_)
+  first = @first_unblocked(slot).0
+  if @job(first).state is :failed(_) { first } else { none }
 }
 
-// Returns the waiters of a job and of all the jobs after it.
-pub fn Forest.waiters_from(self, start: JobSlot) -> List<Ring<Targets>> {
-  var waiters = List<Ring<Targets>>(), unvisited: List<JobSlot> = [start]
-  while unvisited.pop() is some(slot) {
-    job = @job(slot)
-    waiters.push(job.waiters)
-    var next = job.followers.first
+// Returns a job and all the jobs after it.
+pub fn Forest.jobs_from(self, start: JobSlot) -> List<JobSlot> {
+  var found: List<JobSlot> = [start], visited = 0
+  while visited < found.size {
+    followers = @job(found[visited]).followers
+    var next = followers.first
     while next is some(follower) {
-      unvisited.push(follower)
-      next = @jobs.after(job.followers, follower)
+      found.push(follower)
+      next = @jobs.after(followers, follower)
     }
+
+    visited += 1
   }
 
-  waiters
+  found
 }
 
 // Adds those of a chain's jobs that are missing, lends it a priority, and returns its last job.

@@ -11,6 +11,7 @@ pub fn use_with_pictures(
 ) -> Int? {
   _ = pool.set_priority(request, 1)
   _ = pool.withdraw(request, 0)
+  _ = pool.take_next(request)
 
   // No proof needs these steps, but they're what has the rules proved for these types.
   proof {

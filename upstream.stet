@@ -53,7 +53,7 @@ pub type Verdict<Step: Key + Copy + Owned, Progress: Owned, Output: Owned> =
 pub type ChainResult<Step: Key + Copy + Owned, Output: Owned> =
   | output(Frozen<Output>)
   | failure(Failure<Step>)
-  | left  // It had already been withdrawn.
+  | left  // It had already been taken or withdrawn.
 
 // The step whose job failed for good, and the reason for its last try.
 pub data Failure<Step: Key + Copy + Owned> { step: Step, reason: Reason }
@@ -99,7 +99,7 @@ pub unique type Pool<Step: Key + Copy + Owned, Progress: Owned, Output: Owned> {
   claim every pub method except [start, checkpoint, give_back, fail_try, fail_lost_try, finish] {
     @running == old @running and @book.keeps_work(old @forest, @forest, none)
   }
-  claim every pub method except [submit, set_priority, cancel, collect, withdraw] {
+  claim every pub method except [submit, set_priority, cancel, collect, withdraw, take_next] {
     @book.has_wishes_of(old @book, none)
   }
   claim every pub method { @book.key == old @book.key }
@@ -231,8 +231,6 @@ pub fn Pool.withdraw(edit self, request: Request, index: Int) -> Bool {
     and @book.has_wishes_of(old @book, request)
 
   slot = @book.order(request)?.targets.get(index) else return false
-  job = @book.targets.at(slot).job
-  is_settled = @forest.job(job).state is :done(_) or @forest.is_doomed(job)
   @book.stop_waiting(edit @forest, slot)
   last_job = @book.remove_target(request.slot, index)
   @forest.change_loan(
@@ -242,13 +240,32 @@ pub fn Pool.withdraw(edit self, request: Request, index: Int) -> Bool {
     none,
   )
 
-  if not is_settled {
-    @book.orders.at(request.slot).unfinished_chains -= 1
-    @book.report_if_done(request.slot)
-  }
-
   proof @keeps_needed_work(old self, none)
   true
+}
+
+// Returns the index and the result of a request's next settled chain, which then leaves. Chains
+// come in the order that they settled, and the lowest index first if several did so together.
+// Returns none, and changes nothing, if no remaining chain is settled or the request has left.
+pub fn Pool.take_next(edit self, request: Request) -> (Size, ChainResult<Step, Output>)? {
+  claim @book.has_wishes_of(old @book, request)
+
+  // It's that chain's own result, and just that chain leaves. So it can't be handed over again, and
+  // no other is lost.
+  claim match result {
+    some((index, given)) => (old @book).wish(request) is some(wish)
+      and wish.has_chain(index)
+      and @book.wish(request) == wish.without(index)
+      and (old self).is_result_of(wish.chains[index], given)
+      and (given is :failure(_)) == (old self).is_out_of_tries(wish.chains[index])
+    none => identical(self, old self)
+  }
+
+  target = @book.targets.at(try @book.order(request)?.settled.first)
+  index = Int(target.index)
+  taken = @result_of(target)
+  _ = @withdraw(request, index)
+  (index, taken)
 }
 
 // Returns the result of each of a request's chains, and then the request leaves, as if canceled.
@@ -286,27 +303,23 @@ pub fn Pool.collect(edit self, request: Request) -> List<ChainResult<Step, Outpu
       continue
     }
 
-    job = @book.targets.at(target).job
-    prove @book.demand(ChainId { order: request.slot, index: chain })?.job == job
-    results.push(@result_of(job))
+    results.push(@result_of(@book.targets.at(target)))
   }
 
   _ = @cancel(request)
   results
 }
 
-fn Pool.result_of(self, last_job: JobSlot) -> ChainResult<Step, Output> {
-  claim @forest.get(last_job) is some(last)
+fn Pool.result_of(self, target: Target) -> ChainResult<Step, Output> {
+  claim @forest.get(target.job) is some(last)
     and @is_result_of(last.chain, result)
     and (result is :failure(_)) == @is_out_of_tries(last.chain)
 
-  proof if @forest.get(last_job) is some(last) { @nothing_follows_a_failure(last.chain) }
-  job = @forest.job(@forest.first_unblocked(last_job).0)
-  if job.state is :failed(reason) {
-    return :failure(Failure { step: job.step, reason: reason.value })
-  }
-
-  :output(@forest.job(last_job).output())
+  proof if @forest.get(target.job) is some(last) { @nothing_follows_a_failure(last.chain) }
+  :failed_at(slot) = target.status else return :output(@forest.job(target.job).output())
+  job = @forest.job(slot)
+  :failed(reason) = job.state else panic("a job stays failed while a chain needs it")
+  :failure(Failure { step: job.step, reason: reason.value })
 }
 
 // Returns a live request that's done. Each is returned once, in the order that they became done,
@@ -460,7 +473,7 @@ pub fn Pool.fail_try(edit self, take run: Run<Step, Progress, Output>, take reas
   @forest.expect_running(job)
   @running -= 1
   @runs = proof_only(@runs.without(job))
-  if @forest.fail_try(job, progress, reason) { @book.fail_chains(@forest.waiters_from(job)) }
+  if @forest.fail_try(job, progress, reason) { @book.fail_chains(edit @forest, job) }
   proof @keeps_needed_work(old self, job)
 }
 

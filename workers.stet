@@ -120,6 +120,12 @@ pub fn SharedPool.collect(edit self, request: Request) -> List<ChainResult<Step,
   @pool.collect(request)
 }
 
+pub fn SharedPool.take_next(edit self, request: Request) -> (Size, ChainResult<Step, Output>)?
+    uses tasks {
+  @clean_up_stops()
+  @pool.take_next(request)
+}
+
 pub fn SharedPool.withdraw(edit self, request: Request, index: Int) -> Bool uses tasks {
   @clean_up_stops()
   if not @pool.withdraw(request, index) { return false }

@@ -77,7 +77,7 @@ test "a change does no work on the chains that have left" {
 }
 
 // A plain Pool is behind a port here, since that's how work with a budget can change it.
-locked port Studio = Failing { submit, finish_next, fail_next, next_done }
+locked port Studio = Failing { submit, finish_next, fail_next, next_done, take_next }
 
 type Failing { pool: Pool<Int, Int, Int> = Pool(1) }
 
@@ -98,6 +98,8 @@ fn Failing.fail_next(edit self) {
 }
 
 fn Failing.next_done(edit self) -> Request? { @pool.next_done() }
+
+fn Failing.take_next(edit self, request: Request) -> Int? { @pool.take_next(request)?.0 }
 
 // Fails the oldest ready job for good, which has to settle just this request.
 fn expect_to_settle(request: Request) {
@@ -125,4 +127,23 @@ test "a failure does no work on the jobs upstream" {
   bad = Studio.submit([List.filled(bystanders + 2, 0)])
   for _ in 0..bystanders { Studio.finish_next() }
   expect_to_settle(bad)
+}
+
+fn expect_to_take_the_first(request: Request) {
+  tasks.isolated(limits: tasks.Limits { cpu: :total(budget) }, () => {
+    expect Studio.take_next(request) == 0
+  })
+}
+
+test "taking a chain does no work on its request's others, settled or not" {
+  catalog = Studio.submit(List.filled_by(bystanders, color => [0, color]))
+  for _ in 0..=each(1, bystanders) { Studio.finish_next() }
+  expect_to_take_the_first(catalog)
+}
+
+test "taking a failure does no work on the jobs that another chain still needs" {
+  trunk = List.filled(bystanders, 0)
+  catalog = Studio.submit([trunk + [1], trunk])
+  for _ in 0..3 { Studio.fail_next() }
+  expect_to_take_the_first(catalog)
 }

@@ -17,7 +17,7 @@ type Action =
   | next_done
   | set_workers(Workers)
 
-type RequestAction = set_priority(Level) | cancel | collect | withdraw(Index)
+type RequestAction = set_priority(Level) | cancel | collect | withdraw(Index) | take_next
 type RunAction = checkpoint | give_back | fail_try | finish
 
 // The pool and the model, side by side.
@@ -55,9 +55,15 @@ fn World.on_request(edit self, index: Int, action: RequestAction) {
       expect @pool.withdraw(order.request, chain) == remains
       if remains { @model.orders[index].left.add(chain) }
     }
+    :take_next => if order.next_to_take() is some(chain) {
+      expect @pool.take_next(order.request) == (chain, @model.results(order)[chain])
+      @model.orders[index].left.add(chain)
+    } else {
+      expect @pool.take_next(order.request) is none
+    }
   }
 
-  chains = if action is :withdraw(_) { 1 } else { order.chains.size - order.left.size }
+  chains = if action is :withdraw(_) | :take_next { 1 } else { order.chains.size - order.left.size }
   @expect_few_touched(before, @pool.jobs_touched() - touched, chains)
 }
 
@@ -173,6 +179,7 @@ fn compare(workers: Int, actions: [Action]) {
 
     world.model.drop_unneeded()
     world.model.age_done_orders()
+    world.model.note_settled_chains()
     world.expect_agreement()
   }
 
@@ -209,11 +216,12 @@ test "the pool agrees with the model through a run with many failures" (seed: u3
 // Here requests have more chains, which leave one at a time.
 test "the pool agrees with the model through a run in which chains leave" (seed: u32) {
   var rng = random.new(seed)
-  compare(1 + rng.below(4), List.filled_by(200, _ => match rng.below(16) {
+  compare(1 + rng.below(4), List.filled_by(200, _ => match rng.below(20) {
     0 => Action.submit(List.filled_by(rng.below(7), _ => random_chain(edit rng)), rng.below(5) - 2)
     1..=3 => Action.start
     4..=6 => Action.on_run(u8(rng.below(256)), :fail_try)
     7..=8 => Action.on_request(u8(rng.below(256)), :withdraw(rng.below(8) - 1))
+    9..=11 => Action.on_request(u8(rng.below(256)), :take_next)
     else => random_action(edit rng)
   }))
 }

@@ -1,5 +1,5 @@
 // Chains leave a plain Pool's requests one at a time.
-import upstream { ChainResult, Pool, Request, Run }
+import upstream { ChainResult, Failure, Pool, Request, Run }
 import upstream/pictures { Effect, Step }
 
 // A job's progress is its count of rows, and its output is the list of steps that made it.
@@ -56,6 +56,7 @@ test "a withdrawal drops its chain's jobs, and can make the request done" {
 
   expect pool.job_count() == 0
   expect not pool.withdraw(a, 1)
+  expect pool.take_next(a) is none
 }
 
 test "identical chains leave separately, and a request with none left stays live" {
@@ -68,4 +69,106 @@ test "identical chains leave separately, and a request with none left stays live
   expect pool.priority_of(cutout(1)) == 0 and pool.job_count() == 2 and pool.is_done(a)
   expect_one_report(edit pool, a)
   expect pool.collect(a) == [:left, :left]
+}
+
+test "each picture can be taken once it's made, which drops the jobs that only it needed" {
+  var pool = Studio.new(1)
+  chains = [cutout(1, [red, :shadow]), cutout(1, [blue, :shadow]), cutout(2)]
+  a = pool.submit(chains, 0)
+  expect pool.job_count() == 6
+  expect pool.take_next(a) is none
+
+  make(edit pool, [cutout(1), cutout(1, [red]), chains[0]])
+  expect pool.take_next(a) == (0, made(chains[0]))
+  expect pool.take_next(a) is none
+  expect pool.job_count() == 4
+
+  make(edit pool, [cutout(1, [blue]), chains[1]])
+  expect pool.take_next(a) == (1, made(chains[1]))
+  expect pool.job_count() == 1
+
+  make(edit pool, [chains[2]])
+  expect pool.take_next(a) == (2, made(chains[2]))
+  expect pool.job_count() == 0 and pool.is_live(a)
+  expect_one_report(edit pool, a)
+  expect pool.collect(a) == [:left, :left, :left]
+}
+
+fn take_all(edit pool: Studio, request: Request) -> List<Int> {
+  var indexes = List<Int>()
+  while pool.take_next(request) is some((index, _)) { indexes.push(index) }
+  indexes
+}
+
+test "chains come in the order that they settled, and the lowest index first in a tie" {
+  var pool = Studio.new(1)
+  a = pool.submit([cutout(1), cutout(2), cutout(3), cutout(2)], 0)
+  b = pool.submit([cutout(3)], 10)
+  make(edit pool, [cutout(3), cutout(1), cutout(2)])
+  c = pool.submit([cutout(2), cutout(3)], 0)
+  expect take_all(edit pool, a) == [2, 0, 1, 3]
+  expect take_all(edit pool, c) == [0, 1]
+  expect pool.job_count() == 1
+  expect pool.collect(b) == [made(cutout(3))]
+}
+
+test "a request lends its priority only to its remaining chains" {
+  var pool = Studio.new(1)
+  _ = pool.submit([cutout(1, [red, :shadow])], 0)
+  b = pool.submit([cutout(1, [red]), cutout(1, [blue])], 10)
+  _ = pool.submit([cutout(2)], 5)
+  make(edit pool, [cutout(1)])
+  var run = start(edit pool, cutout(1, [red]))
+  expect pool.withdraw(b, 0)
+  expect pool.priority_of(cutout(1)) == 10 and pool.priority_of(cutout(1, [red])) == 0
+  expect pool.waiting_for(b) is some([wait]) and wait.chain == 1
+
+  run.progress = 2
+  match pool.checkpoint(run) {
+    :yielded => {}
+    :carry_on(_) | :dropped => panic("blue is more urgent")
+  }
+
+  make(edit pool, [cutout(1, [blue])])
+  expect take_all(edit pool, b) == [1]
+  expect pool.priority_of(cutout(1)) == 0
+  expect pool.set_priority(b, 20)
+  expect pool.priority_of(cutout(1)) == 0
+
+  make(edit pool, [cutout(2)])
+  resumed = start(edit pool, cutout(1, [red]))
+  expect resumed.progress == 2
+  pool.give_back(resumed)
+}
+
+fn fail_tries(edit pool: Studio, job: Chain, errors: [Str]) {
+  for error in errors {
+    var run = start(edit pool, job)
+    run.progress = 1
+    pool.fail_try(run, :error(error))
+  }
+}
+
+test "a failed job stays until the last chain through it has been taken" {
+  var pool = Studio.new(1)
+  a = pool.submit([cutout(1, [red, :shadow]), cutout(1), cutout(1, [blue]), cutout(2)], 0)
+  fail_tries(edit pool, cutout(1), ["a", "b", "c"])
+  failure: ChainResult<Step, Chain> = :failure(Failure { step: cutout(1)[0], reason: :error("c") })
+  for index in 0..2 { expect pool.take_next(a) == (index, failure) }
+  expect pool.job_count() == 3
+
+  b = pool.submit([cutout(1)], 0)
+  expect pool.is_done(b)
+  expect pool.collect(b) == [failure]
+  expect pool.take_next(a) == (2, failure)
+  expect pool.job_count() == 1
+
+  c = pool.submit([cutout(1)], 10)
+  fresh = start(edit pool, cutout(1))
+  expect fresh.progress is none
+  pool.give_back(fresh)
+  fail_tries(edit pool, cutout(1), ["d", "e"])
+  expect not pool.is_done(c)
+  fail_tries(edit pool, cutout(1), ["f"])
+  expect pool.is_done(c)
 }

@@ -16,8 +16,9 @@ pub data Order {
   request: Request,
   chains: List<Chain>,
   priority: Int,
-  left: Set<Int> = Set(),  // These are the indexes of the chains that have left.
-  done_for: Size = 0,      // This is how many calls have ended with it done.
+  left: Set<Int> = Set(),   // These are the indexes of the chains that have left.
+  settled: List<Int> = [],  // These are in the order that they settled, and may have left.
+  done_for: Size = 0,       // This is how many calls have ended with it done.
   is_reported: Bool = false,
 }
 
@@ -81,6 +82,18 @@ pub fn Model.age_done_orders(edit self) {
     if @waiting_for(@orders[index]).is_empty() { @orders[index].done_for += 1 }
   }
 }
+
+// Notes the chains that the last call settled, with the lowest index first.
+pub fn Model.note_settled_chains(edit self) {
+  for at in 0..@orders.size {
+    waiting = @waiting_for(@orders[at]).map(wait => wait.chain)
+    for index in 0..@orders[at].chains.size {
+      if not waiting.has(index) { @orders[at].settled.push_unique(index) }
+    }
+  }
+}
+
+pub fn Order.next_to_take(self) -> Int? { try @settled.first_where(index => not @left.has(index)) }
 
 pub fn Model.idle_workers(self) -> Int { @workers - @jobs.count(job => job.state is :running) }
 

@@ -83,7 +83,7 @@ test "however editors end, a job has the highest priority of those who still wai
   expect Renders.job_count() == 0
 }
 
-type Call = set_priority | cancel | waiting_for | priority_of | job_count | wait | work
+type Call = set_priority | cancel | withdraw | waiting_for | priority_of | job_count | wait | work
 
 test "however a wait ends, the very next call finds that its request has left" {
   sim.allow_panics(1)
@@ -92,6 +92,7 @@ test "however a wait ends, the very next call finds that its request has left" {
   match each(Call.all) {
     :set_priority => expect not Renders.set_priority(sofa, night)
     :cancel => expect not Renders.cancel(sofa)
+    :withdraw => expect not Renders.withdraw(sofa, 0)
     :waiting_for => expect Renders.waiting_for(sofa) is none
     :priority_of => expect Renders.priority_of([:red]) is none
     :job_count => expect Renders.job_count() == 0

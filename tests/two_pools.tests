@@ -34,6 +34,8 @@ test "every call treats another pool's Request as one that has left" {
   expect pool.waiting_for(sofa) is none
   expect not pool.set_priority(sofa, editor)
   expect pool.collect(sofa) is none
+  expect pool.take_next(sofa) is none
+  expect not pool.withdraw(sofa, 0)
   expect not pool.cancel(sofa)
 
   expect pool.priority_of([:blue]) == night
