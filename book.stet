@@ -10,6 +10,7 @@ type Order<Step: Key + Copy + Owned> {
   // These are the other remaining chains, in the order to take them.
   settled: Ring<Targets> = Ring(),
   is_unreported: Bool = false,  // It's done, and `next_done` has yet to say so.
+  is_watched: Bool = false,  // `next_news` has to say when one of its chains next settles.
   chains: ProofOnly<List<List<Step>>> = proof_only([]),  // One that has left is empty.
 }
 
@@ -26,6 +27,7 @@ type Book<Step: Key + Copy + Owned> {
   orders: Arena<Orders, Order<Step>> = Arena(),
   targets: Arena<Targets, Target> = Arena(),
   unreported: Ring<Orders> = Ring(),
+  news: List<Request> = [],  // These were being watched when a chain of theirs settled.
   next_serial: Int = 0,
 }
 
@@ -186,8 +188,13 @@ fn Book.settle(edit self, slot: Slot<Targets>, status: Status) {
   claim @is_valid() and @has_orders_of(old self, none)
 
   @targets.at(slot).status = status
-  edit order = @orders.at(@targets.at(slot).order)
+  owner = @targets.at(slot).order
+  edit order = @orders.at(owner)
   order.settled = @targets.link(order.settled, slot)
+  if order.is_watched {
+    order.is_watched = false
+    @news.push(Request { key: @key, slot: owner, serial: order.serial })
+  }
 }
 
 // Notes that an order has one chain fewer to wait for.

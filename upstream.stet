@@ -330,6 +330,14 @@ pub fn Pool.next_done(edit self) -> Request? {
   Request { key: @book.key, slot, serial: @book.orders.at(slot).serial }
 }
 
+// Has `next_news` return a live request once, after the next of its chains settles. That's how a
+// shared pool knows whom to wake.
+internal fn Pool.watch(edit self, request: Request) {
+  @book.orders.at(request.slot).is_watched = true
+}
+
+internal fn Pool.next_news(edit self) -> Request? { @book.news.pop() }
+
 // Gives a worker the most urgent job whose input is done, or the oldest if several tie. Returns
 // none if there's no such job, or no idle worker.
 pub fn Pool.start(edit self) -> Run<Step, Progress, Output>? {
@@ -512,6 +520,11 @@ pub fn Pool.is_live(self, request: Request) -> Bool {
 // Says whether each of a request's remaining chains is settled, so that it can be collected. A
 // chain is settled once it has an output or has failed.
 pub fn Pool.is_done(self, request: Request) -> Bool { @book.order(request)?.unfinished_chains == 0 }
+
+// Says whether a request is live, and has no remaining chains.
+internal fn Pool.has_no_more(self, request: Request) -> Bool {
+  @book.order(request) is some(order) and order.targets.first_from(0) is none
+}
 
 // Returns the first unfinished job of each of a request's remaining chains that hasn't failed, so
 // the list is empty once the request is done. Returns none if it has left.

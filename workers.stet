@@ -1,4 +1,4 @@
-// A pool that tasks and threads share, with a loop for its workers and a wait for its requesters.
+// A pool that tasks and threads share, with a loop for its workers and waits for its requesters.
 //
 //     locked port Renders = workers.SharedPool<Step, Progress, Output>
 //
@@ -17,11 +17,25 @@ pub port type SharedPool<Step: Key + Copy + Owned, Progress: Owned, Output: Owne
   caller_stopped: Notify,
   awaited: Map<Request, Notify> = Map(),  // Each has its own, so that an output wakes nobody else.
   waiters: Roster<Request> = Roster(),
+  feeds: Map<Request, Feed> = Map(),
+  takers: Roster<Request> = Roster(),
   workers: Roster<JobSlot?> = Roster(),
 }
 
 // A call of `wait`, with the request that it has to collect or cancel.
 internal type Waiter = Member<Request>
+
+// A call of `wait_for_next`, with the request whose feed it has to leave.
+internal type Taker = Member<Request>
+
+// What a request's takers share, until the last of them ends. It remembers that there are no more,
+// since the first to hear that may cancel the request before the others have run.
+type Feed { changed: Notify, takers: Size = 0, has_no_more: Bool }
+
+internal type Attempt<Step: Key + Copy + Owned, Output: Owned> =
+  | taken((Size, ChainResult<Step, Output>))
+  | watching
+  | nothing_to_come
 
 // A call of `work`, with the job that it's running, if any.
 internal type Worker = Member<JobSlot?>
@@ -36,6 +50,19 @@ NoOutputs is Shown {
     match self {
       :request_left => "the request was canceled or already collected, or is from another pool"
       :interrupted => "the wait was interrupted, so the request was canceled"
+    }
+  }
+}
+
+// Why `wait_for_next` ended without an answer. These are as in NoOutputs, except that an
+// interruption leaves the request live.
+pub type NoResult = request_left | interrupted
+
+NoResult is Shown {
+  fn text(self) -> Text {
+    match self {
+      :request_left => "{NoOutputs.request_left}"
+      :interrupted => "the wait was interrupted and took nothing, but the request is still live"
     }
   }
 }
@@ -93,6 +120,27 @@ pub fn wait<Step: Key + Copy + Owned, Progress: Owned, Output: Owned>(
   pool.end_wait(waiter)
 }
 
+// Waits until one of a request's chains is settled, and takes it as `take_next` does. Returns none
+// if the request has no remaining chains. If this task is canceled, runs out of time or is stopped
+// first, it takes nothing, and the request stays live.
+pub fn wait_for_next<Step: Key + Copy + Owned, Progress: Owned, Output: Owned>(
+  pool: port SharedPool<Step, Progress, Output>,
+  request: Request,
+) -> (Size, ChainResult<Step, Output>)? fails NoResult uses tasks {
+  (taker, changed) = pool.add_taker(request)
+  caller_stopped = pool.stop_signal()
+  while tasks.yield_now() {
+    match pool.take_or_watch(taker, request) {
+      :taken(chain) => return chain
+      :watching => _ = tasks.cancel_on_wake(caller_stopped, () => changed.wait())
+      :nothing_to_come => break
+    }
+  }
+
+  pool.end_without_result(taker)
+  none
+}
+
 // These do what the Pool's methods of the same names do.
 
 pub fn SharedPool.submit(edit self, chains: [List<Step>], priority: Priority) -> Request
@@ -123,12 +171,15 @@ pub fn SharedPool.collect(edit self, request: Request) -> List<ChainResult<Step,
 pub fn SharedPool.take_next(edit self, request: Request) -> (Size, ChainResult<Step, Output>)?
     uses tasks {
   @clean_up_stops()
-  @pool.take_next(request)
+  taken = try @pool.take_next(request)
+  @wake_if_no_more(request)
+  taken
 }
 
 pub fn SharedPool.withdraw(edit self, request: Request, index: Int) -> Bool uses tasks {
   @clean_up_stops()
   if not @pool.withdraw(request, index) { return false }
+  @wake_if_no_more(request)
   if @pool.is_done(request) { @wake_requester(request) }
   true
 }
@@ -263,24 +314,82 @@ internal fn SharedPool.watch(edit self, request: Request) -> Notify? uses tasks 
   @awaited.get_or_insert(request, Notify.new())
 }
 
+// Also returns what will be woken when the taker should look again. Its own stop wakes another
+// caller, as a waiter's does.
+internal fn SharedPool.add_taker(edit self, request: Request) -> (Taker, Notify) fails NoResult
+    uses tasks {
+  @clean_up_stops()
+  if not @pool.is_live(request) { fail NoResult.request_left }
+  has_no_more = @pool.has_no_more(request)
+  edit feed = @feeds.get_or_insert(request, Feed { changed: Notify.new(), has_no_more })
+  feed.takers += 1
+  (@takers.add(request, [@work_added, @caller_stopped]), feed.changed)
+}
+
+// A taker that gets a result is removed in the same call, so that it has only to return it.
+internal fn SharedPool.take_or_watch(
+  edit self,
+  taker: Taker,
+  request: Request,
+) -> Attempt<Step, Output> uses tasks {
+  if @take_next(request) is some(chain) {
+    @leave_feed(@takers.remove(taker))
+    return :taken(chain)
+  }
+
+  if not @pool.is_live(request) or @pool.has_no_more(request) { return :nothing_to_come }
+  @pool.watch(request)
+  :watching
+}
+
+// Removes a taker, and fails unless that's because there are no more.
+internal fn SharedPool.end_without_result(edit self, taker: Taker) fails NoResult uses tasks {
+  @clean_up_stops()  // This may be the one caller that a stop woke.
+  request = @takers.remove(taker)
+  has_no_more = @feeds.get(request)?.has_no_more == true
+  @leave_feed(request)
+  if has_no_more { return }
+  fail if @pool.is_live(request) { NoResult.interrupted } else { NoResult.request_left }
+}
+
+fn SharedPool.leave_feed(edit self, request: Request) {
+  edit feed = @feeds.get(request) else panic("a feed is kept while it has takers")
+  feed.takers -= 1
+  if feed.takers == 0 { @feeds.swap_remove(request) }
+}
+
+fn SharedPool.wake_if_no_more(edit self, request: Request) uses tasks {
+  if @pool.has_no_more(request) and edit @feeds.get(request) is some(feed) {
+    feed.has_no_more = true
+    feed.changed.wake_all()
+  }
+}
+
+fn SharedPool.wake_takers(self, request: Request) uses tasks {
+  if @feeds.get(request) is some(feed) { feed.changed.wake_all() }
+}
+
 fn SharedPool.wake_after_run(edit self) uses tasks {
   if @pool.can_start() { @work_added.wake_all() }
   while @pool.next_done() is some(request) { @wake_requester(request) }
+  while @pool.next_news() is some(request) { @wake_takers(request) }
 }
 
 fn SharedPool.wake_requester(edit self, request: Request) uses tasks {
   if @awaited.swap_remove(request) is some(settled) { settled.wake_all() }
+  @wake_takers(request)
 }
 
 // Does what callers would have done on their way out, if a panic or a limit hadn't stopped them. A
-// stop wakes an idle worker and a waiter to call this, but there may be neither, so the other calls
-// begin with it.
+// stop wakes an idle worker, and a waiter or a taker, to call this, but there may be neither, so
+// the other calls begin with it.
 fn SharedPool.clean_up_stops(edit self) uses tasks {
   for request in @waiters.remove_stopped() {
     @wake_requester(request)
     _ = @pool.cancel(request)
   }
 
+  for request in @takers.remove_stopped() { @leave_feed(request) }
   for running in @workers.remove_stopped() {
     @pool.workers -= 1
     job = running else continue

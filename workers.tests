@@ -15,6 +15,8 @@ fn expect_nothing_kept() {
   expect Renders.pool.request_count() == 0
   expect Renders.awaited.size == 0
   expect Renders.waiters.size() == 0
+  expect Renders.feeds.size == 0
+  expect Renders.takers.size() == 0
 }
 
 test "nothing is kept for an editor's requests, one after another" {
@@ -32,28 +34,72 @@ data Unreadable {}
 
 type Departure = finished | failed | canceled | interrupted | stopped
 
+fn end_waits(departure: Departure, request: Request, waits: concurrent fn()) {
+  tasks.isolated(() => tasks.cancel_when(waits, () => {
+    _ = tasks.sleep(1s)
+    match departure {
+      :finished => work(Renders, advance)
+      :failed => work(Renders, (_, _, _) => fail Unreadable {})
+      :canceled => expect Renders.cancel(request)
+      :interrupted => {}
+      :stopped => panic("a bug that has nothing to do with the pool")
+    }
+  })) catch tasks.StopReport(_) {}
+}
+
 test "nothing is kept for a request, however it leaves and however many wait for it" {
   sim.allow_panics(1)
   departure = each(Departure.all)
   waiters = each(1, 2)
   request = Renders.submit([[7]], 0)
-  tasks.isolated(
-    () => tasks.cancel_when(
-      () => tasks.each_index(waiters, _ => {
-        _ = wait(Renders, request) catch _ {}
-      }),
-      () => {
-        _ = tasks.sleep(1s)
-        match departure {
-          :finished => work(Renders, advance)
-          :failed => work(Renders, (_, _, _) => fail Unreadable {})
-          :canceled => expect Renders.cancel(request)
-          :interrupted => {}
-          :stopped => panic("a bug that has nothing to do with the pool")
-        }
-      },
-    )
-  ) catch tasks.StopReport(_) {}
+  end_waits(departure, request, () => tasks.each_index(waiters, _ => {
+    _ = wait(Renders, request) catch _ {}
+  }))
 
+  expect_nothing_kept()
+}
+
+test "nothing is kept for a request, however the waits for its next result end" {
+  sim.allow_panics(1)
+  departure = each(Departure.all)
+  takers = each(1, 2)
+  request = Renders.submit([[7]], 0)
+  end_waits(departure, request, () => tasks.each_index(takers, _ => {
+    _ = wait_for_next(Renders, request) catch _ {}
+  }))
+
+  expect Renders.cancel(request) == (departure is not :canceled)
+  expect_nothing_kept()
+}
+
+fn upload(catalog: Request) -> List<(Size, ChainResult<Int, Int>)> {
+  var taken = List<(Size, ChainResult<Int, Int>)>()
+  while wait_for_next(Renders, catalog) is some(chain) { taken.push(chain) }
+  taken
+}
+
+test "four uploaders get each of a catalog's results once, and nothing is kept for it" {
+  catalog = Renders.submit(List.filled_by(1000, product => [product]), 0)
+  shares = tasks.cancel_when(
+    () => tasks.map_index(4, _ => upload(catalog)),
+    () => tasks.each_index(3, _ => work(Renders, (product, input, progress) => {
+      if product == 10 { fail Unreadable {} }
+      advance(product, input, edit progress)
+    })),
+  )
+
+  taken = shares.flat_map(share => share).sorted_by(chain => chain.0)
+  expect taken.size == 1000
+  for product, (index, chain) in taken {
+    expect index == product
+    if product == 10 {
+      expect chain is :failure(why) and why.step == 10
+    } else {
+      expect chain == :output(Frozen.of(product))
+    }
+  }
+
+  expect Renders.job_count() == 0
+  expect Renders.cancel(catalog)
   expect_nothing_kept()
 }
