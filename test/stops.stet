@@ -60,11 +60,19 @@ fn ask_for_a_bad_photograph() {
   }
 }
 
+// The same goes for an uploader.
+fn upload_a_bad_photograph() {
+  catalog = Renders.submit([[bad_step]], 0)
+  next = tasks.limit_waits(30s, () => workers.wait_for_next(Renders, catalog))
+  if next is not some((0, :failure(_))) { panic("the uploader didn't get the failure") }
+}
+
 fn main() {
   for _ in 0..rounds {
     with Renders = workers.new(), Tries = Counter {} {
       _ = tasks.all(() => cores.each(threads, _ => work()), ask)
       _ = tasks.all(() => cores.each(threads, _ => work()), ask_for_a_bad_photograph)
+      _ = tasks.all(() => cores.each(threads, _ => work()), upload_a_bad_photograph)
     }
   }
 }

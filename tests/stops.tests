@@ -83,7 +83,16 @@ test "however editors end, a job has the highest priority of those who still wai
   expect Renders.job_count() == 0
 }
 
-type Call = set_priority | cancel | withdraw | waiting_for | priority_of | job_count | wait | work
+type Call =
+  | set_priority
+  | cancel
+  | withdraw
+  | waiting_for
+  | priority_of
+  | job_count
+  | wait
+  | wait_for_next
+  | work
 
 test "however a wait ends, the very next call finds that its request has left" {
   sim.allow_panics(1)
@@ -97,6 +106,8 @@ test "however a wait ends, the very next call finds that its request has left" {
     :priority_of => expect Renders.priority_of([:red]) is none
     :job_count => expect Renders.job_count() == 0
     :wait => expect tasks.limit_waits(1s, () => workers.wait(Renders, sofa)) fails :request_left
+    :wait_for_next =>
+      expect tasks.limit_waits(1s, () => workers.wait_for_next(Renders, sofa)) fails :request_left
     :work => tasks.limit_waits(1s, () => workers.work(Renders, (_, _, _) => panic("it's unwanted")))
   }
 }
@@ -252,6 +263,54 @@ test "a waiter that panics at its worker's third stop doesn't keep the news from
         _ = tasks.sleep(1ms)
         expect tasks.limit_waits(1h, () => workers.wait(Renders, sofa))
           == [failed(:red, :worker_stopped)]
+      },
+    )
+  })
+
+  expect Clock.monotonic() - start == 15ms
+}
+
+fn wait_for_next(request: Request) {
+  _ = workers.wait_for_next(Renders, request) catch _ {}
+}
+
+test "however a wait for the next result ends, it takes nothing and the request stays live" {
+  sim.allow_panics(1)
+  catalog = Renders.submit([[:red]], editor)
+  end_after(1s, each(Ending.all), () => wait_for_next(catalog))
+  expect Renders.priority_of([:red]) == editor
+  tasks.limit_waits(1s, work)
+  expect workers.wait_for_next(Renders, catalog) == (0, made([:red]))
+}
+
+test "nothing can be taken from a request whose waiter was stopped" {
+  sim.allow_panics(1)
+  sim.set_max_delay(0ms)
+  catalog = Renders.submit([[:red], [:blue]], night)
+  tasks.limit_waits(slice_time * slices + 1ms, work)
+  expect Renders.waiting_for(catalog)?.size == 1
+  end_after(1s, :panic, () => wait(catalog))
+  expect Renders.take_next(catalog) is none
+}
+
+test "uploaders get the failure of a job that stopped the last worker, even if one of them ends just then" {
+  sim.allow_panics(4)
+  sim.set_max_delay(0ms)
+  ending = each(Ending.all)
+  start = Clock.monotonic()
+  sofas = Renders.submit([[:red], [:red, :shadow], [:blue]], editor)
+  catalog = Renders.submit([[:blue]], night)
+  simulate(only: [], () => {
+    _ = tasks.all(
+      () => end_after(15ms, ending, () => wait_for_next(catalog)),
+      stop_three_workers,
+      () => {
+        _ = tasks.sleep(1ms)
+        taken = tasks.limit_waits(
+          1h,
+          () => tasks.map_index(2, _ => workers.wait_for_next(Renders, sofas)),
+        )
+        for index in 0..2 { expect taken.has((index, failed(:red, :worker_stopped))) }
       },
     )
   })
