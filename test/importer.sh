@@ -14,7 +14,8 @@ import shop/upstream { Pool }
 
 fn main() {
   var pool = Pool<Text, F64, Map<Text, F64>>.new(1)
-  request = pool.submit([["cutout"]], 4)
+  request = pool.submit([["cutout"], ["cutout"], ["shadow"]], 4)
+  _ = pool.withdraw(request, 2)
   _ = pool.set_priority(request, 5)
   Console.print("priority {pool.priority_of(["cutout"]) else 0}")
   first = pool.start() else return
@@ -22,9 +23,11 @@ fn main() {
   run = pool.start() else return
   :carry_on(same) = pool.checkpoint(run) else return
   pool.finish(same, Map())
-  Console.print("outputs {pool.collect(request)?.size else 0}")
+  Console.print("took {pool.take_next(request)?.0 else -1}")
+  Console.print("outputs {pool.collect(request)?.count(chain => chain is :output(_)) else 0}")
 }
 PROGRAM
 stet prove
 test "$(stet run src/main.stet)" = "priority 5
+took 0
 outputs 1"

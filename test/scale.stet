@@ -14,6 +14,7 @@ fn main() {
   one_long_chain()
   one_bad_cutout()
   one_long_failed_chain()
+  for products in [50_000, count / 4] { one_large_request(products) }
 }
 
 fn catalog() {
@@ -103,6 +104,45 @@ fn one_long_failed_chain() {
   confirm(pool.collect(request) is some([:failure(_)]), "it has failed")
   report(edit lap, "a step, from the failure to collect", count)
   confirm(pool.job_count() == 0, "nothing is left")
+}
+
+fn one_large_request(products: Size) {
+  Console.print("One request for {products} products in four colors")
+  chains = List.filled_by(products * 4, index => sofa(index / 4, Color.all[index % 4]))
+  take_as_made(chains)
+  withdraw_scattered(chains)
+}
+
+fn take_as_made(chains: [List<Step>]) {
+  var pool = Renders.new(1)
+  request = pool.submit(chains, 0)
+  var lap = Clock.monotonic(), unfinished = pool.job_count(), taken = 0
+  loop {
+    run = pool.start() else break
+    position = (run.input?.value else 0) + 1
+    pool.finish(run, position)
+    unfinished -= 1
+    confirm(pool.job_count() - unfinished <= 3, "the pool holds at most three outputs")
+    while pool.take_next(request) is some((index, chain)) {
+      confirm(index == taken and chain is :output(last) and last.value == 3, "they come in order")
+      taken += 1
+    }
+  }
+
+  report(edit lap, "make and take a chain", chains.size)
+  confirm(taken == chains.size and pool.job_count() == 0, "nothing is left")
+}
+
+fn withdraw_scattered(chains: [List<Step>]) {
+  var pool = Renders.new(1)
+  request = pool.submit(chains, 0)
+  var lap = Clock.monotonic()
+  for turn in 0..chains.size {
+    confirm(pool.withdraw(request, turn * 7919 % chains.size), "each chain is there to withdraw")
+  }
+
+  report(edit lap, "withdraw a chain", chains.size)
+  confirm(pool.job_count() == 0 and pool.is_done(request), "nothing is left")
 }
 
 fn fail_next_job(edit pool: Renders) {
