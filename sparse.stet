@@ -6,27 +6,31 @@
 type Gap { start: u32, end: u32 }
 type Cell<T: Plain> = item(T) | gap(Gap)
 
-pub type SparseList<T: Plain> { cells: List<Cell<T>> }
-  claim every at, cell in @cells {
-    if cell is :gap(gap) {
-      gap.start <= at < gap.end <= @cells.size
-        and every index in Int(gap.start)..Int(gap.end) { @cells[index] is :gap(_) }
+// Most lists have just one item, so the first is kept here to save allocating.
+pub type SparseList<T: Plain> { first: Cell<T>?, later: List<Cell<T>> }
+  claim @first is not none or @later.is_empty()
+  claim every at: Int {
+    if @cell(at) is some(:gap(gap)) {
+      gap.start <= at < gap.end <= @size()
+        and every index in Int(gap.start)..Int(gap.end) { @cell(index) is some(:gap(_)) }
     }
   }
 
 pub fn SparseList.new(capacity: Size) -> SparseList<T> {
   claim result.size() == 0
 
-  var cells = List<Cell<T>>()
-  cells.reserve(capacity)
-  SparseList { cells }
+  var later = List<Cell<T>>()
+  if capacity > 1 { later.reserve(capacity - 1) }
+  SparseList { first: none, later }
 }
 
 // This counts the items that have been removed too.
-pub fn SparseList.size(self) -> Size { @cells.size }
+pub fn SparseList.size(self) -> Size {
+  if @first is none { 0 } else { 1 + @later.size }
+}
 
 pub fn SparseList.get(self, index: Int) -> T? {
-  if @cells.get(index) is some(:item(item)) { item } else { none }
+  if @cell(index) is some(:item(item)) { item } else { none }
 }
 
 pub fn SparseList.push(edit self, item: T) {
@@ -38,7 +42,7 @@ pub fn SparseList.push(edit self, item: T) {
     )
   }
 
-  @cells.push(:item(item))
+  if @first is none { @first = :item(item) } else { @later.push(:item(item)) }
 }
 
 pub fn SparseList.remove(edit self, index: Int) -> T {
@@ -49,12 +53,12 @@ pub fn SparseList.remove(edit self, index: Int) -> T {
   }
 
   item = @get(index) else panic("an item is removed only once")
-  start = if @cells.get(index - 1) is some(:gap(earlier)) { earlier.start } else { u32(index) }
-  end = if @cells.get(index + 1) is some(:gap(later)) { later.end } else { u32(index + 1) }
+  start = if @cell(index - 1) is some(:gap(earlier)) { earlier.start } else { u32(index) }
+  end = if @cell(index + 1) is some(:gap(later)) { later.end } else { u32(index + 1) }
   gap = Gap { start, end }
-  @cells[start] = :gap(gap)
-  @cells[index] = :gap(gap)
-  @cells[end - 1] = :gap(gap)
+  if start == 0 { @first = :gap(gap) } else { @later[start - 1] = :gap(gap) }
+  if index > start { @later[index - 1] = :gap(gap) }
+  if end > index + 1 { @later[end - 2] = :gap(gap) }
   item
 }
 
@@ -68,9 +72,13 @@ pub fn SparseList.first_from(self, start: Size) -> (Size, T)? {
   loop {
     invariant start <= at and every index in start..at { @get(index) is none }
 
-    match try @cells.get(at) {
+    match try @cell(at) {
       :item(item) => return (at, item)
       :gap(gap) => at = gap.end
     }
   }
+}
+
+fn SparseList.cell(self, index: Int) -> Cell<T>? {
+  if index > 0 { try @later.get(index - 1) } else if index == 0 { @first } else { none }
 }

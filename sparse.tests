@@ -4,7 +4,7 @@ fn items(list: SparseList<Int>) -> List<(Int, Int)> {
   var found = List<(Int, Int)>(), next = 0
   while list.first_from(next) is some((index, item)) {
     // One jump has to cross the whole gap.
-    if list.cells[next] is :gap(gap) { expect gap.end == index }
+    if list.cell(next) is some(:gap(gap)) { expect gap.end == index }
     found.push((index, item))
     next = index + 1
   }
