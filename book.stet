@@ -39,7 +39,7 @@ fn Book.order(self, request: Request) -> read Order<Step>? {
 // Adds an order with no chains yet.
 fn Book.open(edit self, priority: Priority, capacity: Size) -> Request {
   proved require @is_valid()
-  claim @is_valid() and @has_orders_of(old self, result.slot)
+  claim @is_valid() and @has_orders_of(old self, result.slot) and @has_blames_of(old self)
   claim (old @orders).get(result.slot) is none and old @next_serial <= result.serial < @next_serial
   claim @order(result) is some(order) and order.priority == priority and order.chains.is_empty()
 
@@ -57,7 +57,7 @@ fn Book.add_target(
   chain: ProofOnly<List<Step>>,
 ) -> Slot<Targets> {
   proved require @is_valid() and not chain.is_empty()
-  claim @is_valid() and @has_orders_of(old self, order)
+  claim @is_valid() and @has_orders_of(old self, order) and @has_blames_of(old self)
   claim (old @orders).get(order) is some(was)
     and @orders.get(order) is some(now)
     and now.serial == was.serial
@@ -82,7 +82,7 @@ fn Book.add_target(
 // Takes a chain out of an order, which that may make done. Returns the chain's last job.
 fn Book.remove_target(edit self, order: Slot<Orders>, index: Int) -> JobSlot {
   proved require @is_valid()
-  claim @is_valid() and @has_orders_of(old self, order)
+  claim @is_valid() and @has_orders_of(old self, order) and @has_blames_of(old self)
   claim (old @orders).get(order) is some(was)
     and @orders.get(order) is some(now)
     and now.serial == was.serial
@@ -107,8 +107,8 @@ fn Book.wait_for_job<Step: Key + Copy + Owned, Progress: Owned, Output: Owned>(
   edit forest: Forest<Step, Progress, Output>,
   slot: Slot<Targets>,
 ) {
-  proved require @is_valid() and forest.is_valid()
-  claim @is_valid() and @has_orders_of(old self, none)
+  proved require @is_valid() and forest.is_valid() and @blames_own_jobs(forest)
+  claim @is_valid() and @has_orders_of(old self, none) and @blames_own_jobs(forest)
   claim forest.is_valid()
     and forest.has_jobs_of(old forest)
     and forest.has_demands_of(old forest, none)
@@ -127,7 +127,10 @@ fn Book.stop_waiting<Step: Key + Copy + Owned, Progress: Owned, Output: Owned>(
   slot: Slot<Targets>,
 ) {
   proved require @is_valid() and forest.is_valid()
-  claim @is_valid() and @has_orders_of(old self, none) and @has_targets_of(old self)
+  claim @is_valid()
+    and @has_orders_of(old self, none)
+    and @has_targets_of(old self)
+    and @has_blames_of(old self)
   claim forest.is_valid()
     and forest.has_jobs_of(old forest)
     and forest.has_demands_of(old forest, none)
@@ -140,7 +143,7 @@ fn Book.stop_waiting<Step: Key + Copy + Owned, Progress: Owned, Output: Owned>(
 // Notes that the chains which were waiting for a job are done.
 fn Book.finish_chains(edit self, waiters: Ring<Targets>) {
   proved require @is_valid()
-  claim @is_valid() and @has_orders_of(old self, none)
+  claim @is_valid() and @has_orders_of(old self, none) and @has_blames_of(old self)
 
   var next = waiters.first
   while next is some(slot) {
@@ -157,18 +160,27 @@ fn Book.fail_chains<Step: Key + Copy + Owned, Progress: Owned, Output: Owned>(
   edit forest: Forest<Step, Progress, Output>,
   failed: JobSlot,
 ) {
-  proved require @is_valid() and forest.is_valid()
-  claim @is_valid() and @has_orders_of(old self, none)
+  proved require forest.get(failed) is not none
+  proved require @is_valid() and forest.is_valid() and @blames_own_jobs(forest)
+  claim @is_valid() and @has_orders_of(old self, none) and @blames_own_jobs(forest)
   claim forest.is_valid()
     and forest.has_jobs_of(old forest)
     and forest.has_demands_of(old forest, none)
 
   var doomed = List<Slot<Targets>>()
   for job in forest.jobs_from(failed) {
+    invariant forest.is_valid()
+      and forest.has_jobs_of(old forest)
+      and forest.has_demands_of(old forest, none)
+    invariant @all_go_through(old forest, doomed, failed)
+
     waiters = forest.job(job).waiters
     forest.set_waiters(job, Ring())
     var next = waiters.first
     while next is some(slot) {
+      invariant @all_go_through(old forest, doomed, failed)
+
+      if @targets.at(slot).job != job { panic("a chain waits only for its own last job") }
       doomed.push(slot)
       next = @targets.after(waiters, slot)
     }
@@ -177,6 +189,9 @@ fn Book.fail_chains<Step: Key + Copy + Owned, Progress: Owned, Output: Owned>(
   doomed.sort_by_int(slot => @targets.at(slot).index)
   doomed.sort_by_int(slot => @orders.at(@targets.at(slot).order).serial)
   for slot in doomed {
+    invariant @is_valid() and @has_orders_of(old self, none) and @blames_own_jobs(old forest)
+    invariant @all_go_through(old forest, doomed, failed)
+
     @settle(slot, :failed_at(failed))
     @count_down(@targets.at(slot).order)
   }
@@ -186,6 +201,10 @@ fn Book.fail_chains<Step: Key + Copy + Owned, Progress: Owned, Output: Owned>(
 fn Book.settle(edit self, slot: Slot<Targets>, status: Status) {
   proved require @is_valid()
   claim @is_valid() and @has_orders_of(old self, none)
+  claim every other: Slot<Targets> {
+    @targets.get(other) == (old @targets).get(other)
+      .map(was => if other == slot { Target { ..was, status } } else { was })
+  }
 
   @targets.at(slot).status = status
   owner = @targets.at(slot).order
@@ -200,7 +219,7 @@ fn Book.settle(edit self, slot: Slot<Targets>, status: Status) {
 // Notes that an order has one chain fewer to wait for.
 fn Book.count_down(edit self, slot: Slot<Orders>) {
   proved require @is_valid()
-  claim @is_valid() and @has_orders_of(old self, none)
+  claim @is_valid() and @has_orders_of(old self, none) and @has_blames_of(old self)
 
   @orders.at(slot).unfinished_chains -= 1
   @report_if_done(slot)
@@ -208,7 +227,7 @@ fn Book.count_down(edit self, slot: Slot<Orders>) {
 
 fn Book.report_if_done(edit self, slot: Slot<Orders>) {
   proved require @is_valid()
-  claim @is_valid() and @has_orders_of(old self, none)
+  claim @is_valid() and @has_orders_of(old self, none) and @has_blames_of(old self)
 
   if @orders.at(slot).unfinished_chains > 0 { return }
   @orders.at(slot).is_unreported = true
@@ -217,7 +236,10 @@ fn Book.report_if_done(edit self, slot: Slot<Orders>) {
 
 fn Book.clear_report(edit self, slot: Slot<Orders>) {
   proved require @is_valid()
-  claim @is_valid() and @has_orders_of(old self, none) and @has_targets_of(old self)
+  claim @is_valid()
+    and @has_orders_of(old self, none)
+    and @has_targets_of(old self)
+    and @has_blames_of(old self)
 
   if not @orders.at(slot).is_unreported { return }
   @orders.at(slot).is_unreported = false

@@ -119,6 +119,13 @@ pub spec fn Forest.holds(self, slot: JobSlot, chain: [Step]) -> Bool {
   @get(slot) is some(job) and job.chain == chain
 }
 
+// Whether a job is one of those in another's chain.
+pub spec fn Forest.leads_to(self, earlier: JobSlot, later: JobSlot) -> Bool {
+  @get(earlier) is some(first)
+    and @get(later) is some(last)
+    and first.chain.is_prefix_of(last.chain)
+}
+
 pub spec fn Forest.is_running(self, slot: JobSlot) -> Bool {
   @jobs.get(slot) is some(job) and job.state is :running
 }
@@ -206,18 +213,30 @@ internal fn Forest.first_unblocked(self, start: JobSlot) -> (JobSlot, Size) {
 // Returns the job that has failed for good, if this one or one before it has.
 internal fn Forest.failed_job_of(self, slot: JobSlot) -> JobSlot? {
   proved require @is_well_formed()
+  claim if result is some(failed) { @leads_to(failed, slot) }
 
   first = @first_unblocked(slot).0
   if @job(first).state is :failed(_) { first } else { none }
 }
 
 // Returns a job and all the jobs after it.
-pub fn Forest.jobs_from(self, start: JobSlot) -> List<JobSlot> {
+internal fn Forest.jobs_from(self, start: JobSlot) -> List<JobSlot> {
+  proved require @is_well_formed() and @get(start) is not none
+  claim every slot in result { @leads_to(start, slot) }
+
   var found: List<JobSlot> = [start], visited = 0
   while visited < found.size {
+    invariant every slot in found { @leads_to(start, slot) }
+
     followers = @job(found[visited]).followers
+    spec list = @job(found[visited]).follower_list
+    prove @jobs.is_ring(followers, list)
+    prove every slot in list { @leads_to(start, slot) }
     var next = followers.first
     while next is some(follower) {
+      invariant every slot in found { @leads_to(start, slot) }
+      invariant if next is some(slot) { list.has(slot) }
+
       found.push(follower)
       next = @jobs.after(followers, follower)
     }

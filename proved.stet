@@ -10,8 +10,6 @@ pub fn use_with_pictures(
   chain: [Step],
 ) -> Int? {
   _ = pool.set_priority(request, 1)
-  _ = pool.withdraw(request, 0)
-  _ = pool.take_next(request)
 
   // No proof needs these steps, but they're what has the rules proved for these types.
   proof {
@@ -22,4 +20,25 @@ pub fn use_with_pictures(
   }
 
   pool.priority_of(chain)
+}
+
+// No picture is saved twice, and none goes missing because another was taken or withdrawn.
+pub fn hands_over_once(
+  edit pool: Pool<Step, Progress, Picture>,
+  chains: [List<Step>],
+  unwanted: Int,
+) -> Bool {
+  claim result
+
+  request = pool.submit(chains, 0) catch _ { return true }
+  (first, _) = pool.take_next(request) else return true
+  _ = pool.withdraw(request, unwanted)
+  (second, _) = pool.take_next(request) else return true
+  if second == first or second == unwanted { return false }
+  rest = pool.collect(request) else return true
+  for index, chain in rest {
+    if (chain is :left) != (index == first or index == second or index == unwanted) { return false }
+  }
+
+  rest.size == chains.size
 }

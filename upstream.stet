@@ -83,6 +83,7 @@ pub unique type Pool<Step: Key + Copy + Owned, Progress: Owned, Output: Owned> {
   // The forest lends to just the live requests' chains, each at its request's priority.
   claim @forest.is_valid() and @book.is_valid()
   claim every id: ChainId { @forest.demand(id) == @book.demand(id) }
+  claim @book.blames_own_jobs(@forest)
   // `running` counts the jobs that are running.
   claim @running == @runs.size()
     and every slot: JobSlot { @runs.has(slot) == @forest.is_running(slot) }
@@ -133,6 +134,7 @@ pub fn Pool.submit(edit self, chains: [List<Step>], priority: Priority) -> Reque
   for index, chain in chains {
     invariant every id: ChainId { @forest.demand(id) == @book.demand(id) }
     invariant @book.has_orders_of(old @book, request.slot) and @forest.extends(old @forest)
+    invariant @book.blames_own_jobs(@forest)
     invariant @book.order(request) is some(order)
       and order.priority == priority
       and order.chains == chains[..index]
@@ -178,6 +180,7 @@ pub fn Pool.set_priority(edit self, request: Request, priority: Priority) -> Boo
   }
 
   // The same jobs are needed as before, so none has been dropped.
+  proof @book.keeps_blames(@forest, old self, none)
   proof @keeps_needed_work(old self, none)
   true
 }
@@ -195,6 +198,7 @@ pub fn Pool.cancel(edit self, request: Request) -> Bool {
   while order.targets.first_from(next) is some((index, slot)) {
     invariant @forest.is_valid() and @book.is_valid() and @forest.descends_from(old @forest, none)
     invariant @book.has_orders_of(old @book, request.slot)
+      and @book.has_blames_of(old @book)
       and @book.orders.get(request.slot) is none
     invariant every at: Int {
       if at >= next and order.targets.get(at) is some(rest) {
@@ -218,6 +222,7 @@ pub fn Pool.cancel(edit self, request: Request) -> Bool {
     next = index + 1
   }
 
+  proof @book.keeps_blames(@forest, old self, none)
   proof @keeps_needed_work(old self, none)
   true
 }
@@ -240,6 +245,7 @@ pub fn Pool.withdraw(edit self, request: Request, index: Int) -> Bool {
     none,
   )
 
+  proof @book.keeps_blames(@forest, old self, none)
   proof @keeps_needed_work(old self, none)
   true
 }
@@ -261,10 +267,9 @@ pub fn Pool.take_next(edit self, request: Request) -> (Size, ChainResult<Step, O
     none => identical(self, old self)
   }
 
-  target = @book.targets.at(try @book.order(request)?.settled.first)
-  index = Int(target.index)
-  taken = @result_of(target)
-  _ = @withdraw(request, index)
+  index = Int(@book.targets.at(try @book.order(request)?.settled.first).index)
+  taken = @result_of(request.slot, index)
+  if not @withdraw(request, index) { panic("only a remaining chain is kept as settled") }
   (index, taken)
 }
 
@@ -298,23 +303,21 @@ pub fn Pool.collect(edit self, request: Request) -> List<ChainResult<Step, Outpu
         and (each is :failure(_)) == @is_out_of_tries(order.chains[index])
     }
 
-    target = order.targets.get(chain) else {
-      results.push(:left)
-      continue
-    }
-
-    results.push(@result_of(@book.targets.at(target)))
+    results.push(@result_of(request.slot, chain))
   }
 
   _ = @cancel(request)
   results
 }
 
-fn Pool.result_of(self, target: Target) -> ChainResult<Step, Output> {
-  claim @forest.get(target.job) is some(last)
-    and @is_result_of(last.chain, result)
-    and (result is :failure(_)) == @is_out_of_tries(last.chain)
+fn Pool.result_of(self, order: Slot<Orders>, index: Size) -> ChainResult<Step, Output> {
+  claim if @book.orders.get(order)?.chains.get(index) is some(chain) {
+    @is_result_of(chain, result) and (result is :failure(_)) == @is_out_of_tries(chain)
+  }
 
+  target = @book.targets.at(@book.orders.at(order).targets.get(index) else return :left)
+  prove @book.target(ChainId { order, index }) == target
+  prove @book.demand(ChainId { order, index })?.job == target.job
   proof if @forest.get(target.job) is some(last) { @nothing_follows_a_failure(last.chain) }
   :failed_at(slot) = target.status else return :output(@forest.job(target.job).output())
   job = @forest.job(slot)
@@ -369,6 +372,7 @@ pub fn Pool.start(edit self) -> Run<Step, Progress, Output>? {
   (slot, progress) = try @forest.start()
   @running += 1
   @runs = proof_only(@runs.with_key(slot))
+  proof @book.keeps_blames(@forest, old self, slot)
   proof @keeps_needed_work(old self, slot)
   job = @forest.job(slot)
   proof { (old self).nothing_follows_a_failure(job.chain) }
@@ -450,6 +454,7 @@ pub fn Pool.give_back(edit self, take run: Run<Step, Progress, Output>) {
   @running -= 1
   @runs = proof_only(@runs.without(job))
   @forest.suspend(job, progress)
+  proof @book.keeps_blames(@forest, old self, job)
   proof @keeps_needed_work(old self, job)
 }
 
@@ -481,7 +486,9 @@ pub fn Pool.fail_try(edit self, take run: Run<Step, Progress, Output>, take reas
   @forest.expect_running(job)
   @running -= 1
   @runs = proof_only(@runs.without(job))
-  if @forest.fail_try(job, progress, reason) { @book.fail_chains(edit @forest, job) }
+  has_failed = @forest.fail_try(job, progress, reason)
+  proof @book.keeps_blames(@forest, old self, job)
+  if has_failed { @book.fail_chains(edit @forest, job) }
   proof @keeps_needed_work(old self, job)
 }
 
@@ -507,6 +514,7 @@ pub fn Pool.finish(edit self, take run: Run<Step, Progress, Output>, take output
   @book.finish_chains(@forest.job(job).waiters)
   @forest.set_waiters(job, Ring())
   @forest.finish(job, output)
+  proof @book.keeps_blames(@forest, old self, job)
   proof @keeps_needed_work(old self, job)
 }
 

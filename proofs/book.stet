@@ -22,9 +22,13 @@ spec fn Book.is_valid(self) -> Bool {
     }
 }
 
+spec fn Book.target(self, id: ChainId) -> Target? {
+  @targets.get(try (try @orders.get(id.order)).targets.get(id.index))
+}
+
 spec fn Book.demand(self, id: ChainId) -> Demand<Step>? {
   order = try @orders.get(id.order)
-  target = try @targets.get(try order.targets.get(id.index))
+  target = try @target(id)
   Demand { job: target.job, chain: try order.chains.get(id.index), priority: order.priority }
 }
 
@@ -114,6 +118,62 @@ proof fn Pool.keeps_needed_work(self, before: Pool<Step, Progress, Output>, chan
     if before.forest.get(slot) is some(was) {
       @serves_requests(was.chain)
       before.forest.has_no_twins(was.chain)
+    }
+  }
+}
+
+// A chain that has failed blames one of its own jobs.
+spec fn Book.blames_own_jobs<Step: Key + Copy + Owned, Progress: Owned, Output: Owned>(
+  self,
+  forest: Forest<Step, Progress, Output>,
+) -> Bool {
+  opaque
+  every id: ChainId {
+    if @target(id) is some(target) and target.status is :failed_at(failed) {
+      forest.leads_to(failed, target.job)
+    }
+  }
+}
+
+// No chain has newly failed, or blames another job than before.
+spec fn Book.has_blames_of(self, before: Book<Step>) -> Bool {
+  every id: ChainId {
+    if @target(id)?.status is some(:failed_at(_)) { @target(id) == before.target(id) }
+  }
+}
+
+spec fn Book.all_go_through<Step: Key + Copy + Owned, Progress: Owned, Output: Owned>(
+  self,
+  forest: Forest<Step, Progress, Output>,
+  slots: [Slot<Targets>],
+  job: JobSlot,
+) -> Bool {
+  every slot in slots {
+    @targets.get(slot) is some(target) and forest.leads_to(job, target.job)
+  }
+}
+
+// A chain that remains still has its last job, and so the job that it blames.
+proof fn Book.keeps_blames<Step: Key + Copy + Owned, Progress: Owned, Output: Owned>(
+  self,
+  forest: Forest<Step, Progress, Output>,
+  before: Pool<Step, Progress, Output>,
+  changed: JobSlot?,
+) {
+  require forest.is_valid() and forest.descends_from(before.forest, changed)
+  require @is_valid() and @has_blames_of(before.book)
+  require every id: ChainId { forest.demand(id) == @demand(id) }
+  claim @blames_own_jobs(forest)
+
+  forest.lent_jobs_exist()
+  prove every id: ChainId {
+    if @target(id) is some(target) and target.status is :failed_at(failed) {
+      forest.leads_to(failed, target.job)
+    }
+  } by {
+    if @target(id) is some(target) and target.status is :failed_at(failed) {
+      prove forest.demand(id)?.job == target.job
+      forest.keeps_upstream(before.forest, changed, failed, target.job)
     }
   }
 }

@@ -225,3 +225,19 @@ pub proof fn Forest.has_no_twins(self, chain: [Step]) {
     @has_no_twin(slot, other)
   }
 }
+
+// A job that's still there has all the same jobs upstream of it.
+pub proof fn Forest.keeps_upstream(
+  self,
+  before: Forest<Step, Progress, Output>,
+  changed: JobSlot?,
+  earlier: JobSlot,
+  later: JobSlot,
+) {
+  require @is_well_formed() and before.is_well_formed() and @descends_from(before, changed)
+  require before.leads_to(earlier, later) and @get(later) is not none
+  claim @leads_to(earlier, later)
+
+  @has_upstream(later, before.chain_of(earlier).size)
+  before.has_no_twins(before.chain_of(earlier))
+}
