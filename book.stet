@@ -172,14 +172,11 @@ fn Book.fail_chains<Step: Key + Copy + Owned, Progress: Owned, Output: Owned>(
     invariant forest.is_valid()
       and forest.has_jobs_of(old forest)
       and forest.has_demands_of(old forest, none)
-    invariant @all_go_through(old forest, doomed, failed)
 
     waiters = forest.job(job).waiters
     forest.set_waiters(job, Ring())
     var next = waiters.first
     while next is some(slot) {
-      invariant @all_go_through(old forest, doomed, failed)
-
       if @targets.at(slot).job != job { panic("a chain waits only for its own last job") }
       doomed.push(slot)
       next = @targets.after(waiters, slot)

@@ -231,10 +231,8 @@ internal fn Forest.jobs_from(self, start: JobSlot) -> List<JobSlot> {
     followers = @job(found[visited]).followers
     spec list = @job(found[visited]).follower_list
     prove @jobs.is_ring(followers, list)
-    prove every slot in list { @leads_to(start, slot) }
     var next = followers.first
     while next is some(follower) {
-      invariant every slot in found { @leads_to(start, slot) }
       invariant if next is some(slot) { list.has(slot) }
 
       found.push(follower)

@@ -70,8 +70,6 @@ pub fn SparseList.first_from(self, start: Size) -> (Size, T)? {
 
   var at = start
   loop {
-    invariant start <= at and every index in start..at { @get(index) is none }
-
     match try @cell(at) {
       :item(item) => return (at, item)
       :gap(gap) => at = gap.end

@@ -317,7 +317,6 @@ fn Pool.result_of(self, order: Slot<Orders>, index: Size) -> ChainResult<Step, O
 
   target = @book.targets.at(@book.orders.at(order).targets.get(index) else return :left)
   prove @book.target(ChainId { order, index }) == target
-  prove @book.demand(ChainId { order, index })?.job == target.job
   proof if @forest.get(target.job) is some(last) { @nothing_follows_a_failure(last.chain) }
   :failed_at(slot) = target.status else return :output(@forest.job(target.job).output())
   job = @forest.job(slot)

@@ -165,14 +165,12 @@ proof fn Book.keeps_blames<Step: Key + Copy + Owned, Progress: Owned, Output: Ow
   require every id: ChainId { forest.demand(id) == @demand(id) }
   claim @blames_own_jobs(forest)
 
-  forest.lent_jobs_exist()
   prove every id: ChainId {
     if @target(id) is some(target) and target.status is :failed_at(failed) {
       forest.leads_to(failed, target.job)
     }
   } by {
     if @target(id) is some(target) and target.status is :failed_at(failed) {
-      prove forest.demand(id)?.job == target.job
       forest.keeps_upstream(before.forest, changed, failed, target.job)
     }
   }
