@@ -39,15 +39,49 @@ It's in examples/threads.stet. To see each decision that a pool makes, try `stet
 | Module | What it has |
 |-|-|
 | upstream | `Pool`, which makes the decisions. It has no threads and no clock, so it fits any event loop. |
-| upstream/workers | A pool that threads and tasks share, with `work` for its workers and `wait` for its requesters. |
+| upstream/workers | A pool that threads and tasks share, with `work` for its workers and `wait` and `wait_for_next` for its requesters. |
 | upstream/pictures | Simulated cutout, recoloring and shadow jobs. |
 
 For jobs of your own, choose three types: a `Step` that can be a Map's key, the `Progress` that a checkpoint saves, and an `Output`. Then write a function like `pictures.advance`, which does the work up to the next checkpoint. Put everything that affects an output in its step, since equal steps on the same input are one job.
 
+## Saving pictures as they come
+`wait` gives nothing until the last picture is made, and the pool holds every job's output until then. A large catalog should take each chain as it *settles*, which is when it has an output or has failed. These functions are from examples/saving.stet:
+
+```stet
+fn save_pictures(catalog: Request, folder: Path) {
+  while workers.wait_for_next(Renders, catalog) is some((index, chain)) {
+    match chain {
+      :output(picture) => io.save("{folder}/{index}.txt", "{picture.value}")
+      :failure(why) => Console.print("Chain {index} failed at its {why.step.effect}: {why.reason}")
+      :left => panic("a chain that has left is never taken")
+    }
+  }
+}
+
+fn render_catalog(folder: Path) {
+  chains = List.filled_by(20, sofa => pictures.chain(sofa, [:cutout, :shadow]))
+  catalog = Renders.submit(chains, 0)
+  _ = Renders.withdraw(catalog, 13)  // This sofa has been discontinued.
+  save_pictures(catalog, folder)
+  _ = Renders.cancel(catalog)  // A request stays live, even with no chains left.
+}
+```
+
+A chain that's taken or withdrawn has *left*. Its priority is taken back, and the jobs that only it needed are dropped, just as on a cancel. The other chains keep their indexes, and `wait` and `collect` give `:left` in its place.
+
+**Results pile up if they're taken more slowly than they're made.** The workers don't slow down, and a chain holds its intermediate pictures too until it's taken. To keep up, several tasks may call `wait_for_next` for one request. Each result goes to just one of them, and is then that task's to save, since the pool won't hand it over again.
+
+| `wait_for_next` | When |
+|-|-|
+| Returns a chain's index and result | One has settled. They come in the order that they did so, and the lowest index first in a tie. |
+| Returns none | The request has no remaining chains. |
+| Fails with `NoResult.request_left` | The request was canceled or collected. |
+| Fails with `NoResult.interrupted` | The task was canceled or ran out of time. It has taken nothing, and the request stays live, where `wait` would cancel it. |
+
 ## When a job fails
 A try fails when `advance` fails, when a panic or a limit stops the worker, or when a plain Pool's worker calls `fail_try`. Yielding, `give_back` and canceling a worker never count. After its first two failed tries a job goes back in line, with the progress that the try left. The third fails it for good, along with every chain that goes through it, and the other chains carry on.
 
-A request is done when each of its chains has an output or has failed, and `wait` and `collect` say which. A failure has the `step` that failed, and the `reason` for its last try, which is `:error(text)` or `:worker_stopped`. This reports a catalog's failures:
+A request is done when each of its remaining chains has an output or has failed, and `wait` and `collect` say which. A failure has the `step` that failed, and the `reason` for its last try, which is `:error(text)` or `:worker_stopped`. This reports a catalog's failures:
 
 ```stet
 fn render_catalog(chains: [List<Step>]) {
@@ -85,11 +119,13 @@ The count of tries belongs to the job, whoever needs it. While the pool holds a 
 |-|-|
 | `submit(chains, priority)` | Add a request. Any Int is a priority, and a higher one is more urgent. |
 | `set_priority(request, priority)` | Make it more or less urgent. |
-| `waiting_for(request)` | Get each chain's first unfinished job, with its priority, whether it's queued, paused or running, and how many jobs are left. Failed chains are left out. |
-| `collect(request)` | Get each chain's output or failure, and leave. A plain Pool's `next_done()` says which requests can. |
+| `waiting_for(request)` | Get each chain's first unfinished job, with its priority, whether it's queued, paused or running, and how many jobs are left. Only the remaining chains that aren't settled are listed. |
+| `take_next(request)` | Get the index and result of the next settled chain, which then leaves. It returns none if there's none yet, or the request has left. |
+| `withdraw(request, index)` | Let one chain leave without its result, settled or not. It says whether it did. |
+| `collect(request)` | Get each chain's output, failure or `:left`, and leave. A plain Pool's `next_done()` says which requests can. |
 | `cancel(request)` | Leave without them. |
 
-A request keeps its jobs and their outputs in memory until it leaves, so collect or cancel each one.
+A request keeps its remaining chains' jobs and outputs in memory, and stays live even with no chains left, so collect or cancel each one.
 
 | A worker calls | To |
 |-|-|
@@ -104,7 +140,7 @@ The compiler won't let a `Run` be copied or forgotten. `workers.work` makes thes
 If a program has several plain Pools, give each a key, as in `Pool.new(4, key: tasks.Notify.new())`. A pool then treats another's Request as one that has left, and panics if it's given another's Run. Two pools without keys can't tell, and would take each other's for their own. A shared pool always has one.
 
 ## Speed
-A change of priority walks up a chain, and stops at the first job whose priority stays the same. Each job on the way takes logarithmic time at most, however many requests share it. These times are from test/scale.stet, on one core, with a million requests and 2.25 million jobs in the pool. The whole script peaks at 360 MB.
+A change of priority walks up a chain, and stops at the first job whose priority stays the same. Each job on the way takes logarithmic time at most, however many requests share it. These times are from test/scale.stet, on one core, with a million requests and 2.25 million jobs in the pool. The whole script peaks at 400 MB.
 
 | Call | Time |
 |-|-:|
@@ -114,8 +150,12 @@ A change of priority walks up a chain, and stops at the first job whose priority
 | Collect a request | 0.2 µs |
 | Cancel the most urgent of a million requests that share one job | 0.3 µs |
 | Fail a job for good, for each of a million requests that share it | 0.05 µs |
+| Run a chain's jobs and take it, in one request of a million chains | 0.4 µs |
+| Withdraw one of those chains, in a scattered order | 1 µs |
 
-A shared pool wakes all of its idle workers when a job becomes ready, which takes about 70 ns for each on one core. After a panic or a limit has stopped a caller, its next call looks through the workers and waiters once, which takes about 5 ns for each.
+test/uploads.stet takes the pictures of 1,000 products in four colors as they come. Each is a megabyte, and it uses about 13 MB.
+
+A shared pool wakes all of its idle workers when a job becomes ready, which takes about 70 ns for each on one core. A result likewise wakes all the tasks in `wait_for_next` for its request. After a panic or a limit has stopped a caller, its next call looks through the workers and waiters once, which takes about 5 ns for each.
 
 ## What's proved, and what's tested
 These are proved for a Pool of the simulated pictures, after any series of calls that return. The code is the same for other types, but isn't proved for them, and a program that imports it has nothing to prove.
@@ -123,9 +163,11 @@ These are proved for a Pool of the simulated pictures, after any series of calls
 | Rule | What's proved | Where it's stated |
 |-|-|-|
 | Priorities | Each job's priority is the highest among the live requests that need it, and that's what `priority_of` returns. | rules.stet |
-| Requests | `submit`, `set_priority`, `cancel` and `collect` each add, change or remove just the one request, and no other call changes any. A request is refused exactly when one of its chains is empty, and a refusal changes nothing. A Request that has left never names a later one. | upstream.stet |
+| Requests | `submit`, `set_priority`, `cancel` and `collect` each add, change or remove just the one request. So do `take_next` and `withdraw`, and no other call changes any. A request is refused exactly when one of its chains is empty, and a refusal changes nothing. A Request that has left never names a later one. | upstream.stet |
 | Several pools | A Request is never live in two pools with different keys. | rules.stet |
-| Results | If `collect` returns results, there's one for each of the request's chains, in order. It's a failure exactly when one of that chain's jobs has had three failed tries, and then has that job's step and last reason. Otherwise it's the output of the job which ends the chain. When it does return them is only tested. | `collect` |
+| Results | If `collect` returns results, there's one for each of the request's chains, in order. It's `:left` exactly when that chain has left. A remaining chain's is a failure exactly when one of that chain's jobs has had three failed tries, and then has that job's step and last reason. Otherwise it's the output of the job which ends the chain. When it does return them is only tested. | `collect` |
+| Taking | If `take_next` returns a result, it's a remaining chain's own, as in the row above, with that chain's index. Just that chain leaves, so it's never handed over again, and no other is lost. If it returns none, nothing changes. Which chain it takes, and when, is only tested. | `take_next`, proved.stet |
+| Withdrawing | `withdraw` succeeds exactly when the request is live and that chain remains. Then just that chain leaves, and otherwise nothing changes. In every row, a request needs exactly the jobs of its remaining chains. | `withdraw`, rules.stet |
 | Tries | A new job has no failed tries. `fail_try` adds one to just its own job, or drops the job if no live request needs it. So does the shared pool's call for a stopped worker, and no other call changes a count. A job has failed for good exactly when it has three. | upstream.stet, rules.stet |
 | Failed jobs | `start` never hands out a job that has failed for good, or any job after one. The other rows hold for those jobs too. | `start` |
 | Sharing | Identical chains are one job, and `start` never hands out a job that's running. So identical jobs never run at the same time. | rules.stet, `start` |
@@ -135,13 +177,13 @@ These are proved for a Pool of the simulated pictures, after any series of calls
 | Yielding | A needed job carries on exactly when the idle workers can take all the more urgent jobs that are ready, and then nothing changes. A checkpoint says `:dropped` exactly when no live request needs the job. | `checkpoint` |
 | Affected jobs | The function that works out a job's priority again is called only when a loan to that job changes. Other work is only tested. | `replace_loan` in forest.stet |
 
-They rest on proofs of the arena, the loan ledger and the ready queue. The lemmas are in proofs/, and `stet doc forest.stet --code` prints a file without its proofs.
+They rest on proofs of the arena, the sparse list, the loan ledger and the ready queue. The lemmas are in proofs/, and `stet doc forest.stet --code` prints a file without its proofs.
 
-**Checked at run time.** The proofs don't rule out a panic, or a call that never ends. Indexes and counts are checked as the pool runs, and so is that a Run has its pool's key, and that `finish`, `fail_try` and `give_back` are given a job that's running. If two pools have no keys and are given each other's Runs, a job may get the wrong output or run twice at once.
+**Checked at run time.** The proofs don't rule out a panic, or a call that never ends. Indexes and counts are checked as the pool runs, and so is that a chain which is taken hasn't left, that one which fails goes through the failed job, that a Run has its pool's key, and that `finish`, `fail_try` and `give_back` are given a job that's running. If two pools have no keys and are given each other's Runs, a job may get the wrong output or run twice at once.
 
 **Only tested:**
-- How much work a change of priority or a failure takes. tests/affected.tests gives each a budget of steps that's too small to visit the 50,000 jobs or requests around it, in pools of eight shapes. That counts all the work, and doesn't rely on `jobs_touched`.
-- When a request is done, and what `waiting_for`, `next_done` and the counts of jobs and requests return. Also that serial numbers follow the jobs' ages, and that no call changes `workers`. Generated runs compare the pool, after every call, with a slow model that works everything out afresh.
-- The shared pool, which passes its calls on to a Pool. Its locking, its wake-ups, its count of workers, what it does about callers that are stopped, which endings it counts as failed tries, and the loop that reaches each checkpoint are tested under simulated schedules and on real threads.
+- How much work a change of priority, a failure, a take or a withdrawal costs. tests/affected.tests gives each a budget of steps that's too small to visit the 50,000 jobs, chains or requests around it, in pools of a dozen shapes. That counts all the work, and doesn't rely on `jobs_touched`.
+- When a request is done, that each settled chain can be taken and in what order, and what `waiting_for`, `next_done` and the counts of jobs and requests return. Also that serial numbers follow the jobs' ages, and that no call changes `workers`. Generated runs compare the pool, after every call, with a slow model that works everything out afresh.
+- The shared pool, which passes its calls on to a Pool. Its locking, its two waits, its wake-ups, its count of workers, what it does about callers that are stopped, which endings it counts as failed tries, and the loop that reaches each checkpoint are tested under simulated schedules and on real threads.
 - That a shared pool keeps nothing for a request that has left. workers.tests looks inside one, and test/editor.stet watches its memory over a million requests.
 - The simulated pictures.
