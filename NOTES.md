@@ -1,7 +1,7 @@
 # Notes
 
 ## Open questions
-None.
+- Should an idle worker get a job that was called off before the old worker has let go of it? The ticket says that it goes back in line "for the next free worker", but the old run goes on until its next checkpoint, so that would break rule 2. Rule 2 is kept: the job goes back in line when its worker next reports. So calling off doesn't free a job that never reaches a checkpoint.
 
 ## Rules that must always hold
 1. A job's priority always equals the highest among the live requests that need it.
@@ -18,6 +18,8 @@ None.
 12. A request needs exactly the jobs of its remaining chains, which are those that haven't been taken or withdrawn.
 13. Taking or withdrawing a chain touches only the jobs that it affects, however many chains its request has.
 14. No task sleeps on in `wait_for_next` while its request has a result to take, or has no more.
+15. No output, progress or error from a run that was called off reaches a request or a later run.
+16. A run that's called off counts as exactly one failed try, however it ends.
 
 ## Other rules
 - A job has at most one input.
@@ -25,8 +27,10 @@ None.
 - There's no aging, so urgent work may hold up the night's work forever.
 - A job yields only if the more urgent ready jobs outnumber the idle workers, or `workers` was lowered. The first to reach a checkpoint yields, even if a less urgent one is running too.
 - A request needs every job of a chain, including the finished ones, until that chain or the request leaves. Nothing is cached after that.
-- If a job's last requester leaves while it runs, it has no priority, and it's dropped with its inputs when its worker next reports. A request that comes before then takes it over, with its progress and its failed tries.
+- If a job's last requester leaves while it runs, it has no priority, and it's dropped with its inputs when its worker next reports. A request that comes before then takes it over, with its progress and its failed tries. If the run was called off, it stays so.
 - After its first and second failed tries, a job goes back in line with its age and priority, so it may be tried again at once.
+- A run that's called off keeps its worker, and `waiting_for` says that it's running, until that worker reports or is stopped. Its try is counted then, even if it's the third.
+- A called-off run's checkpoint says `:called_off`, even if it would have yielded. It says `:dropped` if no live request needs the job by then.
 - A stop counts against whichever job the worker was running, even if another task caused it, or the worker had already been canceled.
 - If `advance` fails in a worker that has been canceled or is past its deadline, that doesn't count, whatever the error.
 - A request with no chains is done at once. Taking or withdrawing a chain of a request that's done doesn't change whether or when `next_done` reports it.
