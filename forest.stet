@@ -38,11 +38,13 @@ Reason is Shown {
 
 // A job is blocked until its input is done. It's in the ready queue exactly while it's `ready`,
 // where it holds its last checkpoint. Few jobs have one, so a Box keeps the others small.
+// A job whose run was called off holds the reason. It's still `running` until its worker reports,
+// or a second worker could start it while the first was still at work.
 // A job that has failed is never done, so the jobs after it stay blocked.
 pub type State<Progress: Owned, Output: Owned> =
   | blocked
   | ready(Box<Progress>?)
-  | running
+  | running(Box<Reason>?)
   | done(Frozen<Output>)
   | failed(Box<Reason>)
 
@@ -61,6 +63,11 @@ pub type Job<Step: Key + Copy + Owned, Progress: Owned, Output: Owned> {
 }
 
 pub fn Job.priority(self) -> Int? { @loans.priority() }
+
+// This is none unless the job is running, and that run has been called off.
+pub fn Job.call_off_reason(self) -> read Reason? {
+  if @state is :running(some(reason)) { reason.value } else { none }
+}
 
 pub fn Job.output(self) -> Frozen<Output> {
   :done(output) = @state else panic("only a job that's done is asked for its output")
@@ -101,7 +108,7 @@ pub fn Forest.job(self, slot: JobSlot) -> read Job<Step, Progress, Output> { @jo
 pub fn Forest.expect_running(self, slot: JobSlot) {
   claim @is_running(slot)
 
-  if @job(slot).state is not :running { panic("a run goes back to the pool that it came from") }
+  if @job(slot).state is not :running(_) { panic("a run goes back to the pool that it came from") }
 }
 
 internal fn Forest.set_waiters(edit self, slot: JobSlot, waiters: Ring<Targets>) {
@@ -127,7 +134,7 @@ pub spec fn Forest.leads_to(self, earlier: JobSlot, later: JobSlot) -> Bool {
 }
 
 pub spec fn Forest.is_running(self, slot: JobSlot) -> Bool {
-  @jobs.get(slot) is some(job) and job.state is :running
+  @jobs.get(slot) is some(job) and job.state is :running(_)
 }
 
 // Whether a job is waiting for a worker, with just this progress saved.
@@ -135,7 +142,7 @@ pub spec fn Forest.is_waiting_at(self, slot: JobSlot, progress: Progress?) -> Bo
   @jobs.get(slot) is some(job) and match job.state {
     :ready(some(saved)) => progress is some(expected) and identical(saved.value, expected)
     :ready(none) => progress is none
-    :blocked | :running | :done(_) | :failed(_) => false
+    :blocked | :running(_) | :done(_) | :failed(_) => false
   }
 }
 
@@ -339,12 +346,20 @@ internal fn Forest.start(edit self) -> (JobSlot, Progress?)? {
 
   proof @queue_is_exact()
   slot = try @queue.pop()
-  :ready(saved) = replace(edit @jobs.at(slot).state, :running) else panic("a queued job is ready")
+  :ready(saved) =
+    replace(edit @jobs.at(slot).state, :running(none)) else panic("a queued job is ready")
   proof @keeps_shape(old self)
   match take saved {
     some(progress) => (slot, some(take progress.value))
     none => (slot, none)
   }
+}
+
+// Marks a job's run as called off, unless it has none, it's already marked or nobody needs it.
+internal fn Forest.call_off(edit self, slot: JobSlot, take reason: Reason) -> Bool {
+  if @job(slot).state is not :running(none) or @job(slot).priority() is none { return false }
+  @set_state(slot, :running(Box.of(reason)))
+  true
 }
 
 // Returns a running job to its place in line, or drops it if nobody needs it any more.
@@ -604,7 +619,8 @@ fn Forest.drop_if_unused(edit self, slot: JobSlot) -> Bool {
   claim if result { (old self).has_one_more_than(self, slot) } else { identical(self, old self) }
 
   job = @job(slot)
-  is_unused = job.priority() is none and job.state is not :running and job.followers.first is none
+  is_unused =
+    job.priority() is none and job.state is not :running(_) and job.followers.first is none
   if is_unused { @drop(slot) }
   is_unused
 }
@@ -613,7 +629,7 @@ fn Forest.drop(edit self, slot: JobSlot) {
   // A job is never dropped while it runs, or while anything lends it a priority.
   proved require @jobs.get(slot) is some(unused)
     and unused.priority() is none
-    and unused.state is not :running
+    and unused.state is not :running(_)
 
   proved require @is_sound() and @job(slot).followers.first is none
   claim @is_sound() and (old self).has_one_more_than(self, slot)

@@ -59,7 +59,7 @@ spec fn Book.keeps_work<Step: Key + Copy + Owned, Progress: Owned, Output: Owned
   every slot: JobSlot {
     if slot != changed
         and before.get(slot) is some(was)
-        and (was.state is :running or @is_needed(was.chain)) {
+        and (was.state is :running(_) or @is_needed(was.chain)) {
       after.get(slot) is some(job)
         and job.is_same_job_as(was)
         and (identical(job.state, was.state)

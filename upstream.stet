@@ -34,7 +34,9 @@ EmptyChain is Shown {
 }
 
 // The right to work on one job. It can't be copied, so no two workers have the same job, and it
-// can't be dropped, so no job is forgotten. Give it back to the pool that it came from.
+// can't be dropped, so no job is forgotten. Give it back to the pool that it came from. Once it's
+// called off, any call that it's given to ends it as `call_off` says, whatever that call usually
+// does.
 pub unique type Run<Step: Key + Copy + Owned, Progress: Owned, Output: Owned> {
   key: PoolKey?,
   internal readonly job: JobSlot,
@@ -43,11 +45,12 @@ pub unique type Run<Step: Key + Copy + Owned, Progress: Owned, Output: Owned> {
   pub progress: Progress?,  // This is the worker's to change, and is none until it does.
 } must finish
 
-// A checkpoint's answer. After `yielded` or `dropped` the worker is idle, and should call `start`.
+// A checkpoint's answer. After any but `carry_on` the worker is idle, and should call `start`.
 pub type Verdict<Step: Key + Copy + Owned, Progress: Owned, Output: Owned> =
   | carry_on(Run<Step, Progress, Output>)
   | yielded
   | dropped
+  | called_off
 
 // What became of one of a request's chains.
 pub type ChainResult<Step: Key + Copy + Owned, Output: Owned> =
@@ -385,9 +388,17 @@ pub fn Pool.can_start(self) -> Bool {
   @running < @workers and @forest.has_ready_job()
 }
 
+// Calls off the run of a chain's last job. That run ends when its worker next reports, as one
+// failed try with this error, and whatever the worker hands in is thrown away. Returns false, and
+// changes nothing, if the job isn't running, no live request needs it, or it's already called off.
+pub fn Pool.call_off(edit self, chain: [Step], take error: Text) -> Bool {
+  slot = @forest.find(chain) else return false
+  @forest.call_off(slot, :error(error))
+}
+
 // Asks whether a run may go on. It yields if there are more urgent jobs ready than the idle workers
 // can take, and a later `start` then returns it with the same `progress`. It's dropped if no live
-// request needs it.
+// request needs it, and otherwise a run that was called off ends here as a failed try.
 pub fn Pool.checkpoint(
   edit self,
   take run: Run<Step, Progress, Output>,
@@ -399,6 +410,7 @@ pub fn Pool.checkpoint(
     :carry_on(same) => identical(same, old run) and identical(self, old self)
     :yielded => @forest.is_waiting_at(old run.job, old run.progress)
     :dropped => (old @forest).job(old run.job).priority() is none
+    :called_off => (old @forest).job(old run.job).call_off_reason() is not none
   }
 
   claim @book.keeps_work(old @forest, @forest, old run.job)
@@ -428,6 +440,11 @@ pub fn Pool.checkpoint(
     return :dropped
   }
 
+  if @forest.job(run.job).call_off_reason() is not none {
+    @give_back(run)
+    return :called_off
+  }
+
   if not @forest.has_more_above(priority, @workers - @running) { return :carry_on(run) }
   @give_back(run)
   :yielded
@@ -449,6 +466,7 @@ pub fn Pool.give_back(edit self, take run: Run<Step, Progress, Output>) {
 
   proof @job_has_highest(run.job)
   Run { job, progress, .. } = take run
+  if @end_if_called_off(job) { return }
   @forest.expect_running(job)
   @running -= 1
   @runs = proof_only(@runs.without(job))
@@ -480,8 +498,21 @@ pub fn Pool.fail_try(edit self, take run: Run<Step, Progress, Output>, take reas
   claim @has_failed_a_try(old self, old run.job, old run.progress, reason)
   claim @running == old @running - 1 and @book.keeps_work(old @forest, @forest, old run.job)
 
-  proof @job_has_highest(run.job)
   Run { job, progress, .. } = take run
+  if @end_if_called_off(job) { return }
+  @count_failed_try(job, progress, reason)
+}
+
+// Every way to end a run begins with this. It's given nothing that the worker handed in, so none of
+// that can be kept.
+fn Pool.end_if_called_off(edit self, job: JobSlot) -> Bool {
+  reason = @forest.job(job).call_off_reason() else return false
+  @count_failed_try(job, none, reason)
+  true
+}
+
+fn Pool.count_failed_try(edit self, job: JobSlot, take progress: Progress?, take reason: Reason) {
+  proof @job_has_highest(job)
   @forest.expect_running(job)
   @running -= 1
   @runs = proof_only(@runs.without(job))
@@ -507,6 +538,7 @@ pub fn Pool.finish(edit self, take run: Run<Step, Progress, Output>, take output
 
   proof @job_has_highest(run.job)
   Run { job, .. } = take run
+  if @end_if_called_off(job) { return }
   @forest.expect_running(job)
   @running -= 1
   @runs = proof_only(@runs.without(job))
@@ -546,7 +578,7 @@ pub fn Pool.waiting_for(self, request: Request) -> List<Wait<Step>>? {
     stage: Stage = match job.state {
       :ready(none) => :queued
       :ready(some(_)) => :paused
-      :running => :running
+      :running(_) => :running
       :done(_) | :failed(_) => continue
       :blocked => panic("the job was found as one that isn't blocked")
     }

@@ -217,7 +217,7 @@ fn work_on<Step: Key + Copy + Owned, Progress: Owned, Output: Owned, E: Shown>(
     if not tasks.yield_now() { return pool.give_back(worker, run) }
     match pool.checkpoint(worker, run) {
       :carry_on(same) => run = same
-      :yielded | :dropped => return
+      :yielded | :dropped | :called_off => return
     }
   }
 }

@@ -50,7 +50,7 @@ fn work(edit pool: Renders, rows: Int) {
       if rows_left == 0 { return pool.give_back(run) }
       match pool.checkpoint(run) {
         :carry_on(same) => run = same
-        :yielded | :dropped => break
+        :yielded | :dropped | :called_off => break
       }
     }
   }

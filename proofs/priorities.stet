@@ -60,7 +60,7 @@ spec fn Forest.passes_on_all_but(self, late: Consumer?) -> Bool {
 }
 
 spec fn Job.is_in_use(self) -> Bool {
-  @priority() is not none or @state is :running or @followers.first is not none
+  @priority() is not none or @state is :running(_) or @followers.first is not none
 }
 
 spec fn Forest.is_tidy_but(self, unused: JobSlot?) -> Bool {

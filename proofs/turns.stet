@@ -17,7 +17,9 @@ pub spec fn Forest.has_input_of(
 
 // Whether a job lacks only a worker. This doesn't rely on the queue, or on the job's being marked.
 pub spec fn Forest.is_ready(self, slot: JobSlot) -> Bool {
-  @get(slot) is some(job) and @has_input(job) and job.state is not :running | :done(_) | :failed(_)
+  @get(slot) is some(job)
+    and @has_input(job)
+    and job.state is not :running(_) | :done(_) | :failed(_)
 }
 
 pub spec fn Forest.is_more_urgent(self, slot: JobSlot, priority: Int) -> Bool {
@@ -88,7 +90,7 @@ spec fn Forest.has_finished(
 proof fn Forest.is_left_over(self, slot: JobSlot) {
   require @is_valid()
   claim if @get(slot) is some(job) and job.priority() is none {
-    job.state is :done(_) or (job.state is :running and job.followers.first is none)
+    job.state is :done(_) or (job.state is :running(_) and job.followers.first is none)
   }
 
   decreases @next_serial - (@get(slot)?.serial else @next_serial)

@@ -107,6 +107,7 @@ fn World.on_run(edit self, edit runs: List<TestRun>, index: Int, action: RunActi
         }
         :yielded => expect expected == :yielded
         :dropped => expect expected == :dropped
+        :called_off => expect expected == :called_off
       }
     }
     :give_back => {

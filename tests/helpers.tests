@@ -7,7 +7,7 @@ pub type Chain = List<Step>
 pub type TestPool = Pool<Step, Int, Chain>
 pub type TestRun = Run<Step, Int, Chain>
 pub type TestResult = ChainResult<Step, Chain>
-pub type Outcome = carried_on | yielded | dropped
+pub type Outcome = carried_on | yielded | dropped | called_off
 
 pub const night = 0
 pub const editor = 9
@@ -43,6 +43,7 @@ pub fn last_checkpoint(edit pool: TestPool, take run: TestRun) -> Outcome {
     }
     :yielded => :yielded
     :dropped => :dropped
+    :called_off => :called_off
   }
 }
 

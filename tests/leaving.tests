@@ -51,7 +51,7 @@ test "a withdrawal drops its chain's jobs, and can make the request done" {
   expect pool.job_count() == 1
   match pool.checkpoint(third) {
     :dropped => {}
-    :carry_on(_) | :yielded => panic("nobody needs the job")
+    :carry_on(_) | :yielded | :called_off => panic("nobody needs the job")
   }
 
   expect pool.job_count() == 0
@@ -126,7 +126,7 @@ test "a request lends its priority only to its remaining chains" {
   run.progress = 2
   match pool.checkpoint(run) {
     :yielded => {}
-    :carry_on(_) | :dropped => panic("blue is more urgent")
+    :carry_on(_) | :dropped | :called_off => panic("blue is more urgent")
   }
 
   make(edit pool, [cutout(1, [blue])])

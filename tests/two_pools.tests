@@ -63,7 +63,7 @@ fn hand_in(edit pool: TestPool, take run: TestRun, call: RunCall) -> TestRun? {
   match call {
     :checkpoint => match pool.checkpoint(run) {
       :carry_on(same) => return same
-      :yielded | :dropped => {}
+      :yielded | :dropped | :called_off => {}
     }
     :give_back => pool.give_back(run)
     :fail_try => pool.fail_try(run, :error("unreadable"))
@@ -85,6 +85,7 @@ test "every call refuses another pool's Run, whatever they're running" (mine: St
     stray = start(edit other)
     if verdict is :yielded { _ = submit(edit pool, Step.all.map(step => [step]), editor) }
     if verdict is :dropped { expect pool.cancel(catalog) }
+    if verdict is :called_off { expect pool.call_off([mine], "too slow") }
     kept = hand_in(edit pool, stray, call)
     expect false  // That call has to be the one that panics.
 
