@@ -77,7 +77,7 @@ test "a change does no work on the chains that have left" {
 }
 
 // A plain Pool is behind a port here, since that's how work with a budget can change it.
-locked port Studio = Failing { submit, finish_next, fail_next, next_done, take_next }
+locked port Studio = Failing { submit, finish_next, fail_next, call_off_next, next_done, take_next }
 
 type Failing { pool: Pool<Int, Int, Int> = Pool(1) }
 
@@ -95,6 +95,13 @@ fn Failing.finish_next(edit self) {
 fn Failing.fail_next(edit self) {
   run = @pool.start() else panic("no job could start")
   @pool.fail_try(run, :error("unreadable"))
+}
+
+fn Failing.call_off_next(edit self, chain: [Int]) -> Bool {
+  run = @pool.start() else panic("no job could start")
+  is_called_off = @pool.call_off(chain, "too slow")
+  @pool.give_back(run)
+  is_called_off
 }
 
 fn Failing.next_done(edit self) -> Request? { @pool.next_done() }
@@ -127,6 +134,16 @@ test "a failure does no work on the jobs upstream" {
   bad = Studio.submit([List.filled(bystanders + 2, 0)])
   for _ in 0..bystanders { Studio.finish_next() }
   expect_to_settle(bad)
+}
+
+test "calling off does no work on the other jobs and requests that have the same input" {
+  slow = Studio.submit([[0, -1, 0]])
+  for color in 0..bystanders { _ = Studio.submit([[0, color]]) }
+  Studio.finish_next()
+  tasks.isolated(limits: tasks.Limits { cpu: :total(budget) }, () => {
+    for _ in 0..3 { expect Studio.call_off_next([0, -1]) }
+    expect Studio.next_done() == slow
+  })
 }
 
 fn expect_to_take_the_first(request: Request) {

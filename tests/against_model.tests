@@ -1,19 +1,22 @@
 import random
 import upstream { Request }
 import ./helpers { Chain, Step, TestPool, TestRun, chain_of, drain, finish, submit }
-import ./model { Model, Order }
+import ./model { Job, Model, Order }
 
 type ShortChain = List<Step> where 1 <= it.size <= 4
 type Level = Int where -2 <= it <= 2
 type Index = Int where -1 <= it <= 6
 type Workers = Int where 0 <= it <= 4
 
-// A number picks one of the live requests, or one of the runs.
+// A number picks one of the live requests, one of the runs, or one of the jobs.
 type Action =
   | submit(List<ShortChain>, Level)
   | on_request(u8, RequestAction)
   | start
   | on_run(u8, RunAction)
+  | call_off_run(u8)
+  | call_off_job(u8)
+  | call_off(Chain)
   | next_done
   | set_workers(Workers)
 
@@ -90,7 +93,8 @@ fn World.start(edit self, edit runs: List<TestRun>) {
 fn World.on_run(edit self, edit runs: List<TestRun>, index: Int, action: RunAction) {
   var run = runs.remove(index)
   chain = chain_of(run)
-  expect run.progress == @model.job(chain).progress
+  before = @model.job(chain)
+  expect run.progress == before.progress
 
   // No two checkpoints are alike, so a stale one, or another job's, would be noticed.
   @ticks += 1
@@ -124,6 +128,17 @@ fn World.on_run(edit self, edit runs: List<TestRun>, index: Int, action: RunActi
       @model.job(chain).state = :done
     }
   }
+
+  // None of that counts if the run was called off.
+  if before.called_off_with is some(error) {
+    @model.job(chain) = Job { chain, failed_tries: before.failed_tries + [:error(error)] }
+  }
+}
+
+fn World.call_off(edit self, chain: [Step]) {
+  @ticks += 1
+  error = "call {@ticks}"
+  expect @pool.call_off(chain, error) == @model.call_off(chain, error)
 }
 
 fn World.next_done(edit self) {
@@ -171,6 +186,13 @@ fn compare(workers: Int, actions: [Action]) {
       :on_run(pick, what) => if runs.size > 0 {
         world.on_run(edit runs, Int(pick) % runs.size, what)
       }
+      :call_off_run(pick) => if runs.size > 0 {
+        world.call_off(chain_of(runs[Int(pick) % runs.size]))
+      }
+      :call_off_job(pick) => if not world.model.jobs.is_empty() {
+        world.call_off(world.model.jobs[Int(pick) % world.model.jobs.size].chain)
+      }
+      :call_off(chain) => world.call_off(chain)
       :next_done => world.next_done()
       :set_workers(count) => {
         world.pool.workers = count
@@ -186,6 +208,10 @@ fn compare(workers: Int, actions: [Action]) {
 
   // Whatever happened, those who stayed get their results, and nothing is left behind.
   for run in take runs { finish(edit world.pool, run) }
+  for edit job in world.model.jobs {
+    if job.called_off_with is some(error) { job.failed_tries.push(:error(error)) }
+  }
+
   world.pool.workers = 1
   _ = drain(edit world.pool)
   for order in world.model.orders {
@@ -223,6 +249,18 @@ test "the pool agrees with the model through a run in which chains leave" (seed:
     4..=6 => Action.on_run(u8(rng.below(256)), :fail_try)
     7..=8 => Action.on_request(u8(rng.below(256)), :withdraw(rng.below(8) - 1))
     9..=11 => Action.on_request(u8(rng.below(256)), :take_next)
+    else => random_action(edit rng)
+  }))
+}
+
+// Here many runs are called off, and then end in every way, or lose their requests first.
+test "the pool agrees with the model through a run in which tries are called off" (seed: u32) {
+  var rng = random.new(seed)
+  compare(1 + rng.below(4), List.filled_by(300, _ => match rng.below(20) {
+    0..=2 => Action.start
+    3..=5 => Action.call_off_run(u8(rng.below(256)))
+    6..=7 => Action.call_off_job(u8(rng.below(256)))
+    8..=10 => Action.on_run(u8(rng.below(256)), RunAction.all[rng.below(4)])
     else => random_action(edit rng)
   }))
 }

@@ -10,6 +10,7 @@ pub data Job {
   state: State = :idle,
   progress: Int? = none,
   failed_tries: List<Reason> = [],
+  called_off_with: Text? = none,
 }
 
 pub data Order {
@@ -69,6 +70,13 @@ pub fn Model.submit(edit self, order: Order) {
   }
 }
 
+pub fn Model.call_off(edit self, chain: [Step], error: Str) -> Bool {
+  if not @jobs.any(job => job.chain == chain and job.state is :running) { return false }
+  if @priority_of(chain) is none or @job(chain).called_off_with is not none { return false }
+  @job(chain).called_off_with = error
+  true
+}
+
 pub fn Model.drop_unneeded(edit self) {
   running = @jobs.filter(job => job.state is :running)
   @jobs = @jobs.filter(job => {
@@ -118,6 +126,7 @@ pub fn Model.next_to_start(self) -> Job? {
 
 pub fn Model.verdict(self, chain: [Step]) -> Outcome {
   priority = @priority_of(chain) else return :dropped
+  if @job(chain).called_off_with is not none { return :called_off }
   more_urgent = @ready().count(job => @urgency(job) > priority)
   if more_urgent > @idle_workers() { :yielded } else { :carried_on }
 }
