@@ -83,7 +83,8 @@ pub fn new<Step: Key + Copy + Owned, Progress: Owned, Output: Owned>() -> Shared
 // and returns the output if that was the last of it. If it fails, that's a failed try with the
 // error's text as its reason, and the job keeps its progress as `advance` left it. It doesn't count
 // if this task has been canceled. If a panic or a limit stops this call, that's a failed try too,
-// and the job's progress is lost. A job's third failed try fails it for good.
+// and the job's progress is lost. A job's third failed try fails it for good. If a run is called
+// off, that's its one failed try, and this goes on to the next job once `advance` has returned.
 //
 // Other requests may share the job, so if a cancel cuts `advance` short, it mustn't count that part
 // as done.
@@ -184,6 +185,11 @@ pub fn SharedPool.withdraw(edit self, request: Request, index: Int) -> Bool uses
   true
 }
 
+pub fn SharedPool.call_off(edit self, chain: [Step], take error: Text) -> Bool uses tasks {
+  @clean_up_stops()
+  @pool.call_off(chain, error)
+}
+
 pub fn SharedPool.waiting_for(edit self, request: Request) -> List<Wait<Step>>? uses tasks {
   @clean_up_stops()
   @pool.waiting_for(request)
@@ -258,6 +264,7 @@ internal fn SharedPool.checkpoint(
   @clean_up_stops()
   verdict = @pool.checkpoint(run)
   if verdict is not :carry_on(_) { @workers.set_duty(worker, none) }
+  if verdict is :called_off { @wake_after_run() }
   verdict
 }
 
@@ -265,7 +272,7 @@ internal fn SharedPool.give_back(edit self, worker: Worker, take run: Run<Step, 
     uses tasks {
   @pool.give_back(run)
   @workers.set_duty(worker, none)
-  @work_added.wake_all()
+  @wake_after_run()  // If the run was called off, its job may have failed for good.
 }
 
 internal fn SharedPool.finish(
