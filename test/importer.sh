@@ -20,6 +20,9 @@ fn main() {
   Console.print("priority {pool.priority_of(["cutout"]) else 0}")
   first = pool.start() else return
   pool.fail_try(first, :error("unreadable"))
+  second = pool.start() else return
+  Console.print("called off {pool.call_off(["cutout"], "too slow")}")
+  pool.give_back(second)
   run = pool.start() else return
   :carry_on(same) = pool.checkpoint(run) else return
   pool.finish(same, Map())
@@ -29,5 +32,6 @@ fn main() {
 PROGRAM
 stet prove
 test "$(stet run src/main.stet)" = "priority 5
+called off true
 took 0
 outputs 1"

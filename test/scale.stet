@@ -14,6 +14,7 @@ fn main() {
   one_long_chain()
   one_bad_cutout()
   one_long_failed_chain()
+  slow_catalog()
   for products in [50_000, count / 4] { one_large_request(products) }
 }
 
@@ -103,6 +104,24 @@ fn one_long_failed_chain() {
   fail_next_job(edit pool)
   confirm(pool.collect(request) is some([:failure(_)]), "it has failed")
   report(edit lap, "a step, from the failure to collect", count)
+  confirm(pool.job_count() == 0, "nothing is left")
+}
+
+fn slow_catalog() {
+  Console.print("One request for {count} cutouts, each of which is called off three times")
+  var pool = Renders.new(4)
+  request = pool.submit(List.filled_by(count, product => pictures.chain(product, [:cutout])), 0)
+  var lap = Clock.monotonic(), tries = 0
+  loop {
+    run = pool.start() else break
+    confirm(pool.call_off([run.step], "too slow"), "a needed run can be called off")
+    :called_off = pool.checkpoint(run) else panic("the run was called off")
+    tries += 1
+  }
+
+  report(edit lap, "start, call off and checkpoint", tries)
+  confirm(tries == 3 * count, "each job has three tries")
+  confirm(pool.collect(request)?.count(chain => chain is :failure(_)) == count, "each has failed")
   confirm(pool.job_count() == 0, "nothing is left")
 }
 
