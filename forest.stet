@@ -137,6 +137,14 @@ pub spec fn Forest.is_running(self, slot: JobSlot) -> Bool {
   @jobs.get(slot) is some(job) and job.state is :running(_)
 }
 
+pub spec fn Forest.is_called_off(self, slot: JobSlot) -> Bool {
+  @get(slot)?.state is some(:running(some(_)))
+}
+
+pub spec fn Forest.is_called_off_with(self, slot: JobSlot, reason: Reason) -> Bool {
+  @get(slot)?.state is some(:running(some(kept))) and kept.value == reason
+}
+
 // Whether a job is waiting for a worker, with just this progress saved.
 pub spec fn Forest.is_waiting_at(self, slot: JobSlot, progress: Progress?) -> Bool {
   @jobs.get(slot) is some(job) and match job.state {
@@ -340,6 +348,7 @@ internal fn Forest.start(edit self) -> (JobSlot, Progress?)? {
     some((slot, progress)) => (old self).is_next(slot)
       and (old self).is_waiting_at(slot, progress)
       and @is_running(slot)
+      and not @is_called_off(slot)
       and @descends_from(old self, slot)
     none => identical(self, old self) and every slot: JobSlot { not @is_ready(slot) }
   }
@@ -357,6 +366,15 @@ internal fn Forest.start(edit self) -> (JobSlot, Progress?)? {
 
 // Marks a job's run as called off, unless it has none, it's already marked or nobody needs it.
 internal fn Forest.call_off(edit self, slot: JobSlot, take reason: Reason) -> Bool {
+  proved require @is_valid()
+  claim @is_valid() and @has_demands_of(old self, none) and @descends_from(old self, slot)
+  claim @has_tries_of(old self, none)
+  claim result
+    == ((old self).is_running(slot)
+      and not (old self).is_called_off(slot)
+      and (old self).get(slot)?.priority() is not none)
+  claim if result { @is_called_off_with(slot, reason) } else { identical(self, old self) }
+
   if @job(slot).state is not :running(none) or @job(slot).priority() is none { return false }
   @set_state(slot, :running(Box.of(reason)))
   true

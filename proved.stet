@@ -10,6 +10,7 @@ pub fn use_with_pictures(
   chain: [Step],
 ) -> Int? {
   _ = pool.set_priority(request, 1)
+  _ = pool.call_off(chain, "too slow")
 
   // No proof needs these steps, but they're what has the rules proved for these types.
   proof {

@@ -91,6 +91,17 @@ spec fn Pool.has_failed_a_try(
   }
 }
 
+// A run that was called off has ended as just one failed try, with no progress, and with the reason
+// that it was called off for.
+spec fn Pool.has_ended_called_off_run(
+  self,
+  before: Pool<Step, Progress, Output>,
+  slot: JobSlot,
+) -> Bool {
+  before.forest.get(slot)?.state is some(:running(some(reason)))
+    and @has_failed_a_try(before, slot, none, reason.value)
+}
+
 // An output is that of the chain's last job. A failure has the step and the reason of one of the
 // chain's own jobs, which has failed for good.
 spec fn Pool.is_result_of(self, chain: [Step], given: ChainResult<Step, Output>) -> Bool {

@@ -96,13 +96,23 @@ pub unique type Pool<Step: Key + Copy + Owned, Progress: Owned, Output: Owned> {
       if job.state is :failed(_) { job.failed_tries == 3 } else { job.failed_tries < 3 }
     }
   }
-  claim every pub method except [fail_try, fail_lost_try] {
+  // Only a call that ends a run can count a try, and each of those claims when it does.
+  claim every pub method except [checkpoint, give_back, fail_try, fail_lost_try, finish] {
     @forest.has_tries_of(old @forest, none)
   }
   // Only a worker's own call starts or ends its run, and no call loses work that's still needed.
   claim every pub method except [start, checkpoint, give_back, fail_try, fail_lost_try, finish] {
-    @running == old @running and @book.keeps_work(old @forest, @forest, none)
+    @running == old @running
   }
+  claim every pub method except [
+    start,
+    call_off,
+    checkpoint,
+    give_back,
+    fail_try,
+    fail_lost_try,
+    finish,
+  ] { @book.keeps_work(old @forest, @forest, none) }
   claim every pub method except [submit, set_priority, cancel, collect, withdraw, take_next] {
     @book.has_wishes_of(old @book, none)
   }
@@ -348,7 +358,9 @@ internal fn Pool.next_news(edit self) -> Request? { @book.news.pop() }
 pub fn Pool.start(edit self) -> Run<Step, Progress, Output>? {
   // A job that's running is never handed out again, and one that isn't gets what it saved.
   claim if result is some(run) {
-    (old @forest).is_waiting_at(run.job, run.progress) and @forest.is_running(run.job)
+    (old @forest).is_waiting_at(run.job, run.progress)
+      and @forest.is_running(run.job)
+      and not @forest.is_called_off(run.job)
   }
 
   claim (result is not none) == (old self).can_start()
@@ -392,8 +404,30 @@ pub fn Pool.can_start(self) -> Bool {
 // failed try with this error, and whatever the worker hands in is thrown away. Returns false, and
 // changes nothing, if the job isn't running, no live request needs it, or it's already called off.
 pub fn Pool.call_off(edit self, chain: [Step], take error: Text) -> Bool {
+  claim result
+    == (@book.is_needed(chain) and any job: JobSlot {
+      (old @forest).holds(job, chain)
+        and (old @forest).is_running(job)
+        and not (old @forest).is_called_off(job)
+    })
+
+  claim result or identical(self, old self)
+
+  // Just that run is marked. Its job is still running, so no other worker can start it yet.
+  claim every job: JobSlot {
+    if result and (old @forest).holds(job, chain) {
+      @forest.is_called_off_with(job, :error(error))
+        and @forest.descends_from(old @forest, job)
+        and @book.keeps_work(old @forest, @forest, job)
+    }
+  }
+
   slot = @forest.find(chain) else return false
-  @forest.call_off(slot, :error(error))
+  proof @job_has_highest(slot)
+  is_called_off = @forest.call_off(slot, :error(error))
+  proof @book.keeps_blames(@forest, old self, slot)
+  proof @keeps_needed_work(old self, slot)
+  is_called_off
 }
 
 // Asks whether a run may go on. It yields if there are more urgent jobs ready than the idle workers
@@ -405,22 +439,28 @@ pub fn Pool.checkpoint(
 ) -> Verdict<Step, Progress, Output> {
   require run.key == @book.key
 
-  // Progress is lost only if nothing lends the job a priority.
+  // Progress is lost only if nothing lends the job a priority, or the run was called off.
   claim match result {
     :carry_on(same) => identical(same, old run) and identical(self, old self)
     :yielded => @forest.is_waiting_at(old run.job, old run.progress)
     :dropped => (old @forest).job(old run.job).priority() is none
-    :called_off => (old @forest).job(old run.job).call_off_reason() is not none
+    :called_off => @has_ended_called_off_run(old self, old run.job)
   }
 
+  claim result is :called_off or @forest.has_tries_of(old @forest, none)
   claim @book.keeps_work(old @forest, @forest, old run.job)
 
-  // A needed job carries on exactly when the idle workers can take every more urgent one.
+  // A needed job carries on exactly when it isn't called off, and the idle workers can take every
+  // more urgent one.
   spec asking = (old @forest).get(old run.job)
   claim (result is :dropped) == not (asking is some(job) and @book.is_needed(job.chain))
   claim if asking?.priority() is some(priority) {
-    (result is :carry_on(_))
-      == ((old @forest).more_urgent_than(priority) <= @workers - old @running)
+    if (old @forest).is_called_off(old run.job) {
+      result is :called_off
+    } else {
+      (result is :carry_on(_))
+        == ((old @forest).more_urgent_than(priority) <= @workers - old @running)
+    }
   }
 
   // So while every worker is busy, nothing more urgent waits past a checkpoint.
@@ -454,14 +494,17 @@ pub fn Pool.checkpoint(
 pub fn Pool.give_back(edit self, take run: Run<Step, Progress, Output>) {
   require run.key == @book.key
 
-  // The job keeps exactly the run's progress, unless no live request needs it.
+  // The job keeps exactly the run's progress, unless it was called off or no live request needs it.
   claim (old @forest).get(old run.job) is some(job)
-    and if @book.is_needed(job.chain) {
+    and if (old @forest).is_called_off(old run.job) {
+      @has_ended_called_off_run(old self, old run.job)
+    } else if @book.is_needed(job.chain) {
       @forest.holds(old run.job, job.chain) and @forest.is_waiting_at(old run.job, old run.progress)
     } else {
       @forest.get(old run.job) is none
     }
 
+  claim (old @forest).is_called_off(old run.job) or @forest.has_tries_of(old @forest, none)
   claim @running == old @running - 1 and @book.keeps_work(old @forest, @forest, old run.job)
 
   proof @job_has_highest(run.job)
@@ -477,7 +520,12 @@ pub fn Pool.give_back(edit self, take run: Run<Step, Progress, Output>) {
 
 // Fails a try whose run was lost with its worker. Its progress was lost too.
 internal fn Pool.fail_lost_try(edit self, job: JobSlot) {
-  claim @has_failed_a_try(old self, job, none, :worker_stopped)
+  claim if (old @forest).is_called_off(job) {
+    @has_ended_called_off_run(old self, job)
+  } else {
+    @has_failed_a_try(old self, job, none, :worker_stopped)
+  }
+
   claim @running == old @running - 1 and @book.keeps_work(old @forest, @forest, job)
 
   run = Run<Step, Progress, Output> {
@@ -495,7 +543,12 @@ internal fn Pool.fail_lost_try(edit self, job: JobSlot) {
 // run's progress. The third fails it for good, and with it every chain that goes through it.
 pub fn Pool.fail_try(edit self, take run: Run<Step, Progress, Output>, take reason: Reason) {
   require run.key == @book.key
-  claim @has_failed_a_try(old self, old run.job, old run.progress, reason)
+  claim if (old @forest).is_called_off(old run.job) {
+    @has_ended_called_off_run(old self, old run.job)
+  } else {
+    @has_failed_a_try(old self, old run.job, old run.progress, reason)
+  }
+
   claim @running == old @running - 1 and @book.keeps_work(old @forest, @forest, old run.job)
 
   Run { job, progress, .. } = take run
@@ -506,12 +559,21 @@ pub fn Pool.fail_try(edit self, take run: Run<Step, Progress, Output>, take reas
 // Every way to end a run begins with this. It's given nothing that the worker handed in, so none of
 // that can be kept.
 fn Pool.end_if_called_off(edit self, job: JobSlot) -> Bool {
+  claim result == (old @forest).is_called_off(job)
+  claim if result {
+    @has_ended_called_off_run(old self, job) and @has_ended_only(old self, job)
+  } else {
+    identical(self, old self)
+  }
+
   reason = @forest.job(job).call_off_reason() else return false
   @count_failed_try(job, none, reason)
   true
 }
 
 fn Pool.count_failed_try(edit self, job: JobSlot, take progress: Progress?, take reason: Reason) {
+  claim @has_failed_a_try(old self, job, progress, reason) and @has_ended_only(old self, job)
+
   proof @job_has_highest(job)
   @forest.expect_running(job)
   @running -= 1
@@ -526,14 +588,17 @@ fn Pool.count_failed_try(edit self, job: JobSlot, take progress: Progress?, take
 pub fn Pool.finish(edit self, take run: Run<Step, Progress, Output>, take output: Output) {
   require run.key == @book.key
 
-  // The job keeps exactly this output, unless no live request needs it.
+  // The job keeps exactly this output, unless it was called off or no live request needs it.
   claim (old @forest).get(old run.job) is some(job)
-    and if @book.is_needed(job.chain) {
+    and if (old @forest).is_called_off(old run.job) {
+      @has_ended_called_off_run(old self, old run.job)
+    } else if @book.is_needed(job.chain) {
       @forest.holds(old run.job, job.chain) and @forest.is_done_with(old run.job, output)
     } else {
       @forest.get(old run.job) is none
     }
 
+  claim (old @forest).is_called_off(old run.job) or @forest.has_tries_of(old @forest, none)
   claim @running == old @running - 1 and @book.keeps_work(old @forest, @forest, old run.job)
 
   proof @job_has_highest(run.job)

@@ -122,6 +122,13 @@ proof fn Pool.keeps_needed_work(self, before: Pool<Step, Progress, Output>, chan
   }
 }
 
+// One run has ended, and the requests and the other jobs' work are as they were.
+spec fn Pool.has_ended_only(self, before: Pool<Step, Progress, Output>, job: JobSlot) -> Bool {
+  @running == before.running - 1
+    and @book.keeps_work(before.forest, @forest, job)
+    and @book.has_orders_of(before.book, none)
+}
+
 // A chain that has failed blames one of its own jobs.
 spec fn Book.blames_own_jobs<Step: Key + Copy + Owned, Progress: Owned, Output: Owned>(
   self,
