@@ -1,13 +1,14 @@
 // A generic claim is proved only for the types that something uses it with. This uses the rules,
 // and the calls that the examples don't make, with a pool of pictures.
 import ./pictures { Picture, Progress, Step }
-import ./upstream { Pool, Request }
+import ./upstream { ChainResult, Pool, Request }
 
 pub fn use_with_pictures(
   edit pool: Pool<Step, Progress, Picture>,
   other: Pool<Step, Progress, Picture>,
   request: Request,
   chain: [Step],
+  given: ChainResult<Step, Picture>,
 ) -> Int? {
   _ = pool.set_priority(request, 1)
   _ = pool.call_off(chain, "too slow")
@@ -17,6 +18,7 @@ pub fn use_with_pictures(
     pool.priorities_are_highest()
     pool.identical_jobs_are_one(chain)
     pool.has_just_what_is_needed(chain)
+    pool.gives_only_the_reason(other, chain, given)
     pool.shares_no_request(other, request)
   }
 

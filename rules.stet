@@ -100,6 +100,7 @@ spec fn Pool.has_ended_called_off_run(
 ) -> Bool {
   before.forest.get(slot)?.state is some(:running(some(reason)))
     and @has_failed_a_try(before, slot, none, reason.value)
+    and @forest.descends_from(before.forest, slot)
 }
 
 // An output is that of the chain's last job. A failure has the step and the reason of one of the
@@ -163,6 +164,36 @@ pub proof fn Pool.nothing_follows_a_failure(self, chain: [Step]) {
     }
   } by {
     @forest.follows_done_jobs(slot)
+  }
+}
+
+// When a called-off run has ended, a chain through its job has no output and no error from that
+// run. The only result that it can have is a failure, with the reason that the run was called off
+// for.
+pub proof fn Pool.gives_only_the_reason(
+  self,
+  before: Pool<Step, Progress, Output>,
+  chain: [Step],
+  given: ChainResult<Step, Output>,
+) {
+  claim every slot: JobSlot {
+    if @has_ended_called_off_run(before, slot)
+        and @forest.get(slot) is some(job)
+        and job.chain.is_prefix_of(chain)
+        and @is_result_of(chain, given) {
+      given is :failure(why) and before.forest.is_called_off_with(slot, why.reason)
+    }
+  } by {
+    // The jobs before it are done, and those after it are blocked.
+    prove every other: JobSlot {
+      if other != slot and @forest.get(other) is some(link) and link.chain.is_prefix_of(chain) {
+        link.state is :blocked or (link.state is :done(_) and link.chain != chain)
+      }
+    } by {
+      before.forest.follows_done_jobs(slot)
+      @forest.follows_done_jobs(other)
+      prove @forest.leads_to(slot, other) or @forest.leads_to(other, slot)
+    }
   }
 }
 

@@ -125,6 +125,7 @@ proof fn Pool.keeps_needed_work(self, before: Pool<Step, Progress, Output>, chan
 // One run has ended, and the requests and the other jobs' work are as they were.
 spec fn Pool.has_ended_only(self, before: Pool<Step, Progress, Output>, job: JobSlot) -> Bool {
   @running == before.running - 1
+    and @forest.descends_from(before.forest, job)
     and @book.keeps_work(before.forest, @forest, job)
     and @book.has_orders_of(before.book, none)
 }
