@@ -191,8 +191,6 @@ pub proof fn Pool.gives_only_the_reason(
       }
     } by {
       before.forest.follows_done_jobs(slot)
-      @forest.follows_done_jobs(other)
-      prove @forest.leads_to(slot, other) or @forest.leads_to(other, slot)
     }
   }
 }

@@ -387,7 +387,6 @@ pub fn Pool.start(edit self) -> Run<Step, Progress, Output>? {
   @running += 1
   @runs = proof_only(@runs.with_key(slot))
   proof @book.keeps_blames(@forest, old self, slot)
-  proof @keeps_needed_work(old self, slot)
   job = @forest.job(slot)
   proof { (old self).nothing_follows_a_failure(job.chain) }
   input = job.input.map(source => @forest.job(source).output())
