@@ -32,7 +32,7 @@
 - A run that's called off keeps its worker, and `waiting_for` says that it's running, until that worker reports or is stopped. Its try is counted then, even if it's the third.
 - A called-off run's checkpoint says `:called_off`, even if it would have yielded. It says `:dropped` if no live request needs the job by then.
 - A stop counts against whichever job the worker was running, even if another task caused it, or the worker had already been canceled.
-- If `advance` fails in a worker that has been canceled or is past its deadline, that doesn't count, whatever the error.
+- If `advance` fails in a worker that has been canceled or is past its deadline, that doesn't count, whatever the error, unless the run was called off.
 - A request with no chains is done at once. Taking or withdrawing a chain of a request that's done doesn't change whether or when `next_done` reports it.
 - Of the requests that one failure or output settles, `next_done` reports the oldest first.
 - A `workers.wait` that's canceled, runs out of time, or is stopped by a panic or a limit cancels its request. A request that nobody is waiting for outlives the task that submitted it.

@@ -79,7 +79,7 @@ A chain that's taken or withdrawn has *left*. Its priority is taken back, and th
 | Fails with `NoResult.interrupted` | The task was canceled or ran out of time. It has taken nothing, and the request stays live, where `wait` would cancel it. |
 
 ## When a job fails
-A try fails when `advance` fails, when a panic or a limit stops the worker, or when a plain Pool's worker calls `fail_try`. Yielding, `give_back` and canceling a worker never count. After its first two failed tries a job goes back in line, with the progress that the try left. The third fails it for good, along with every chain that goes through it, and the other chains carry on.
+A try fails when `advance` fails, when a panic or a limit stops the worker, when a plain Pool's worker calls `fail_try`, or when it's called off. Otherwise, yielding, `give_back` and canceling a worker never count. After its first two failed tries a job goes back in line, with the progress that the try left, unless it was stopped or called off. The third fails it for good, along with every chain that goes through it, and the other chains carry on.
 
 A request is done when each of its remaining chains has an output or has failed, and `wait` and `collect` say which. A failure has the `step` that failed, and the `reason` for its last try, which is `:error(text)` or `:worker_stopped`. This reports a catalog's failures:
 
@@ -114,6 +114,19 @@ A stop counts against every job that's running inside that `isolated` call, so g
 
 The count of tries belongs to the job, whoever needs it. While the pool holds a failed job, a new chain through it fails at once. Once its last requester has left, a new request gets three fresh tries.
 
+## Calling off a try
+A job that keeps passing checkpoints without finishing holds its worker. The pool has no clock, so you decide when it has gone on too long, and name it by its chain, as for `priority_of`:
+
+```stet
+is_called_off = Renders.call_off(pictures.chain(13, [:cutout]), "too slow")
+```
+
+That returns true if the job is running, a live request needs it, and its run hasn't been called off already. Otherwise it changes nothing. It calls off whichever run the job has at that moment, for every request that shares it, and doesn't wait for the worker.
+
+The run's next checkpoint says `:called_off`, and a shared pool's worker then goes on to its next job. If the worker finishes, fails, gives the run back or is stopped instead, whatever it hands in is thrown away. Either way it's one failed try, with your text as its error, so the job starts again from the beginning, or fails for good if that was its third.
+
+**The job is still running until its worker reports or is stopped,** since identical jobs never run at the same time. So an idle worker doesn't get it before then, and calling off can't free a worker whose `advance` never returns.
+
 ## The pool's calls
 | A requester calls | To |
 |-|-|
@@ -124,13 +137,14 @@ The count of tries belongs to the job, whoever needs it. While the pool holds a 
 | `withdraw(request, index)` | Let one chain leave without its result, settled or not. It says whether it did. |
 | `collect(request)` | Get each chain's output, failure or `:left`, and leave. A plain Pool's `next_done()` says which requests can. |
 | `cancel(request)` | Leave without them. |
+| `call_off(chain, text)` | Make the current run of that chain's last job a failed try. It says whether it did. |
 
 A request keeps its remaining chains' jobs and outputs in memory, and stays live even with no chains left, so collect or cancel each one.
 
 | A worker calls | To |
 |-|-|
 | `start()` | Get a `Run` of the most urgent job that's ready, with its `step`, `input` and `progress`. |
-| `checkpoint(run)` | Hear `:carry_on(run)`, `:yielded` or `:dropped`. |
+| `checkpoint(run)` | Hear `:carry_on(run)`, `:yielded`, `:dropped` or `:called_off`. |
 | `finish(run, output)` | End the job. |
 | `fail_try(run, :error(text))` | Count a failed try, and keep the progress for the next. |
 | `give_back(run)` | Stop for now, and keep the progress. |
@@ -150,6 +164,7 @@ A change of priority walks up a chain, and stops at the first job whose priority
 | Collect a request | 0.2 µs |
 | Cancel the most urgent of a million requests that share one job | 0.3 µs |
 | Fail a job for good, for each of a million requests that share it | 0.05 µs |
+| Start a job, call it off and stop at a checkpoint | 0.15 µs |
 | Run a chain's jobs and take it, in one request of a million chains | 0.4 µs |
 | Withdraw one of those chains, in a scattered order | 1 µs |
 
@@ -168,13 +183,15 @@ These are proved for a Pool of the simulated pictures, after any series of calls
 | Results | If `collect` returns results, there's one for each of the request's chains, in order. It's `:left` exactly when that chain has left. A remaining chain's is a failure exactly when one of that chain's jobs has had three failed tries, and then has that job's step and last reason. Otherwise it's the output of the job which ends the chain. When it does return them is only tested. | `collect` |
 | Taking | If `take_next` returns a result, it's a remaining chain's own, as in the row above, with that chain's index. Just that chain leaves, so it's never handed over again, and no other is lost. If it returns none, nothing changes. Which chain it takes, and when, is only tested. | `take_next`, proved.stet |
 | Withdrawing | `withdraw` succeeds exactly when the request is live and that chain remains. Then just that chain leaves, and otherwise nothing changes. In every row, a request needs exactly the jobs of its remaining chains. | `withdraw`, rules.stet |
-| Tries | A new job has no failed tries. `fail_try` adds one to just its own job, or drops the job if no live request needs it. So does the shared pool's call for a stopped worker, and no other call changes a count. A job has failed for good exactly when it has three. | upstream.stet, rules.stet |
+| Tries | A new job has no failed tries. `fail_try` adds one to just its own job, or drops the job if no live request needs it. So do the shared pool's call for a stopped worker and any call that ends a called-off run, and no other call changes a count. A job has failed for good exactly when it has three. | upstream.stet, rules.stet |
+| Calling off | `call_off` succeeds exactly when the chain's job is running, is needed and isn't already called off. It then marks just that run, and otherwise changes nothing. The mark stays until that run ends, and no other run has one. | `call_off`, `start` |
+| Called-off runs | Any call that's given such a run ends it, as does the shared pool's call for a stopped worker. If the job is still needed, that adds exactly one failed try, and it waits with no progress, or has failed for good with the text that `call_off` was given. That failure is then the only result that a chain through the job can have. | upstream.stet, rules.stet |
 | Failed jobs | `start` never hands out a job that has failed for good, or any job after one. The other rows hold for those jobs too. | `start` |
 | Sharing | Identical chains are one job, and `start` never hands out a job that's running. So identical jobs never run at the same time. | rules.stet, `start` |
 | Dropping | The pool has a job exactly while a live request needs it, or it's running or upstream of a running job. So it stays until its last requester leaves, and goes then, or when that run ends. | rules.stet |
-| Resuming | If a job is still needed, a yield, a `give_back` or one of its first two calls of `fail_try` saves exactly its run's progress, and `finish` its output. No other call changes those while it's needed, and `start` hands out exactly that progress, with the job's own step and input. | upstream.stet |
+| Resuming | If a job is still needed and its run wasn't called off, a yield, a `give_back` or one of its first two calls of `fail_try` saves exactly its run's progress, and `finish` its output. No other call changes those while it's needed, and `start` hands out exactly that progress, with the job's own step and input. | upstream.stet |
 | Order | `start` returns a run exactly when a worker is idle and some job lacks only a worker. It's the most urgent such job, and of any that tie, the one with the lowest serial number. | `start`, `can_start` |
-| Yielding | A needed job carries on exactly when the idle workers can take all the more urgent jobs that are ready, and then nothing changes. A checkpoint says `:dropped` exactly when no live request needs the job. | `checkpoint` |
+| Yielding | A needed job carries on exactly when it isn't called off and the idle workers can take all the more urgent jobs that are ready, and then nothing changes. A checkpoint says `:dropped` exactly when no live request needs the job. | `checkpoint` |
 | Affected jobs | The function that works out a job's priority again is called only when a loan to that job changes. Other work is only tested. | `replace_loan` in forest.stet |
 
 They rest on proofs of the arena, the sparse list, the loan ledger and the ready queue. The lemmas are in proofs/, and `stet doc forest.stet --code` prints a file without its proofs.
@@ -182,7 +199,7 @@ They rest on proofs of the arena, the sparse list, the loan ledger and the ready
 **Checked at run time.** The proofs don't rule out a panic, or a call that never ends. Indexes and counts are checked as the pool runs, and so is that a chain which is taken hasn't left, that one which fails goes through the failed job, that a Run has its pool's key, and that `finish`, `fail_try` and `give_back` are given a job that's running. If two pools have no keys and are given each other's Runs, a job may get the wrong output or run twice at once.
 
 **Only tested:**
-- How much work a change of priority, a failure, a take or a withdrawal costs. tests/affected.tests gives each a budget of steps that's too small to visit the 50,000 jobs, chains or requests around it, in pools of a dozen shapes. That counts all the work, and doesn't rely on `jobs_touched`.
+- How much work a change of priority, a failure, calling off, a take or a withdrawal costs. tests/affected.tests gives each a budget of steps that's too small to visit the 50,000 jobs, chains or requests around it, in pools of a dozen shapes. That counts all the work, and doesn't rely on `jobs_touched`.
 - When a request is done, that each settled chain can be taken and in what order, and what `waiting_for`, `next_done` and the counts of jobs and requests return. Also that serial numbers follow the jobs' ages, and that no call changes `workers`. Generated runs compare the pool, after every call, with a slow model that works everything out afresh.
 - The shared pool, which passes its calls on to a Pool. Its locking, its two waits, its wake-ups, its count of workers, what it does about callers that are stopped, which endings it counts as failed tries, and the loop that reaches each checkpoint are tested under simulated schedules and on real threads.
 - That a shared pool keeps nothing for a request that has left. workers.tests looks inside one, and test/editor.stet watches its memory over a million requests.
