@@ -173,34 +173,41 @@ test/uploads.stet takes the pictures of 1,000 products in four colors as they co
 A shared pool wakes all of its idle workers when a job becomes ready, which takes about 70 ns for each on one core. A result likewise wakes all the tasks in `wait_for_next` for its request. After a panic or a limit has stopped a caller, its next call looks through the workers and waiters once, which takes about 5 ns for each.
 
 ## What's proved, and what's tested
-These are proved for a Pool of the simulated pictures, after any series of calls that return. The code is the same for other types, but isn't proved for them, and a program that imports it has nothing to prove.
+The proofs are about a plain `Pool` of the simulated pictures, after any series of calls that return. The code is the same for other types, but isn't proved for them, and a program that imports it has nothing to prove. **The shared pool passes its calls on to a Pool, but its own code is only tested.**
+
+Below, a job is *needed* while it's in a remaining chain of a live request. It's *ready* when it lacks only a worker.
 
 | Rule | What's proved | Where it's stated |
 |-|-|-|
 | Priorities | Each job's priority is the highest among the live requests that need it, and that's what `priority_of` returns. | rules.stet |
-| Requests | `submit`, `set_priority`, `cancel` and `collect` each add, change or remove just the one request. So do `take_next` and `withdraw`, and no other call changes any. A request is refused exactly when one of its chains is empty, and a refusal changes nothing. A Request that has left never names a later one. | upstream.stet |
+| Requests | Only `submit`, `set_priority`, `cancel`, `collect`, `take_next` and `withdraw` change a request, and each changes just its own. A request is refused exactly when one of its chains is empty, and a refusal changes nothing. A Request that has left never names a later one. | upstream.stet |
 | Several pools | A Request is never live in two pools with different keys. | rules.stet |
-| Results | If `collect` returns results, there's one for each of the request's chains, in order. It's `:left` exactly when that chain has left. A remaining chain's is a failure exactly when one of that chain's jobs has had three failed tries, and then has that job's step and last reason. Otherwise it's the output of the job which ends the chain. When it does return them is only tested. | `collect` |
-| Taking | If `take_next` returns a result, it's a remaining chain's own, as in the row above, with that chain's index. Just that chain leaves, so it's never handed over again, and no other is lost. If it returns none, nothing changes. Which chain it takes, and when, is only tested. | `take_next`, proved.stet |
-| Withdrawing | `withdraw` succeeds exactly when the request is live and that chain remains. Then just that chain leaves, and otherwise nothing changes. In every row, a request needs exactly the jobs of its remaining chains. | `withdraw`, rules.stet |
-| Tries | A new job has no failed tries. `fail_try` adds one to just its own job, or drops the job if no live request needs it. So do the shared pool's call for a stopped worker and any call that ends a called-off run, and no other call changes a count. A job has failed for good exactly when it has three. | upstream.stet, rules.stet |
-| Calling off | `call_off` succeeds exactly when the chain's job is running, is needed and isn't already called off. It then marks just that run, and otherwise changes nothing. The mark stays until that run ends, and no other run has one. | `call_off`, `start` |
-| Called-off runs | Any call that's given such a run ends it, as does the shared pool's call for a stopped worker. If the job is still needed, that adds exactly one failed try, and it waits with no progress, or has failed for good with the text that `call_off` was given. That failure is then the only result that a chain through the job can have. | upstream.stet, rules.stet |
+| Results | When `collect` returns results, each chain gets its own, in order. That's `:left` if the chain has left. It's a failure if one of the chain's jobs has had three failed tries, with that job's step and last reason. Otherwise it's the output of the chain's last job. | `collect` |
+| Taking | When `take_next` returns a result, it's a remaining chain's own, with that chain's index. Just that chain leaves, so it's never handed over again, and no other is lost. If it returns none, nothing changes. | `take_next`, proved.stet |
+| Withdrawing | `withdraw` succeeds exactly when the request is live and that chain remains. Then just that chain leaves, and otherwise nothing changes. | `withdraw` |
+| Tries | A new job has no failed tries. A needed job gets one more when its run is given to `fail_try`, is reported lost with its worker, or ends after being called off. Nothing else changes the count. A job has failed for good exactly when it has three. | upstream.stet, rules.stet |
+| Calling off | `call_off` succeeds exactly when the chain's job is running, is needed and isn't already called off. Just that run is then called off, and stays so until it ends. Otherwise nothing changes. | `call_off`, `start` |
+| Called-off runs | If its job is still needed, a called-off run ends as exactly one failed try, whichever call it's given to. Its output, progress and error are thrown away. The job waits to start from the beginning, or after a third try fails with the text that `call_off` was given. | upstream.stet, rules.stet |
 | Failed jobs | `start` never hands out a job that has failed for good, or any job after one. The other rows hold for those jobs too. | `start` |
 | Sharing | Identical chains are one job, and `start` never hands out a job that's running. So identical jobs never run at the same time. | rules.stet, `start` |
-| Dropping | The pool has a job exactly while a live request needs it, or it's running or upstream of a running job. So it stays until its last requester leaves, and goes then, or when that run ends. | rules.stet |
-| Resuming | If a job is still needed and its run wasn't called off, a yield, a `give_back` or one of its first two calls of `fail_try` saves exactly its run's progress, and `finish` its output. No other call changes those while it's needed, and `start` hands out exactly that progress, with the job's own step and input. | upstream.stet |
-| Order | `start` returns a run exactly when a worker is idle and some job lacks only a worker. It's the most urgent such job, and of any that tie, the one with the lowest serial number. | `start`, `can_start` |
-| Yielding | A needed job carries on exactly when it isn't called off and the idle workers can take all the more urgent jobs that are ready, and then nothing changes. A checkpoint says `:dropped` exactly when no live request needs the job. | `checkpoint` |
-| Affected jobs | The function that works out a job's priority again is called only when a loan to that job changes. Other work is only tested. | `replace_loan` in forest.stet |
+| Dropping | The pool has a job exactly while it's needed, running, or upstream of a running job. So it stays until its last requester leaves, and goes then, or when that run ends. | rules.stet |
+| Resuming | A needed job keeps exactly its run's progress after a yield, a `give_back` or a `fail_try` that isn't its last try, and exactly its output after `finish`, unless the run was called off. No other call changes those while it's needed. `start` hands out that progress, with the job's own step and input. | upstream.stet |
+| Order | `start` returns a run exactly when a worker is idle and a job is ready. It's the most urgent of the ready jobs. | `start`, `can_start` |
+| Yielding | A needed run that isn't called off yields exactly when the more urgent ready jobs outnumber the idle workers, or there are more runs than `workers`. Otherwise it carries on, and nothing changes. A checkpoint says `:dropped` exactly when the job isn't needed. | `checkpoint` |
+| Affected jobs | A job's priority is worked out again only when a request or a following job changes the priority that it lends to that job. | `replace_loan` in forest.stet |
 
 They rest on proofs of the arena, the sparse list, the loan ledger and the ready queue. The lemmas are in proofs/, and `stet doc forest.stet --code` prints a file without its proofs.
 
-**Checked at run time.** The proofs don't rule out a panic, or a call that never ends. Indexes and counts are checked as the pool runs, and so is that a chain which is taken hasn't left, that one which fails goes through the failed job, that a Run has its pool's key, and that `finish`, `fail_try` and `give_back` are given a job that's running. If two pools have no keys and are given each other's Runs, a job may get the wrong output or run twice at once.
+**Checked at run time.** The proofs don't rule out a call that never ends, or a panic, which in a shared pool's own calls would end the program. As it runs, the pool checks:
+- Its indexes and counts.
+- That a chain which is taken hasn't already left, and that one which fails goes through the failed job.
+- That a Run has this pool's key, and that `finish`, `fail_try` and `give_back` are given a job that's running. Two pools without keys can't tell their Runs or Requests apart, so mixing them up may give the wrong output, or run a job twice at once.
 
 **Only tested:**
+- That results come at all: when a request is done, so that `collect` returns them, and that `take_next` gives each settled chain, in the order that they settled.
+- That a checkpoint which says `:dropped` really ends the run, and so frees its worker and drops the job.
+- That the oldest job starts first in a tie, that no call changes `workers`, and what `waiting_for`, `next_done` and the counts of jobs and requests return. For these and the two points above, generated runs compare the pool, after every call, with a slow model that works everything out afresh.
 - How much work a change of priority, a failure, calling off, a take or a withdrawal costs. tests/affected.tests gives each a budget of steps that's too small to visit the 50,000 jobs, chains or requests around it, in pools of a dozen shapes. That counts all the work, and doesn't rely on `jobs_touched`.
-- When a request is done, that each settled chain can be taken and in what order, and what `waiting_for`, `next_done` and the counts of jobs and requests return. Also that serial numbers follow the jobs' ages, and that no call changes `workers`. Generated runs compare the pool, after every call, with a slow model that works everything out afresh.
-- The shared pool, which passes its calls on to a Pool. Its locking, its two waits, its wake-ups, its count of workers, what it does about callers that are stopped, which endings it counts as failed tries, and the loop that reaches each checkpoint are tested under simulated schedules and on real threads.
+- The shared pool. Its locking, its two waits, its wake-ups, its count of workers, what it does about callers that are stopped, which endings it counts as failed tries, and the loop that reaches each checkpoint are tested under simulated schedules and on real threads.
 - That a shared pool keeps nothing for a request that has left. workers.tests looks inside one, and test/editor.stet watches its memory over a million requests.
 - The simulated pictures.
