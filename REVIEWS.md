@@ -52,3 +52,55 @@ The project's own pages or comments name each of these, so none counts as a bug.
 
 ### What's called proved
 One sentence said more than its claims. No claim says that a checkpoint which answers `:dropped` ends the run. In a copy where it left the job running, and so held its worker forever, `stet prove` still passed, though 11 tests failed. The committed code does end the run, and README.md now calls that only tested.
+
+## 2027-01-08, a second look, at 2acc2ea
+One more bug was found, and it's about memory. No wrong picture, lost result or missed wake-up was found. The code hasn't changed since the review above, so its bug is still open.
+
+### What was tried
+All of it ran in optimized programs that import the package.
+- Uploaders beside workers that compute, where test/uploads.stet has workers that sleep. This found the bug.
+- Progress that holds an open file, through 100 changes of shift on three threads. All 30 jobs read their whole file.
+- Progress that has a cleanup, under panics, call-offs and timeouts. Each of 10,614 values was cleaned up exactly once.
+- An uploader that a CPU limit stopped 250 times. It held each result in a value with a cleanup, and counted all three million.
+- `wait_for_next` inside `tasks.within`, while another job's workers panicked. It wasn't cut short.
+- Jobs that wait on a second shared pool, for 200,000 chains.
+- 40,000 editors waiting at once, and 4,000 workers on 100,000 chains. Each took about a second or less.
+- 100 urgent requests against a busy catalog on four threads. Each needed 100 ms of work, and the slowest took 110 ms.
+- Steps, progress and outputs that are themselves optional, and steps such as "", "a" → "b" and "ab".
+- README.md's first program, copied into a new project and released.
+
+### Bug: the README's way to save pictures as they come holds gigabytes, though saving is fast enough
+**Input.** Take `main` and the loop of `save_pictures` from examples/saving.stet, which have three worker threads and one uploader. Ask for the catalog of test/uploads.stet, which is 1,000 products as cutout → recolor → shadow in four colors. Each job computes for 20 ms, with no checkpoint, and makes a megabyte. Nothing fails or yields.
+
+```stet
+fn advance(_step: Step, _input: Frozen<List<u8>>?, edit _progress: Int?) -> List<u8>? {
+  start = Clock.monotonic()
+  while Clock.monotonic() - start < 20ms {}
+  List.filled(1 << 20, u8(7))
+}
+```
+
+**Right answer.** Tens of megabytes, whatever the catalog's size. A chain settles every 15 ms, and `io.save` needs about 3 ms for it. README.md gives 13 MB for this catalog. The ticket that added `wait_for_next` asked it to take "a result as soon as there is one", because 905 MB for 100 products was too much.
+
+**What it did.** Every picture was saved, but memory grew with the catalog, to 742 MB for 100 products and 7.4 GB for 1,000.
+
+| Uploader | Peak for 100 products | For 1,000 |
+|-|-:|-:|
+| One that calls `io.save`, as in README.md | 742 MB | 7,397 MB |
+| Two of those, as many as test/uploads.stet has | 517 MB | 5,150 MB |
+| Four of those | 29 MB | not tried |
+| One of those, with the three workers on cores 1 to 3, and none on core 0 | 11 MB | 15 MB |
+| One that only computes for 2 ms on each picture | 281 MB | 2,772 MB |
+| The same, but calling `take_next` until it's empty after each wait | 17 MB | 21 MB |
+
+The last two rows use no disk, and differ only in the call that takes the results. With `io.save`, calling `take_next` didn't help.
+
+README.md does warn that results pile up if they're taken more slowly than they're made, and its advice to add uploaders works if there are enough. This is counted as a bug because one uploader has time to spare, and nothing tells a user that the example's own layout holds it back.
+
+### More known gaps, for the owner to decide
+These follow from rules in README.md or NOTES.md, so none counts as a bug. Each was tried, and could hurt a user.
+
+8. **A job that hangs until its worker's deadline blocks the catalog forever.** One worker was restarted 50 times under `tasks.limit_waits`. The same job waited and failed each time, none of that counted as a try, and the good job behind it never started.
+9. **A `wait` beside an uploader takes the pictures that the uploader hasn't reached.** Of 100 pictures, the uploader got 34 and then failed with `request_left`, and `wait` got 66. A caller who waits only to learn that the night is over would throw those away.
+10. **An editor who panics in `wait_for_next` leaves the request behind for good,** if nobody else has its Request. Its 1,000 jobs stayed in the pool at priority 10, and no call can cancel it.
+11. **A retry often starts before the stopped run has been cleaned up.** With 184 panics on four threads, a job's new progress was logged before the old one's cleanup 128 times. A cleanup that releases something by the job's step would release the new run's.
