@@ -1,8 +1,5 @@
 # Notes
 
-## Open questions
-- Should an idle worker get a job that was called off before the old worker has let go of it? The ticket says that it goes back in line "for the next free worker", but the old run goes on until its next checkpoint, so that would break rule 2. Rule 2 is kept: the job goes back in line when its worker next reports. So calling off doesn't free a job that never reaches a checkpoint.
-
 ## Rules that must always hold
 1. A job's priority always equals the highest among the live requests that need it.
 2. Identical jobs never run at the same time.
@@ -20,6 +17,7 @@
 14. No task sleeps on in `wait_for_next` while its request has a result to take, or has no more.
 15. No output, progress or error from a run that was called off reaches a request or a later run.
 16. A run that's called off counts as exactly one failed try, however it ends.
+17. A called-off job goes back in line only when its old worker reports or is stopped. So calling off doesn't free a job that never reaches a checkpoint.
 
 ## Other rules
 - A job has at most one input.
