@@ -1,7 +1,7 @@
 // A worker's cancel or deadline may cut a job short, and what the job then returns isn't a picture.
 import sim
 import tasks
-import upstream { Failure, Request, Wait }
+import upstream { Failure, Request, Stage, Wait }
 import upstream/workers
 import ./helpers { night, output_of }
 
@@ -103,4 +103,110 @@ test "a picture is kept if its job ran into a time limit of its own" {
 
   expect results.map(output_of) == [height]
   expect Runs.all().size == 1
+}
+
+// What a job does in the stretch of work during which its worker ends.
+table Conduct               | sees_it: Bool {
+  sleeps                    | true
+  waits_for_a_wake          | true
+  waits_in_a_task           | true
+  waits_in_isolation        | true
+  waits_with_a_longer_limit | true
+  races                     | true
+  asks                      | true
+  asks_why                  | true
+  yields                    | true
+  carries_on                | false
+  meets_its_own_limit_first | false
+}
+
+// The worker ends during this wait, and nothing tells the job.
+fn outlast_the_worker() { _ = as_cleanup(() => tasks.sleep(2s)) }
+
+fn behave(conduct: Conduct) {
+  match conduct {
+    :sleeps => sleep_for_long()
+    :waits_for_a_wake => _ = tasks.Notify.new().wait()
+    :waits_in_a_task => tasks.each_index(2, _ => sleep_for_long())
+    :waits_in_isolation => tasks.isolated(sleep_for_long) catch stop { panic("{stop}") }
+    :waits_with_a_longer_limit => _ = tasks.within(1m, sleep_for_long)
+    :races => _ = tasks.race(sleep_for_long, sleep_for_long)
+    :asks => {
+      outlast_the_worker()
+      expect tasks.is_canceled()
+    }
+    :asks_why => {
+      outlast_the_worker()
+      expect tasks.cancel_reason() is not none
+    }
+    :yields => {
+      outlast_the_worker()
+      expect not tasks.yield_now()
+    }
+    :carries_on => outlast_the_worker()
+    :meets_its_own_limit_first => {
+      tasks.limit_waits(1ms, sleep_for_long)
+      outlast_the_worker()
+    }
+  }
+}
+
+fn sleep_for_long() { _ = tasks.sleep(1h) }
+
+type Answer = picture | checkpoint | error
+type Checkpoints = Int where 0 <= it <= 2
+
+// A worker passes some checkpoints, and ends in the stretch after them. Each stretch draws a row.
+data Shift { checkpoints: Checkpoints, ending: Ending, conduct: Conduct, answer: Answer }
+type Shifts = List<Shift> where it.size <= 6
+
+data Interrupted {}
+
+fn work_a_shift(shift: Shift, rows_at_start: Int) {
+  var stretches = 0
+  workers.work(Renders, (step, _, progress) => {
+    expect step is :draw
+    expect (progress else 0) == rows_at_start + stretches
+    stretches += 1
+    progress = rows_at_start + stretches
+    if stretches <= shift.checkpoints { return none }
+    behave(shift.conduct)
+    if shift.answer is :error { fail Interrupted {} }
+    if shift.answer is :picture { progress } else { none }
+  })
+}
+
+// The job is older than the other, so it has to come first each time.
+fn expect_only_whole_pictures(shifts: [Shift]) {
+  sofa = Renders.submit([[:draw]], night)
+  _ = Renders.submit([[:pass_on]], night)
+  var rows = 0
+  for shift in shifts {
+    end_after(1s, shift.ending, () => work_a_shift(shift, rows))
+    rows += shift.checkpoints + 1
+    if shift.answer is :picture and not shift.conduct.sees_it {
+      expect Renders.collect(sofa)?.map(output_of) == [rows]
+      return
+    }
+
+    if shift.answer is :picture { rows = 0 }
+    stage: Stage = if rows == 0 { :queued } else { :paused }
+    expect Renders.waiting_for(sofa)
+      == [Wait { chain: 0, step: Step.draw, stage, priority: night, jobs_left: 1 }]
+  }
+}
+
+test "a picture is kept exactly when its last stretch didn't see its worker end" {
+  expect_only_whole_pictures([
+    Shift {
+      checkpoints: each(0, 1),
+      ending: each(Ending.all),
+      conduct: each(Conduct.all),
+      answer: each(Answer.all),
+    },
+  ])
+}
+
+test "however workers end, a job loses only the work that led to half a picture" (shifts: Shifts) {
+  expect_only_whole_pictures(shifts)
 }
