@@ -114,6 +114,19 @@ A stop counts against every job that's running inside that `isolated` call, so g
 
 The count of tries belongs to the job, whoever needs it. While the pool holds a failed job, a new chain through it fails at once. Once its last requester has left, a new request gets three fresh tries.
 
+## When a worker is canceled
+A *stretch* of work is one call of `advance`. It *sees* its worker's cancel or deadline if that cuts one of its waits short, or if it learns of it by asking, as with `tasks.is_canceled()`. A time limit that the job puts on one of its own waits doesn't count.
+
+| The stretch | Then |
+|-|-|
+| Saw it, and returns an output | That could be half a picture, so it's thrown away. The job goes back in line with its age and priority, and starts from the beginning. |
+| Didn't see it, and returns an output | The output is kept, even if it's late. |
+| Returns none, or fails | The job goes back in line with its progress. |
+
+None of these is a failed try, unless the run was called off.
+
+**Progress is still trusted,** even from a stretch that was cut short, and the next worker resumes from it. So only count a row as drawn once it really is. A plain Pool knows nothing of cancels, and keeps what `finish` is given.
+
 ## Calling off a try
 A job that keeps passing checkpoints without finishing holds its worker. The pool has no clock, so you decide when it has gone on too long, and name it by its chain, as for `priority_of`:
 
@@ -208,6 +221,6 @@ They rest on proofs of the arena, the sparse list, the loan ledger and the ready
 - That a checkpoint which says `:dropped` really ends the run, and so frees its worker and drops the job.
 - That the oldest job starts first in a tie, that no call changes `workers`, and what `waiting_for`, `next_done` and the counts of jobs and requests return. For these and the two points above, generated runs compare the pool, after every call, with a slow model that works everything out afresh.
 - How much work a change of priority, a failure, calling off, a take or a withdrawal costs. tests/affected.tests gives each a budget of steps that's too small to visit the 50,000 jobs, chains or requests around it, in pools of a dozen shapes. That counts all the work, and doesn't rely on `jobs_touched`.
-- The shared pool. Its locking, its two waits, its wake-ups, its count of workers, what it does about callers that are stopped, which endings it counts as failed tries, and the loop that reaches each checkpoint are tested under simulated schedules and on real threads.
+- The shared pool. Its locking, its two waits, its wake-ups, its count of workers, what it does about callers that are stopped, which endings it counts as failed tries, which outputs it throws away after a cancel, and the loop that reaches each checkpoint are tested under simulated schedules and on real threads.
 - That a shared pool keeps nothing for a request that has left. workers.tests looks inside one, and test/editor.stet watches its memory over a million requests.
 - The simulated pictures.

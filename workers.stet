@@ -86,8 +86,10 @@ pub fn new<Step: Key + Copy + Owned, Progress: Owned, Output: Owned>() -> Shared
 // and the job's progress is lost. A job's third failed try fails it for good. If a run is called
 // off, that's its one failed try, and this goes on to the next job once `advance` has returned.
 //
-// Other requests may share the job, so if a cancel cuts `advance` short, it mustn't count that part
-// as done.
+// If a call of `advance` sees this task's cancel or deadline, by a wait that's cut short or by
+// asking, any output that it returns is thrown away, and the job starts again from the beginning.
+// That isn't a failed try. If it returns none or fails, its progress is still trusted, so it
+// mustn't count the part that was cut short as done.
 pub fn work<Step: Key + Copy + Owned, Progress: Owned, Output: Owned, E: Shown>(
   pool: port SharedPool<Step, Progress, Output>,
   advance: fn(Step, Frozen<Output>?, edit Progress?) -> Output? fails E,
@@ -214,12 +216,24 @@ fn work_on<Step: Key + Copy + Owned, Progress: Owned, Output: Owned, E: Shown>(
 ) uses tasks {
   var run = started
   loop {
-    finished = advance(run.step, run.input, edit run.progress) catch error {
+    stretch = tasks.within(
+      forever,
+      () => advance(run.step, run.input, edit run.progress),
+    ) catch error {
       if tasks.is_canceled() { return pool.give_back(worker, run) }
       return pool.fail_try(worker, run, "{error}")
     }
 
-    if take finished is some(output) { return pool.finish(worker, run, output) }
+    // Asking `is_canceled` here would also throw away a picture that was merely late.
+    match take stretch {
+      :whole(some(output)) => return pool.finish(worker, run, output)
+      :cut_short(some(_)) => {
+        run.progress = none  // `advance` may have used it up to make the output.
+        return pool.give_back(worker, run)
+      }
+      :whole(none) | :cut_short(none) => {}
+    }
+
     if not tasks.yield_now() { return pool.give_back(worker, run) }
     match pool.checkpoint(worker, run) {
       :carry_on(same) => run = same

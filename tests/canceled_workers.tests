@@ -79,10 +79,12 @@ test "a run that's called off and then cut short is a failed try" {
 
 test "a picture is kept if its job computed past the deadline, and never saw it" {
   sim.set_max_delay(0ms)
+  start = Clock.monotonic()
   sofa = Renders.submit([[:draw]], night)
   end_after(10ms, :deadline, () => workers.work(Renders, (step, _, _) => {
     Runs.note(step, 0)
     Sim.delay(30)
+    expect Clock.monotonic() - start == 30ms
     height
   }))
 
