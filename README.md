@@ -29,12 +29,18 @@ fn ask() {
 
 fn main() {
   with Renders = workers.new() {
-    _ = tasks.all(() => cores.each(3, _ => workers.work(Renders, pictures.advance)), ask)
+    // `ask` runs on core 0, where a worker would hold it up at each of its waits.
+    _ = tasks.all(
+      () => cores.each(4, core => if core > 0 { workers.work(Renders, pictures.advance) }),
+      ask,
+    )
   }
 }
 ```
 
-It's in examples/threads.stet. To see each decision that a pool makes, try `stet run examples/night_shift.stet`, which drives one by hand.
+**Keep the workers off the thread that requesters use.** `main`'s own tasks run on core 0, so this starts four cores and puts workers on three. A thread changes tasks only when one waits, so an editor, an uploader or a watchdog that shares one with a worker stands still after each of its own waits, until that worker's next checkpoint. The extra thread is mostly asleep, and doesn't need a processor of its own.
+
+That program is examples/threads.stet. To see each decision that a pool makes, try `stet run examples/night_shift.stet`, which drives one by hand.
 
 | Module | What it has |
 |-|-|
@@ -69,7 +75,9 @@ fn render_catalog(folder: Path) {
 
 A chain that's taken or withdrawn has *left*. Its priority is taken back, and the jobs that only it needed are dropped, just as on a cancel. The other chains keep their indexes, and `wait` and `collect` give `:left` in its place.
 
-**Results pile up if they're taken more slowly than they're made.** The workers don't slow down, and a chain holds its intermediate pictures too until it's taken. To keep up, several tasks may call `wait_for_next` for one request. Each result goes to just one of them, and is then that task's to save, since the pool won't hand it over again.
+**Give the uploader a thread with no worker,** as that example's `main` and the one above do. Taking and saving one picture takes several waits, and beside a worker each of them can last until a checkpoint. If jobs compute for 20 ms at a stretch, even a fast uploader then falls behind, and the pool holds most of the catalog.
+
+**Results also pile up if the uploader really is slow.** The workers don't slow down, and a chain holds its intermediate pictures too until it's taken. To keep up, several tasks may call `wait_for_next` for one request. Each result goes to just one of them, and is then that task's to save, since the pool won't hand it over again.
 
 | `wait_for_next` | When |
 |-|-|
@@ -181,7 +189,7 @@ A change of priority walks up a chain, and stops at the first job whose priority
 | Run a chain's jobs and take it, in one request of a million chains | 0.4 µs |
 | Withdraw one of those chains, in a scattered order | 1 µs |
 
-test/uploads.stet takes the pictures of 1,000 products in four colors as they come. Each is a megabyte, and it uses about 13 MB.
+test/uploads.stet takes the pictures of 1,000 products in four colors as they come. Each is a megabyte, and it uses about 13 MB. test/saving.stet saves such pictures to real files, beside jobs that compute for 20 ms, and peaks at about 14 MB for 100 products or for 300.
 
 A shared pool wakes all of its idle workers when a job becomes ready, which takes about 70 ns for each on one core. A result likewise wakes all the tasks in `wait_for_next` for its request. After a panic or a limit has stopped a caller, its next call looks through the workers and waiters once, which takes about 5 ns for each.
 
@@ -223,4 +231,5 @@ They rest on proofs of the arena, the sparse list, the loan ledger and the ready
 - How much work a change of priority, a failure, calling off, a take or a withdrawal costs. tests/affected.tests gives each a budget of steps that's too small to visit the 50,000 jobs, chains or requests around it, in pools of a dozen shapes. That counts all the work, and doesn't rely on `jobs_touched`.
 - The shared pool. Its locking, its two waits, its wake-ups, its count of workers, what it does about callers that are stopped, which endings it counts as failed tries, which outputs it throws away after a cancel, and the loop that reaches each checkpoint are tested under simulated schedules and on real threads.
 - That a shared pool keeps nothing for a request that has left. workers.tests looks inside one, and test/editor.stet watches its memory over a million requests.
+- That the programs here let their requesters run while the workers compute. test/layouts.sh tries each `main` in this page and the examples.
 - The simulated pictures.

@@ -3,6 +3,7 @@
 //     locked port Renders = workers.SharedPool<Step, Progress, Output>
 //
 // Provide that port with `workers.new()`, and call `workers.work` once in each thread or task.
+// Keep workers that compute off the requesters' thread, where they would hold up every wait.
 
 pub module
 

@@ -41,5 +41,8 @@ fn ask() {
 }
 
 fn main() {
-  with Renders = workers.new() { _ = tasks.all(() => cores.each(3, _ => keep_working()), ask) }
+  with Renders = workers.new() {
+    // `ask` runs on core 0, where a worker would hold it up at each of its waits.
+    _ = tasks.all(() => cores.each(4, core => if core > 0 { keep_working() }), ask)
+  }
 }

@@ -20,6 +20,10 @@ fn ask() {
 
 fn main() {
   with Renders = workers.new() {
-    _ = tasks.all(() => cores.each(3, _ => workers.work(Renders, pictures.advance)), ask)
+    // `ask` runs on core 0, where a worker would hold it up at each of its waits.
+    _ = tasks.all(
+      () => cores.each(4, core => if core > 0 { workers.work(Renders, pictures.advance) }),
+      ask,
+    )
   }
 }

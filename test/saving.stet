@@ -58,6 +58,7 @@ fn ask() {
 
 fn main() {
   with Renders = workers.new() {
-    _ = tasks.all(() => cores.each(3, _ => workers.work(Renders, advance)), ask)
+    // `ask` runs on core 0, where a worker would hold it up at each of its waits.
+    _ = tasks.all(() => cores.each(4, core => if core > 0 { workers.work(Renders, advance) }), ask)
   }
 }
