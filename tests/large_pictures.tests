@@ -1,0 +1,59 @@
+// A restarting worker has a heap of its own, so whatever it passes to the pool is copied.
+import tasks
+import upstream/workers
+import ./helpers { editor, night, output_of }
+
+type Pixels = List<u8>
+
+locked port Renders = workers.SharedPool<Pixels, Pixels, Pixels>
+
+// Each row that was drawn, by its product and its number.
+locked port Rows = Diary { note, all }
+
+type Diary { rows: List<(u8, Int)> = [] }
+
+fn Diary.note(edit self, product: u8, row: Int) { @rows.push((product, row)) }
+
+fn Diary.all(self) -> List<(u8, Int)> { @rows }
+
+with Renders = workers.new(), Rows = Diary {}
+
+type Kind = plain | restarting
+
+fn work(kind: Kind, advance: concurrent fn(Pixels, Frozen<Pixels>?, edit Pixels?) -> Pixels?) {
+  match kind {
+    :plain => workers.work(Renders, advance)
+    :restarting => tasks.isolated(() => workers.work(Renders, advance)) catch stop {
+      panic("{stop}")
+    }
+  }
+}
+
+const height = 4000
+
+// A row is one byte here. The editor asks for product 2 during row 1,000 of product 1.
+fn draw_a_row(step: Pixels, _input: Frozen<Pixels>?, edit progress: Pixels?) -> Pixels? {
+  var drawn = progress.take() else []
+  drawn.push(step[0])
+  Rows.note(step[0], drawn.size)
+  if step[0] == 1 and drawn.size == 1000 {
+    _ = Renders.submit([[[2]]], editor) catch _ { panic("the chain has a step") }
+  }
+
+  if drawn.size == height { return drawn }
+  progress = drawn
+  none
+}
+
+fn rows(product: u8, first: Int, last: Int) -> List<(u8, Int)> {
+  List.filled_by(last - first + 1, offset => (product, first + offset))
+}
+
+test "a restarting worker yields at the very row, and resumes with the rows that it had" {
+  catalog = Renders.submit([[[1]]], night)
+  results =
+    tasks.cancel_when(() => workers.wait(Renders, catalog), () => work(:restarting, draw_a_row))
+
+  expect results.map(output_of) == [List.filled(height, u8(1))]
+  expect Rows.all() == rows(1, 1, 1000) + rows(2, 1, height) + rows(1, 1001, height)
+}
