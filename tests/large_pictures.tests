@@ -1,4 +1,5 @@
 // A restarting worker has a heap of its own, so whatever it passes to the pool is copied.
+import sim
 import tasks
 import upstream/workers
 import ./helpers { editor, night, output_of }
@@ -56,4 +57,36 @@ test "a restarting worker yields at the very row, and resumes with the rows that
 
   expect results.map(output_of) == [List.filled(height, u8(1))]
   expect Rows.all() == rows(1, 1, 1000) + rows(2, 1, height) + rows(1, 1001, height)
+}
+
+const large = 100_000
+
+// Returns the bytes that are allocated for a chain of two jobs, each with this many checkpoints.
+// The steps, the second job's input and the progress are all large.
+fn cost_of_checkpoints(kind: Kind, checkpoints: u8) -> Int {
+  sofa = Renders.submit([List.filled(2, List.filled(large, u8(0)))], editor)
+  sim.bytes_allocated(
+    () => tasks.cancel_when(
+      () => { expect workers.wait(Renders, sofa).size == 1 },
+      () => work(kind, (step, _, progress) => {
+        if step.size != large {
+          _ = tasks.sleep(forever)
+          return none
+        }
+
+        var drawn = progress.take() else List.filled(large, u8(0))
+        if drawn[0] == checkpoints { return drawn }
+        drawn[0] += 1
+        progress = drawn
+        none
+      }),
+    )
+  )
+}
+
+test "two hundred checkpoints that say to carry on don't copy even one picture between them" {
+  kind = each(Kind.all)
+  is_alone = each(true, false)
+  if not is_alone { _ = Renders.submit([[[1]]], night) }
+  expect cost_of_checkpoints(kind, 100) - cost_of_checkpoints(kind, 0) < large
 }
