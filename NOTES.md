@@ -19,6 +19,7 @@
 16. A run that's called off counts as exactly one failed try, however it ends.
 17. A called-off job goes back in line only when its old worker reports or is stopped. So calling off doesn't free a job that never reaches a checkpoint.
 18. No output from a stretch of work that saw its worker's cancel or deadline reaches a request or a later job.
+19. A checkpoint that says to carry on takes no longer for a large picture than for a small one, with either kind of worker.
 
 ## Other rules
 - A job has at most one input.

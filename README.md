@@ -120,6 +120,8 @@ fn keep_working() {
 
 A stop counts against every job that's running inside that `isolated` call, so give each worker its own. Its limits cover the worker's whole life, so a `:total` limit on CPU time will in the end stop a good job. Both functions are in examples/bad_photographs.stet.
 
+Such a worker has its own heap, so a job's output is copied when it finishes, and its progress when it leaves a worker or resumes. The pool is locked during those copies. A checkpoint that says to carry on copies nothing.
+
 The count of tries belongs to the job, whoever needs it. While the pool holds a failed job, a new chain through it fails at once. Once its last requester has left, a new request gets three fresh tries.
 
 ## When a worker is canceled
@@ -170,7 +172,7 @@ A request keeps its remaining chains' jobs and outputs in memory, and stays live
 | `fail_try(run, :error(text))` | Count a failed try, and keep the progress for the next. |
 | `give_back(run)` | Stop for now, and keep the progress. |
 
-The compiler won't let a `Run` be copied or forgotten. `workers.work` makes these five calls for you.
+The compiler won't let a `Run` be copied or forgotten. `workers.work` does all this for you.
 
 If a program has several plain Pools, give each a key, as in `Pool.new(4, key: tasks.Notify.new())`. A pool then treats another's Request as one that has left, and panics if it's given another's Run. Two pools without keys can't tell, and would take each other's for their own. A shared pool always has one.
 
@@ -189,7 +191,7 @@ A change of priority walks up a chain, and stops at the first job whose priority
 | Run a chain's jobs and take it, in one request of a million chains | 0.4 µs |
 | Withdraw one of those chains, in a scattered order | 1 µs |
 
-test/uploads.stet takes the pictures of 1,000 products in four colors as they come. Each is a megabyte, and it uses about 13 MB. test/saving.stet saves such pictures to real files, beside jobs that compute for 20 ms, and peaks at about 14 MB for 100 products or for 300.
+test/uploads.stet takes the pictures of 1,000 products in four colors as they come. Each is a megabyte, and it uses about 13 MB. test/saving.stet saves such pictures to real files, beside jobs that compute for 20 ms, and peaks at about 14 MB for 100 products or for 300. In test/large_pictures.stet, three restarting workers draw six pictures of 96 MB in about 0.2 s, with 4,000 checkpoints in each.
 
 A shared pool wakes all of its idle workers when a job becomes ready, which takes about 70 ns for each on one core. A result likewise wakes all the tasks in `wait_for_next` for its request. After a panic or a limit has stopped a caller, its next call looks through the workers and waiters once, which takes about 5 ns for each.
 
@@ -229,7 +231,8 @@ They rest on proofs of the arena, the sparse list, the loan ledger and the ready
 - That a checkpoint which says `:dropped` really ends the run, and so frees its worker and drops the job.
 - That the oldest job starts first in a tie, that no call changes `workers`, and what `waiting_for`, `next_done` and the counts of jobs and requests return. For these and the two points above, generated runs compare the pool, after every call, with a slow model that works everything out afresh.
 - How much work a change of priority, a failure, calling off, a take or a withdrawal costs. tests/affected.tests gives each a budget of steps that's too small to visit the 50,000 jobs, chains or requests around it, in pools of a dozen shapes. That counts all the work, and doesn't rely on `jobs_touched`.
-- The shared pool. Its locking, its two waits, its wake-ups, its count of workers, what it does about callers that are stopped, which endings it counts as failed tries, which outputs it throws away after a cancel, and the loop that reaches each checkpoint are tested under simulated schedules and on real threads.
+- The shared pool. Its locking, its two waits, its wake-ups, its count of workers, what it does about callers that are stopped, which endings it counts as failed tries, which outputs it throws away after a cancel, the loop that reaches each checkpoint, and who yields when several runs reach one together are tested under simulated schedules and on real threads.
+- That a checkpoint which says to carry on copies no picture. tests/large_pictures.tests counts the bytes.
 - That a shared pool keeps nothing for a request that has left. workers.tests looks inside one, and test/editor.stet watches its memory over a million requests.
 - That the programs here let their requesters run while the workers compute. test/layouts.sh tries each `main` in this page and the examples.
 - The simulated pictures.

@@ -474,19 +474,29 @@ pub fn Pool.checkpoint(
   // `more_urgent_than` counts each of the ready jobs once.
   proof @forest.lists_ready_jobs()
   proof @job_has_highest(run.job)
-  priority = @forest.job(run.job).priority() else {
-    @give_back(run)
-    return :dropped
-  }
-
-  if @forest.job(run.job).call_off_reason() is not none {
-    @give_back(run)
-    return :called_off
-  }
-
-  if not @forest.has_more_above(priority, @workers - @running) { return :carry_on(run) }
+  if @can_carry_on(run.job, []) { return :carry_on(run) }
+  is_needed = @forest.job(run.job).priority() is not none
+  is_called_off = @forest.job(run.job).call_off_reason() is not none
   @give_back(run)
-  :yielded
+  if not is_needed { :dropped } else if is_called_off { :called_off } else { :yielded }
+}
+
+// Decides a checkpoint without being given the run, and as if the `ending` jobs' runs had been
+// given back already.
+internal fn Pool.can_carry_on(self, job: JobSlot, ending: [JobSlot]) -> Bool {
+  claim if ending.is_empty() {
+    result
+      == (@forest.get(job)?.priority() is some(priority)
+        and not @forest.is_called_off(job)
+        and @forest.more_urgent_than(priority) <= @workers - @running)
+  }
+
+  priority = @forest.job(job).priority() else return false
+  if @forest.job(job).call_off_reason() is not none { return false }
+
+  // Each of those frees a worker, but one that's more urgent than this job needs a worker too.
+  freed = ending.count(other => not (@forest.job(other).priority() is some(its) and its > priority))
+  not @forest.has_more_above(priority, @workers - @running + freed)
 }
 
 // Yields without being asked to, as a worker does when it shuts down.

@@ -10,7 +10,7 @@ pub module
 import tasks { Notify }
 import ./forest { JobSlot }
 import ./roster { Member, Roster }
-import ./upstream { ChainResult, EmptyChain, Pool, Priority, Request, Run, Verdict, Wait }
+import ./upstream { ChainResult, EmptyChain, Pool, Priority, Request, Run, Wait }
 
 pub port type SharedPool<Step: Key + Copy + Owned, Progress: Owned, Output: Owned> {
   pool: Pool<Step, Progress, Output>,
@@ -21,6 +21,7 @@ pub port type SharedPool<Step: Key + Copy + Owned, Progress: Owned, Output: Owne
   feeds: Map<Request, Feed> = Map(),
   takers: Roster<Request> = Roster(),
   workers: Roster<JobSlot?> = Roster(),
+  ending: List<JobSlot> = [],  // A checkpoint has told these jobs' workers to give them back.
 }
 
 // A call of `wait`, with the request that it has to collect or cancel.
@@ -235,11 +236,9 @@ fn work_on<Step: Key + Copy + Owned, Progress: Owned, Output: Owned, E: Shown>(
       :whole(none) | :cut_short(none) => {}
     }
 
-    if not tasks.yield_now() { return pool.give_back(worker, run) }
-    match pool.checkpoint(worker, run) {
-      :carry_on(same) => run = same
-      :yielded | :dropped | :called_off => return
-    }
+    // A run is copied as it passes between the pool and an isolated worker, progress and all. So
+    // it's handed over only once it has to end.
+    if not (tasks.yield_now() and pool.checkpoint(run.job)) { return pool.give_back(worker, run) }
   }
 }
 
@@ -270,21 +269,18 @@ internal fn SharedPool.start(edit self, worker: Worker) -> Run<Step, Progress, O
   run
 }
 
-// A yield needs no wake, since it happens only if there's already a ready job for each idle worker.
-internal fn SharedPool.checkpoint(
-  edit self,
-  worker: Worker,
-  take run: Run<Step, Progress, Output>,
-) -> Verdict<Step, Progress, Output> uses tasks {
+// Says whether a job's run may carry on. If not, its worker's next call has to give it back. Other
+// runs count on that in the meantime, so that they don't all yield to one urgent job.
+internal fn SharedPool.checkpoint(edit self, job: JobSlot) -> Bool uses tasks {
   @clean_up_stops()
-  verdict = @pool.checkpoint(run)
-  if verdict is not :carry_on(_) { @workers.set_duty(worker, none) }
-  if verdict is :called_off { @wake_after_run() }
-  verdict
+  if @pool.can_carry_on(job, @ending) { return true }
+  @ending.push(job)
+  false
 }
 
 internal fn SharedPool.give_back(edit self, worker: Worker, take run: Run<Step, Progress, Output>)
     uses tasks {
+  @ending.retain(job => job != run.job)
   @pool.give_back(run)
   @workers.set_duty(worker, none)
   @wake_after_run()  // If the run was called off, its job may have failed for good.
@@ -415,6 +411,7 @@ fn SharedPool.clean_up_stops(edit self) uses tasks {
   for running in @workers.remove_stopped() {
     @pool.workers -= 1
     job = running else continue
+    @ending.retain(other => other != job)
     @pool.fail_lost_try(job)
     @wake_after_run()
   }
