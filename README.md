@@ -124,6 +124,26 @@ Such a worker has its own heap, so a job's output is copied when it finishes, an
 
 The count of tries belongs to the job, whoever needs it. While the pool holds a failed job, a new chain through it fails at once. Once its last requester has left, a new request gets three fresh tries.
 
+## Outlasting a brief outage
+**All three tries may come at once.** The pool doesn't wait between them, and can't tell an outage from a bad photograph. So if every job fails while a disk is away, a whole catalog can fail for good in a few milliseconds. To get through that, have a job pause before it reports a failure. This is from examples/outage.stet, where `draw` does the real work:
+
+```stet
+const pause = 100ms
+
+// The pool may try a job again at once, so the job spaces out its own tries.
+fn advance(step: Step, input: Frozen<Picture>?, edit progress: Progress?) -> Picture? {
+  draw(step, input, edit progress) catch error {
+    _ = tasks.sleep(pause)
+    fail error
+  }
+}
+```
+
+- **Its limit** is an outage of two pauses, which is 200 ms here, or less for a job that has already had a failed try. A longer one fails about one job for each worker every three pauses. It doesn't help if the outage causes a panic.
+- **Its cost** is that a pausing job keeps its worker and reaches no checkpoint. If no other worker can take an urgent job, that waits for up to one more pause. A photograph that really is bad uses three pauses of a worker's time before anyone hears of it.
+
+A longer pause raises both.
+
 ## When a worker is canceled
 A *stretch* of work is one call of `advance`. It *sees* its worker's cancel or deadline if that cuts one of its waits short, or if it learns of it by asking, as with `tasks.is_canceled()`. A time limit that the job puts on one of its own waits doesn't count.
 
@@ -235,4 +255,4 @@ They rest on proofs of the arena, the sparse list, the loan ledger and the ready
 - That a checkpoint which says to carry on copies no picture. tests/large_pictures.tests counts the bytes.
 - That a shared pool keeps nothing for a request that has left. workers.tests looks inside one, and test/editor.stet watches its memory over a million requests.
 - That the programs here let their requesters run while the workers compute. test/layouts.sh tries each `main` in this page and the examples.
-- The simulated pictures.
+- The simulated pictures, and the job that outlasts an outage, with its limit and its cost.

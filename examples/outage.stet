@@ -16,9 +16,19 @@ fn Archive.check(self, product: Int) fails PhotographError {
   if product == 10 { fail :unreadable }
 }
 
-fn advance(step: Step, input: Frozen<Picture>?, edit progress: Progress?) -> Picture? {
+fn draw(step: Step, input: Frozen<Picture>?, edit progress: Progress?) -> Picture? {
   Photographs.check(step.product)
   pictures.advance(step, input, edit progress)
+}
+
+const pause = 100ms
+
+// The pool may try a job again at once, so the job spaces out its own tries.
+fn advance(step: Step, input: Frozen<Picture>?, edit progress: Progress?) -> Picture? {
+  draw(step, input, edit progress) catch error {
+    _ = tasks.sleep(pause)
+    fail error
+  }
 }
 
 fn ask() {

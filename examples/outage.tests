@@ -30,3 +30,28 @@ type Workers = Int where 1 <= it <= 12
 test "no outage of under 200 ms costs a picture" (outage: BriefMilliseconds, count: Workers) {
   expect failures(Duration.from_ms(outage), count) == 0
 }
+
+test "a longer outage fails one job on each worker at 200 ms, and another every 300 ms" {
+  count = each(1, 3)
+  (outage, jobs) = each((201ms, 1), (500ms, 1), (501ms, 2), (1s, 3))
+  expect failures(outage, count) == jobs * count
+}
+
+test "an urgent job waits for the rest of one pause, and a bad photograph takes three" {
+  sim.set_max_delay(0ms)
+  start = Clock.monotonic()
+  with Renders = workers.new(), Photographs = Archive { back_at: start } {
+    bad = Renders.submit([pictures.chain(10, [:cutout])], 0)
+    tasks.cancel_when(
+      () => {
+        _ = tasks.sleep(1ms)
+        urgent = Renders.submit([pictures.chain(0, [:cutout])], 10)
+        expect workers.wait(Renders, urgent) is [:output(_)]
+        expect Clock.monotonic() - start == 100ms
+        expect workers.wait(Renders, bad) is [:failure(_)]
+        expect Clock.monotonic() - start == 300ms
+      },
+      () => workers.work(Renders, advance),
+    )
+  }
+}
