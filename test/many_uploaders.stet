@@ -1,0 +1,54 @@
+// One worker makes results one at a time, and a task waits for each. That mustn't take much longer
+// than if one uploader took them all.
+import tasks
+import upstream { Request }
+import upstream/workers
+
+const chains = 10_000
+
+locked port Renders = workers.SharedPool<Int, Int, Int>
+
+fn advance(product: Int, _input: Frozen<Int>?, edit _progress: Int?) -> Int? {
+  _ = tasks.sleep(20us)
+  product
+}
+
+// Returns the indexes that it took.
+fn upload(catalog: Request, count: Int) -> List<Int> {
+  var indexes = List<Int>()
+  for _ in 0..count {
+    (index, chain) = workers.wait_for_next(Renders, catalog) else panic("a result was lost")
+    if chain != :output(Frozen.of(index)) { panic("it's the wrong picture") }
+    indexes.push(index)
+  }
+
+  indexes
+}
+
+fn time_to_upload(uploaders: Int) -> Duration {
+  start = Clock.monotonic()
+  catalog = Renders.submit(List.filled_by(chains, product => [product]), 0)
+  taken = tasks.cancel_when(
+    () => tasks.map_index(uploaders, _ => upload(catalog, chains / uploaders)).flatten(),
+    () => workers.work(Renders, advance),
+  )
+
+  time = Clock.monotonic() - start
+  Console.print("{uploaders.with_noun("uploader", "uploaders")} took {time}.")
+  if taken.sorted() != List.filled_by(chains, index => index) { panic("a result was repeated") }
+  _ = Renders.cancel(catalog)
+  time
+}
+
+// Other scripts run beside this one, so it compares the best of several rounds.
+fn main() {
+  with Renders = workers.new() {
+    var one = forever, many = forever
+    for _ in 0..3 {
+      one = min(one, time_to_upload(1))
+      many = min(many, time_to_upload(chains))
+    }
+
+    if many > one * 2 { panic("many uploaders are slow") }
+  }
+}
