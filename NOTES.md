@@ -14,7 +14,7 @@
 11. Each chain's result is handed over at most once, under its own index. None is lost unless its chain is withdrawn or its request is canceled.
 12. A request needs exactly the jobs of its remaining chains, which are those that haven't been taken or withdrawn.
 13. Taking or withdrawing a chain touches only the jobs that it affects, however many chains its request has.
-14. No task sleeps on in `wait_for_next` while its request has a result to take, or has no more.
+14. However many tasks are in `wait_for_next`, and however their waits end, none sleeps on while its request has a result to take, or has no more.
 15. No output, progress or error from a run that was called off reaches a request or a later run.
 16. A run that's called off counts as exactly one failed try, however it ends.
 17. A called-off job goes back in line only when its old worker reports or is stopped. So calling off doesn't free a job that never reaches a checkpoint.

@@ -213,7 +213,7 @@ A change of priority walks up a chain, and stops at the first job whose priority
 
 test/uploads.stet takes the pictures of 1,000 products in four colors as they come. Each is a megabyte, and it uses about 13 MB. test/saving.stet saves such pictures to real files, beside jobs that compute for 20 ms, and peaks at about 14 MB for 100 products or for 300. In test/large_pictures.stet, three restarting workers draw six pictures of 96 MB in about 0.2 s, with 4,000 checkpoints in each.
 
-A shared pool wakes all of its idle workers when a job becomes ready, which takes about 70 ns for each on one core. A result likewise wakes all the tasks in `wait_for_next` for its request. After a panic or a limit has stopped a caller, its next call looks through the workers and waiters once, which takes about 5 ns for each.
+A ready job wakes just one idle worker on each thread, and a result just one of its request's uploaders. So in test/many_uploaders.stet, 10,000 uploaders are as quick as one. After a panic or a limit has stopped a caller, its next call looks through the workers and waiters once, which takes about 5 ns for each.
 
 ## What's proved, and what's tested
 The proofs are about a plain `Pool` of the simulated pictures, after any series of calls that return. The code is the same for other types, but isn't proved for them, and a program that imports it has nothing to prove. **The shared pool passes its calls on to a Pool, but its own code is only tested.**
@@ -252,6 +252,7 @@ They rest on proofs of the arena, the sparse list, the loan ledger and the ready
 - That the oldest job starts first in a tie, that no call changes `workers`, and what `waiting_for`, `next_done` and the counts of jobs and requests return. For these and the two points above, generated runs compare the pool, after every call, with a slow model that works everything out afresh.
 - How much work a change of priority, a failure, calling off, a take or a withdrawal costs. tests/affected.tests gives each a budget of steps that's too small to visit the 50,000 jobs, chains or requests around it, in pools of a dozen shapes. That counts all the work, and doesn't rely on `jobs_touched`.
 - The shared pool. Its locking, its two waits, its wake-ups, its count of workers, what it does about callers that are stopped, which endings it counts as failed tries, which outputs it throws away after a cancel, the loop that reaches each checkpoint, and who yields when several runs reach one together are tested under simulated schedules and on real threads.
+- That a result costs the same however many tasks are waiting. tests/crowds.tests gives it a budget too.
 - That a checkpoint which says to carry on copies no picture. tests/large_pictures.tests counts the bytes.
 - That a shared pool keeps nothing for a request that has left. workers.tests looks inside one, and test/editor.stet watches its memory over a million requests.
 - That the programs here let their requesters run while the workers compute. test/layouts.sh tries each `main` in this page and the examples.

@@ -634,6 +634,11 @@ pub fn Pool.is_live(self, request: Request) -> Bool {
 // chain is settled once it has an output or has failed.
 pub fn Pool.is_done(self, request: Request) -> Bool { @book.order(request)?.unfinished_chains == 0 }
 
+// Says whether `take_next` would return a result.
+internal fn Pool.has_result(self, request: Request) -> Bool {
+  @book.order(request)?.settled.first is not none
+}
+
 // Says whether a request is live, and has no remaining chains.
 internal fn Pool.has_no_more(self, request: Request) -> Bool {
   @book.order(request) is some(order) and order.targets.first_from(0) is none

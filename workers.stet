@@ -152,7 +152,7 @@ pub fn SharedPool.submit(edit self, chains: [List<Step>], priority: Priority) ->
     fails EmptyChain uses tasks {
   @clean_up_stops()
   request = @pool.submit(chains, priority)
-  @work_added.wake_all()
+  @call_next_worker()
   request
 }
 
@@ -251,6 +251,7 @@ internal fn SharedPool.remove_worker(edit self, worker: Worker) uses tasks {
   @clean_up_stops()  // This may be the one worker that a stop woke.
   _ = @workers.remove(worker)
   @pool.workers -= 1
+  @call_next_worker()
 }
 
 internal fn SharedPool.work_signal(self) -> Notify { @work_added }
@@ -266,6 +267,7 @@ internal fn SharedPool.start(edit self, worker: Worker) -> Run<Step, Progress, O
   @clean_up_stops()
   run = try @pool.start()
   @workers.set_duty(worker, run.job)
+  @call_next_worker()
   run
 }
 
@@ -370,10 +372,21 @@ internal fn SharedPool.end_without_result(edit self, taker: Taker) fails NoResul
   fail if @pool.is_live(request) { NoResult.interrupted } else { NoResult.request_left }
 }
 
-fn SharedPool.leave_feed(edit self, request: Request) {
+fn SharedPool.leave_feed(edit self, request: Request) uses tasks {
   edit feed = @feeds.get(request) else panic("a feed is kept while it has takers")
   feed.takers -= 1
-  if feed.takers == 0 { @feeds.swap_remove(request) }
+  if feed.takers == 0 { @feeds.swap_remove(request) } else { @call_next_taker(request) }
+}
+
+// A result wakes just one taker on each core. That one may leave results behind or take none, so
+// each taker that leaves calls this, however it ends.
+fn SharedPool.call_next_taker(edit self, request: Request) uses tasks {
+  feed = @feeds.get(request) else return
+  if @pool.has_result(request) {
+    feed.changed.wake_one()
+  } else if @pool.is_live(request) {
+    @pool.watch(request)
+  }
 }
 
 fn SharedPool.wake_if_no_more(edit self, request: Request) uses tasks {
@@ -383,19 +396,21 @@ fn SharedPool.wake_if_no_more(edit self, request: Request) uses tasks {
   }
 }
 
-fn SharedPool.wake_takers(self, request: Request) uses tasks {
-  if @feeds.get(request) is some(feed) { feed.changed.wake_all() }
+// This wakes just one idle worker on each core, so a worker calls it again as it starts a job or
+// leaves. One that's stopped wakes another through the roster.
+fn SharedPool.call_next_worker(self) uses tasks {
+  if @pool.can_start() { @work_added.wake_one() }
 }
 
 fn SharedPool.wake_after_run(edit self) uses tasks {
-  if @pool.can_start() { @work_added.wake_all() }
+  @call_next_worker()
   while @pool.next_done() is some(request) { @wake_requester(request) }
-  while @pool.next_news() is some(request) { @wake_takers(request) }
+  while @pool.next_news() is some(request) { @call_next_taker(request) }
 }
 
 fn SharedPool.wake_requester(edit self, request: Request) uses tasks {
   if @awaited.swap_remove(request) is some(settled) { settled.wake_all() }
-  @wake_takers(request)
+  if @feeds.get(request) is some(feed) { feed.changed.wake_all() }
 }
 
 // Does what callers would have done on their way out, if a panic or a limit hadn't stopped them. A

@@ -1,5 +1,7 @@
 // One worker makes results one at a time, and a task waits for each. That mustn't take much longer
-// than if one uploader took them all.
+// than if one uploader took them all. Nor may a result be lost when half of the tasks end as they
+// wait.
+import cores
 import tasks
 import upstream { Request }
 import upstream/workers
@@ -40,6 +42,64 @@ fn time_to_upload(uploaders: Int) -> Duration {
   time
 }
 
+locked port Taken = Receipts { add, sorted }
+
+type Receipts { indexes: List<Int> = [] }
+
+fn Receipts.add(edit self, index: Int) { @indexes.push(index) }
+
+fn Receipts.sorted(self) -> List<Int> { @indexes.sorted() }
+
+fn upload_all(catalog: Request) {
+  while workers.wait_for_next(Renders, catalog) is some((index, _)) { Taken.add(index) }
+}
+
+type Ending = cancel | deadline | stop
+
+fn upload_for(time: Duration, ending: Ending, catalog: Request) {
+  tasks.isolated(() => {
+    if ending is :deadline { return tasks.limit_waits(time, () => upload_all(catalog)) }
+    tasks.cancel_when(
+      () => upload_all(catalog),
+      () => {
+        if tasks.sleep(time) is :woke and ending is :stop {
+          panic("this uploader is meant to stop")
+        }
+      },
+    )
+  }) catch _ {}
+}
+
+// The uploaders have two threads, and the worker has a third.
+fn lose_half(ending: Ending) {
+  with Taken = Receipts {} {
+    catalog = Renders.submit(List.filled_by(chains, product => [product]), 0)
+    start = Clock.monotonic()
+    cores.each(3, core => {
+      if core == 2 {
+        return tasks.cancel_when(
+          () => workers.work(Renders, advance),
+          () => {
+            while Renders.job_count() > 0 and tasks.sleep(10ms) is :woke {}
+          },
+        )
+      }
+
+      tasks.each_index(chains / 2, task => {
+        if task % 2 == 0 { return upload_for(100us * task, ending, catalog) }
+        if tasks.within(60s, () => upload_all(catalog)) is not :whole(_) {
+          panic("an uploader slept on")
+        }
+      })
+    })
+
+    Console.print("With half of them ended by a {ending}, they took {Clock.monotonic() - start}.")
+    if Taken.sorted() != List.filled_by(chains, index => index) {
+      panic("a result was lost or repeated")
+    }
+  }
+}
+
 // Other scripts run beside this one, so it compares the best of several rounds.
 fn main() {
   with Renders = workers.new() {
@@ -50,5 +110,6 @@ fn main() {
     }
 
     if many > one * 2 { panic("many uploaders are slow") }
+    for ending in Ending.all { lose_half(ending) }
   }
 }

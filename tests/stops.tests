@@ -203,6 +203,27 @@ test "the jobs of workers that are stopped together start again at once" {
   expect Clock.monotonic() - start == 5ms + slice_time * slices
 }
 
+test "idle workers start every new job at once, even if the first to be woken ends just then" {
+  sim.allow_panics(1)
+  sim.set_max_delay(0ms)
+  ending = each(Ending.all)
+  simulate(only: [], () => {
+    _ = tasks.all(
+      () => end_after(5ms, ending, work),
+      () => {
+        _ = tasks.sleep(1ms)
+        tasks.limit_waits(1s, () => tasks.each_index(3, _ => work()))
+      },
+      () => {
+        _ = tasks.sleep(5ms)
+        catalog = Renders.submit([[:red], [:blue], [:shadow]], night)
+        _ = tasks.sleep(1ms)
+        expect Renders.waiting_for(catalog)?.count(job => job.stage is :running) == 3
+      },
+    )
+  })
+}
+
 fn stop_three_workers() {
   for _ in 0..3 { end_after(5ms, :panic, work) }
 }
@@ -316,6 +337,88 @@ test "uploaders get the failure of a job that stopped the last worker, even if o
   })
 
   expect Clock.monotonic() - start == 15ms
+}
+
+// The indexes that uploaders have taken.
+locked port Taken = Receipts { add, sorted }
+
+type Receipts { indexes: List<Int> = [] }
+
+fn Receipts.add(edit self, index: Int) { @indexes.push(index) }
+
+fn Receipts.sorted(self) -> List<Int> { @indexes.sorted() }
+
+with Taken = Receipts {}
+
+fn take_one(request: Request) {
+  next = workers.wait_for_next(Renders, request) catch _ { none }
+  if next is some((index, _)) { Taken.add(index) }
+}
+
+// Two results come at 30 ms and one at 60 ms. Some uploaders end at just those times, and three
+// stay for one result each. The request is never done, since that would wake them all.
+fn expect_prompt_uploads(leavers: [(Ending, Bool)]) {
+  sim.allow_panics(leavers.size)
+  sim.set_max_delay(0ms)
+  catalog = Renders.submit([[:red], [:red], [:blue], [:shadow]], night)
+  simulate(only: [], () => {
+    _ = tasks.all(
+      () => tasks.each_index(leavers.size, index => {
+        (ending, is_late) = leavers[index]
+        end_after(if is_late { 60ms } else { 30ms }, ending, () => take_one(catalog))
+      }),
+      () => tasks.limit_waits(65ms, work),
+      () => tasks.limit_waits(1s, () => {
+        _ = tasks.sleep(1ms)
+        tasks.each_index(3, _ => take_one(catalog))
+      }),
+      () => {
+        _ = tasks.sleep(31ms)
+        expect Taken.sorted() == [0, 1]
+        _ = tasks.sleep(30ms)
+        expect Taken.sorted() == [0, 1, 2]
+      },
+    )
+  })
+}
+
+type Leavers = List<(Ending, Bool)> where it.size <= 4
+
+test "an uploader that ends just as it's woken doesn't leave the others asleep" {
+  expect_prompt_uploads([(each(Ending.all), each(false, true))])
+}
+
+test "however uploaders end, each result is taken once, as soon as it's made" (leavers: Leavers) {
+  expect_prompt_uploads(leavers)
+}
+
+test "an uploader that's stopped after its wake passes it on, whoever notices the stop" {
+  sim.allow_panics(1)
+  sim.set_max_delay(0ms)
+  catalog = Renders.submit([[:red], [:blue]], night)
+  bystander = Renders.submit([[:blue]], night)
+  _ = tasks.all(
+    () => tasks.isolated(
+      () => tasks.cancel_when(
+        () => take_one(catalog),
+        () => {
+          // This worker makes one picture and leaves, without letting another task run.
+          tasks.limit_waits(5ms, () => workers.work(Renders, (step, _, _) => {
+            _ = as_cleanup(() => tasks.sleep(10ms))
+            [step]
+          }))
+
+          panic("a bug that has nothing to do with the pool")
+        },
+      )
+    ) catch tasks.StopReport(_) {},
+    () => tasks.limit_waits(1s, () => wait(bystander)),
+    () => {
+      _ = tasks.sleep(1ms)
+      tasks.limit_waits(10ms, () => take_one(catalog))
+      expect Taken.sorted() == [0]
+    },
+  )
 }
 
 type Trouble = unreadable | missing
