@@ -217,28 +217,34 @@ fn work_on<Step: Key + Copy + Owned, Progress: Owned, Output: Owned, E: Shown>(
   advance: fn(Step, Frozen<Output>?, edit Progress?) -> Output? fails E,
 ) uses tasks {
   var run = started
+
+  // A stretch that sees a cancel is always the run's last, so one `within` serves for them all.
+  // Asking `is_canceled` afterward would also throw away an output that was merely late.
+  finished = tasks.within(forever, () => carry_on(pool, edit run, advance)) catch error {
+    if tasks.is_canceled() { return pool.give_back(worker, run) }
+    return pool.fail_try(worker, run, "{error}")
+  }
+
+  match take finished {
+    :whole(some(output)) => pool.finish(worker, run, output)
+    :cut_short(some(_)) => {
+      run.progress = none  // `advance` may have used it up to make the output.
+      pool.give_back(worker, run)
+    }
+    :whole(none) | :cut_short(none) => pool.give_back(worker, run)
+  }
+}
+
+// Returns the job's output, or none if the run has to end first. The pool isn't given the run at a
+// checkpoint, since what an isolated worker passes to it is copied, progress and all.
+fn carry_on<Step: Key + Copy + Owned, Progress: Owned, Output: Owned, E>(
+  pool: port SharedPool<Step, Progress, Output>,
+  edit run: Run<Step, Progress, Output>,
+  advance: fn(Step, Frozen<Output>?, edit Progress?) -> Output? fails E,
+) -> Output? fails E uses tasks {
   loop {
-    stretch = tasks.within(
-      forever,
-      () => advance(run.step, run.input, edit run.progress),
-    ) catch error {
-      if tasks.is_canceled() { return pool.give_back(worker, run) }
-      return pool.fail_try(worker, run, "{error}")
-    }
-
-    // Asking `is_canceled` here would also throw away a picture that was merely late.
-    match take stretch {
-      :whole(some(output)) => return pool.finish(worker, run, output)
-      :cut_short(some(_)) => {
-        run.progress = none  // `advance` may have used it up to make the output.
-        return pool.give_back(worker, run)
-      }
-      :whole(none) | :cut_short(none) => {}
-    }
-
-    // A run is copied as it passes between the pool and an isolated worker, progress and all. So
-    // it's handed over only once it has to end.
-    if not (tasks.yield_now() and pool.checkpoint(run.job)) { return pool.give_back(worker, run) }
+    if take advance(run.step, run.input, edit run.progress) is some(output) { return output }
+    if not (tasks.yield_now() and pool.checkpoint(run.job)) { return none }
   }
 }
 
