@@ -108,18 +108,20 @@ test "a picture is kept if its job ran into a time limit of its own" {
 }
 
 // What a job does in the stretch of work during which its worker ends.
-table Conduct               | sees_it: Bool {
-  sleeps                    | true
-  waits_for_a_wake          | true
-  waits_in_a_task           | true
-  waits_in_isolation        | true
-  waits_with_a_longer_limit | true
-  races                     | true
-  asks                      | true
-  asks_why                  | true
-  yields                    | true
-  carries_on                | false
-  meets_its_own_limit_first | false
+table Conduct                 | sees_it: Bool {
+  sleeps                      | true
+  waits_for_a_wake            | true
+  waits_in_a_task             | true
+  waits_in_isolation          | true
+  waits_with_a_longer_limit   | true
+  waits_with_a_shorter_limit  | true
+  races                       | true
+  asks                        | true
+  asks_why                    | true
+  yields                      | true
+  carries_on                  | false
+  cancels_its_own_tasks_first | false
+  meets_its_own_limit_first   | false
 }
 
 // The worker ends during this wait, and nothing tells the job.
@@ -132,6 +134,10 @@ fn behave(conduct: Conduct) {
     :waits_in_a_task => tasks.each_index(2, _ => sleep_for_long())
     :waits_in_isolation => tasks.isolated(sleep_for_long) catch stop { panic("{stop}") }
     :waits_with_a_longer_limit => _ = tasks.within(1m, sleep_for_long)
+    :waits_with_a_shorter_limit => {
+      outlast_the_worker()
+      tasks.limit_waits(1ms, sleep_for_long)
+    }
     :races => _ = tasks.race(sleep_for_long, sleep_for_long)
     :asks => {
       outlast_the_worker()
@@ -146,6 +152,18 @@ fn behave(conduct: Conduct) {
       expect not tasks.yield_now()
     }
     :carries_on => outlast_the_worker()
+    :cancels_its_own_tasks_first => {
+      _ = tasks.race(sleep_for_long, () => tasks.sleep(1ms))
+      tasks.each_index(2, task => if task == 0 {
+        sleep_for_long()
+      } else {
+        fail Interrupted {}
+      }) catch _ {}
+
+      enough = tasks.Notify.new()
+      _ = tasks.all(() => enough.wake_all(), () => tasks.cancel_on_wake(enough, sleep_for_long))
+      outlast_the_worker()
+    }
     :meets_its_own_limit_first => {
       tasks.limit_waits(1ms, sleep_for_long)
       outlast_the_worker()
