@@ -37,6 +37,8 @@ fn ask() {
 }
 
 PROGRAM
-  sed -n '/^fn main/,/^}/p' "$source" | sed 's/pictures\.advance/advance/' >> "$program"
+  # Each main keeps its threads, but gets the jobs above and no other ports.
+  sed -n '/^fn main/,/^}/p' "$source" |
+    sed 's/pictures\.advance/advance/; s/workers\.new(), .* {$/workers.new() {/' >> "$program"
   stet run "$program"
 done
