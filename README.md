@@ -153,7 +153,7 @@ A *stretch* of work is one call of `advance`. It *sees* its worker's cancel or d
 | Didn't see it, and returns an output | The output is kept, even if it's late. |
 | Returns none, or fails | The job goes back in line with its progress. |
 
-None of these is a failed try, unless the run was called off.
+None of these is a failed try. But if the run was called off, it counts as one and keeps nothing, as the next section says.
 
 **Progress is still trusted,** even from a stretch that was cut short, and the next worker resumes from it. So only count a row as drawn once it really is. A plain Pool knows nothing of cancels, and keeps what `finish` is given.
 
