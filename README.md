@@ -211,7 +211,7 @@ A change of priority walks up a chain, and stops at the first job whose priority
 | Run a chain's jobs and take it, in one request of a million chains | 0.4 µs |
 | Withdraw one of those chains, in a scattered order | 1 µs |
 
-test/uploads.stet takes the pictures of 1,000 products in four colors as they come. Each is a megabyte, and it uses about 13 MB. test/saving.stet saves such pictures to real files, beside jobs that compute for 20 ms, and peaks at about 14 MB for 100 products or for 300. In test/large_pictures.stet, three restarting workers draw six pictures of 96 MB in about 0.2 s, with 4,000 checkpoints in each.
+test/uploads.stet takes the pictures of 1,000 products in four colors as they come. Each is a megabyte, and it uses about 13 MB. test/saving.stet saves such pictures to real files, beside jobs that compute for 20 ms, and peaks at about 14 MB for 100 products or for 300. In test/large_pictures.stet, three restarting workers draw six pictures of 96 MB in 0.2 to 0.6 s, with 4,000 checkpoints in each.
 
 A ready job wakes just one idle worker on each thread, and a result just one of its request's uploaders. So in test/many_uploaders.stet, 10,000 uploaders are as quick as one. After a panic or a limit has stopped a caller, its next call looks through the workers and waiters once, which takes about 5 ns for each.
 
