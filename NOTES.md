@@ -1,36 +1,26 @@
 # Notes
 
 ## Rules that must always hold
-1. A job's priority always equals the highest among the live requests that need it.
+1. A job's priority always equals the highest among the live requests that need it. A request needs exactly the jobs of its remaining chains, finished or not. Those are the chains that haven't been taken or withdrawn.
 2. Identical jobs never run at the same time.
 3. A job is dropped only when its last requester leaves.
 4. A job that yields resumes from its checkpoint.
 5. An urgent job doesn't wait behind a less urgent one for longer than a checkpoint.
-6. A change of priority touches only the jobs that it affects.
-7. A chain fails exactly when one of its own jobs has had three failed tries. Every other chain still gets its own output.
-8. A job that has failed for good is never handed to a worker, and nor is any job after it.
-9. Failing a job touches only the jobs and requests that it affects, and rules 1 to 6 hold for failed jobs too.
-10. A shared pool keeps nothing for a request that has left.
-11. Each chain's result is handed over at most once, under its own index. None is lost unless its chain is withdrawn or its request is canceled.
-12. A request needs exactly the jobs of its remaining chains, which are those that haven't been taken or withdrawn.
-13. Taking or withdrawing a chain touches only the jobs that it affects, however many chains its request has.
-14. However many tasks are in `wait_for_next`, and however their waits end, none sleeps on while its request has a result to take, or has no more.
-15. No output, progress or error from a run that was called off reaches a request or a later run.
-16. A run that's called off counts as exactly one failed try, however it ends.
-17. A called-off job goes back in line only when its old worker reports or is stopped. So calling off doesn't free a job that never reaches a checkpoint.
-18. No output from a stretch of work that saw its worker's cancel or deadline reaches a request or a later job.
-19. A checkpoint that says to carry on takes no longer for a large picture than for a small one, with either kind of worker.
+6. A change of priority, a failure, a take or a withdrawal touches only the jobs and requests that it affects, however many chains those requests have.
+7. A chain fails exactly when one of its own jobs has had three failed tries, and every other chain still gets its own output. Neither that job nor any after it is handed to a worker, and the other rules still hold for them.
+8. A run that's called off counts as exactly one failed try, however it ends, and none of its output, progress or error reaches a request or a later run. Its job goes back in line only when its worker reports or is stopped.
+9. No output from a stretch of work that saw its worker's cancel or deadline reaches a request or a later job.
+10. Each chain's result is handed over at most once, under its own index. None is lost unless its chain is withdrawn or its request is canceled.
+11. However many tasks are in `wait_for_next`, and however their waits end, none sleeps on while its request has a result to take, or has no more.
+12. A shared pool keeps nothing for a request that has left.
+13. A checkpoint that says to carry on takes no longer for a large picture than for a small one, whether or not its worker is isolated.
 
 ## Other rules
-- A job has at most one input.
-- Among jobs of equal priority the oldest starts first, and a job keeps its age through loans and yields. A job never yields to an equal.
+- Among jobs of equal priority the oldest starts first, and a job keeps its age through loans, yields and failed tries. A job never yields to an equal.
 - There's no aging, so urgent work may hold up the night's work forever.
 - A job yields only if the more urgent ready jobs outnumber the idle workers, or `workers` was lowered. The first to reach a checkpoint yields, even if a less urgent one is running too.
-- A request needs every job of a chain, including the finished ones, until that chain or the request leaves. Nothing is cached after that.
 - If a job's last requester leaves while it runs, it has no priority, and it's dropped with its inputs when its worker next reports. A request that comes before then takes it over, with its progress and its failed tries. If the run was called off, it stays so.
-- After its first and second failed tries, a job goes back in line with its age and priority, so it may be tried again at once.
-- A run that's called off keeps its worker, and `waiting_for` says that it's running, until that worker reports or is stopped. Its try is counted then, even if it's the third.
-- A called-off run's checkpoint says `:called_off`, even if it would have yielded. It says `:dropped` if no live request needs the job by then.
+- While a called-off run lasts, `waiting_for` says that it's running. Its try is counted only when it ends, even if it's the third. Its checkpoint says `:called_off` even if it would have yielded, but `:dropped` if no live request needs the job by then.
 - A stop counts against whichever job the worker was running, even if another task caused it, or the worker had already been canceled.
 - If `advance` fails in a worker that has been canceled or is past its deadline, that doesn't count, whatever the error, unless the run was called off.
 - A request with no chains is done at once. Taking or withdrawing a chain of a request that's done doesn't change whether or when `next_done` reports it.
@@ -38,6 +28,4 @@
 - A `workers.wait` that's canceled, runs out of time, or is stopped by a panic or a limit cancels its request. A request that nobody is waiting for outlives the task that submitted it.
 - `wait_for_next` takes nothing in a task that's already canceled or past its deadline, even if a result is there, since that task couldn't save it. It still says if there are no more, or if the request has left.
 - If a request loses its last chain during a `wait_for_next`, that wait says that there are no more, even if the request is collected or canceled before the task runs again.
-- A stopped worker's job starts from the beginning, and may do so before the cleanups of that worker's own values have run.
-- A plain Pool's key is optional. Two without keys take each other's Requests and Runs for their own.
-- A pool panics if it's asked to finish or take back a Run whose job it isn't running, even if it has no key.
+- A stopped worker's job may start again before the cleanups of that worker's own values have run.
