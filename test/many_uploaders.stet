@@ -5,6 +5,7 @@ import cores
 import tasks
 import upstream { Request }
 import upstream/workers
+import ../tests/endings { Ending, end_after }
 
 const chains = 10_000
 
@@ -54,22 +55,6 @@ fn upload_all(catalog: Request) {
   while workers.wait_for_next(Renders, catalog) is some((index, _)) { Taken.add(index) }
 }
 
-type Ending = cancel | deadline | stop
-
-fn upload_for(time: Duration, ending: Ending, catalog: Request) {
-  tasks.isolated(() => {
-    if ending is :deadline { return tasks.limit_waits(time, () => upload_all(catalog)) }
-    tasks.cancel_when(
-      () => upload_all(catalog),
-      () => {
-        if tasks.sleep(time) is :woke and ending is :stop {
-          panic("this uploader is meant to stop")
-        }
-      },
-    )
-  }) catch _ {}
-}
-
 // The uploaders have two threads, and the worker has a third.
 fn lose_half(ending: Ending) {
   with Taken = Receipts {} {
@@ -86,7 +71,10 @@ fn lose_half(ending: Ending) {
       }
 
       tasks.each_index(chains / 2, task => {
-        if task % 2 == 0 { return upload_for(100us * task, ending, catalog) }
+        if task % 2 == 0 {
+          return end_after(100us * task, ending, () => upload_all(catalog) catch _ {})
+        }
+
         if tasks.within(60s, () => upload_all(catalog)) is not :whole(_) {
           panic("an uploader slept on")
         }
@@ -110,6 +98,6 @@ fn main() {
     }
 
     if many > one * 2 { panic("many uploaders are slow") }
-    for ending in Ending.all { lose_half(ending) }
+    for ending in [Ending.cancel, :deadline, :panic] { lose_half(ending) }
   }
 }

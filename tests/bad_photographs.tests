@@ -3,6 +3,7 @@ import sim
 import tasks
 import upstream { ChainResult, Failure, Reason }
 import upstream/workers
+import ./endings { interrupt_after, interruptions }
 import ./helpers { night, output_of }
 
 locked port Renders = workers.SharedPool<Int, Int, Int>
@@ -91,15 +92,9 @@ fn work_until_interrupted() {
 }
 
 test "workers that are canceled use up no tries, even if the cancel makes `advance` fail" {
-  is_deadline = each(false, true)
+  ending = each(interruptions)
   sofa = Renders.submit([[0]], night)
-  for _ in 0..5 {
-    if is_deadline {
-      tasks.limit_waits(1s, work_until_interrupted)
-    } else {
-      tasks.cancel_when(() => { _ = tasks.sleep(1s) }, work_until_interrupted)
-    }
-  }
+  for _ in 0..5 { interrupt_after(1s, ending, work_until_interrupted) }
 
   results = tasks.cancel_when(
     () => workers.wait(Renders, sofa),

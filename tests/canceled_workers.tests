@@ -3,6 +3,7 @@ import sim
 import tasks
 import upstream { Failure, Request, Stage, Wait }
 import upstream/workers
+import ./endings { Interruption, interrupt_after, interruptions }
 import ./helpers { night, output_of }
 
 type Step = draw | pass_on
@@ -32,15 +33,6 @@ fn advance(step: Step, input: Frozen<Int>?, edit _progress: Int?) -> Int? {
 
 fn work() { workers.work(Renders, advance) }
 
-type Ending = deadline | cancel
-
-fn end_after(time: Duration, ending: Ending, worker: concurrent fn()) {
-  match ending {
-    :deadline => tasks.limit_waits(time, worker)
-    :cancel => tasks.cancel_when(() => { _ = tasks.sleep(time) }, worker)
-  }
-}
-
 fn expect_queued(request: Request, jobs_left: Size) {
   expect Renders.waiting_for(request)
     == [Wait { chain: 0, step: Step.draw, stage: :queued, priority: night, jobs_left }]
@@ -48,10 +40,10 @@ fn expect_queued(request: Request, jobs_left: Size) {
 
 test "five workers in turn are cut short, and the request still gets a whole picture" {
   sim.set_max_delay(0ms)
-  ending = each(Ending.all)
+  ending = each(interruptions)
   sofa = Renders.submit([[:draw, :pass_on]], night)
   for _ in 0..5 {
-    end_after(10ms, ending, work)
+    interrupt_after(10ms, ending, work)
     expect_queued(sofa, 2)
   }
 
@@ -65,7 +57,7 @@ test "a run that's called off and then cut short is a failed try" {
   for _ in 0..3 {
     expect_queued(sofa, 1)
     _ = tasks.all(
-      () => end_after(10ms, :deadline, work),
+      () => interrupt_after(10ms, :deadline, work),
       () => {
         _ = tasks.sleep(5ms)
         expect Renders.call_off([:draw], "too slow")
@@ -81,7 +73,7 @@ test "a picture is kept if its job computed past the deadline, and never saw it"
   sim.set_max_delay(0ms)
   start = Clock.monotonic()
   sofa = Renders.submit([[:draw]], night)
-  end_after(10ms, :deadline, () => workers.work(Renders, (step, _, _) => {
+  interrupt_after(10ms, :deadline, () => workers.work(Renders, (step, _, _) => {
     Runs.note(step, 0)
     Sim.delay(30)
     expect Clock.monotonic() - start == 30ms
@@ -177,7 +169,7 @@ type Answer = picture | checkpoint | error
 type Checkpoints = Int where 0 <= it <= 2
 
 // A worker passes some checkpoints, and ends in the stretch after them. Each stretch draws a row.
-data Shift { checkpoints: Checkpoints, ending: Ending, conduct: Conduct, answer: Answer }
+data Shift { checkpoints: Checkpoints, ending: Interruption, conduct: Conduct, answer: Answer }
 type Shifts = List<Shift> where it.size <= 6
 
 data Interrupted {}
@@ -202,7 +194,7 @@ fn expect_only_whole_pictures(shifts: [Shift]) {
   _ = Renders.submit([[:pass_on]], night)
   var rows = 0
   for shift in shifts {
-    end_after(1s, shift.ending, () => work_a_shift(shift, rows))
+    interrupt_after(1s, shift.ending, () => work_a_shift(shift, rows))
     rows += shift.checkpoints + 1
     if shift.answer is :picture and not shift.conduct.sees_it {
       expect Renders.collect(sofa)?.map(output_of) == [rows]
@@ -220,7 +212,7 @@ test "a picture is kept exactly when its last stretch didn't see its worker end"
   expect_only_whole_pictures([
     Shift {
       checkpoints: each(0, 1),
-      ending: each(Ending.all),
+      ending: each(interruptions),
       conduct: each(Conduct.all),
       answer: each(Answer.all),
     },

@@ -5,6 +5,7 @@ import sim
 import tasks
 import upstream { Request }
 import upstream/workers
+import ./endings { Ending, end_after }
 import ./helpers { Chain, Step, TestResult, editor, failed, made, night, output_of }
 
 locked port Renders = workers.SharedPool<Step, Int, Chain>
@@ -40,20 +41,6 @@ fn Diary.expected_result(self, chain: Chain) -> TestResult {
 }
 
 with Renders = workers.new(), Slices = Owners {}, Starts = Diary {}
-
-type Ending = deadline | cancel | panic | cpu_limit
-
-// Runs `f` as a unit of work, which is ended from outside unless it returns in time.
-fn end_after(time: Duration, ending: Ending, f: concurrent fn()) {
-  tasks.isolated(limits: tasks.Limits { cpu: :total(100us) }, () => {
-    if ending is :deadline { return tasks.limit_waits(time, f) }
-    tasks.cancel_when(f, () => {
-      if tasks.sleep(time) is not :woke { return }
-      if ending is :panic { panic("a bug that has nothing to do with the pool") }
-      while ending is :cpu_limit {}
-    })
-  }) catch tasks.StopReport(_) {}
-}
 
 fn wait(request: Request) {
   _ = workers.wait(Renders, request) catch _ {}

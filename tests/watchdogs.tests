@@ -3,6 +3,7 @@ import cores
 import sim
 import tasks
 import upstream/workers
+import ./endings { end_after }
 import ./helpers { Chain, Step, failed, made, night }
 
 locked port Renders = workers.SharedPool<Step, Int, Chain>
@@ -57,14 +58,14 @@ test "a job that never finishes is called off three times, and its worker goes o
   expect Renders.job_count() == 0
 }
 
-type Ending = checkpoint | output | error | cancel | cancel_with_error | panic | cpu_limit
+type RunEnding = checkpoint | output | error | cancel | cancel_with_error | panic | cpu_limit
 
 // How the cutout's first runs end, once they've been called off. The run after them finishes.
-type Endings = List<Ending> where it.size <= 3
+type RunEndings = List<RunEnding> where it.size <= 3
 
 data Unreadable {}
 
-fn misbehave(endings: Endings, shut_down: tasks.Notify, edit progress: Int?) -> Chain? {
+fn misbehave(endings: RunEndings, shut_down: tasks.Notify, edit progress: Int?) -> Chain? {
   expect progress is none
   progress = 1
   run = Runs.begin()
@@ -92,7 +93,7 @@ fn misbehave(endings: Endings, shut_down: tasks.Notify, edit progress: Int?) -> 
 }
 
 // Nothing replaces this worker, so three that end leave nobody to notice what the last one did.
-fn work_until_ended(endings: Endings) {
+fn work_until_ended(endings: RunEndings) {
   shut_down = tasks.Notify.new()
   tasks.isolated(
     limits: tasks.Limits { cpu: :total(100us) },
@@ -102,7 +103,7 @@ fn work_until_ended(endings: Endings) {
   ) catch tasks.StopReport(_) {}
 }
 
-fn expect_a_try_for_each(endings: Endings) {
+fn expect_a_try_for_each(endings: RunEndings) {
   sim.allow_panics(endings.size)
   expected = if endings.size == 3 { failed(:cutout, :error("try 2")) } else { made([:cutout]) }
   sofa = Renders.submit([[:cutout]], night)
@@ -131,20 +132,12 @@ fn expect_a_try_for_each(endings: Endings) {
   expect Renders.job_count() == 0
 }
 
-test "however a called-off run ends, it's one failed try and leaves nothing" (endings: Endings) {
+test "however a called-off run ends, it's one failed try and leaves nothing" (endings: RunEndings) {
   expect_a_try_for_each(endings)
 }
 
 test "however a third called-off run ends, those who wait for its job are woken" {
-  expect_a_try_for_each(List.filled(3, each(Ending.all)))
-}
-
-fn stop_after_a_second(f: concurrent fn()) {
-  sim.allow_panics(1)
-  tasks.isolated(() => tasks.cancel_when(f, () => {
-    _ = tasks.sleep(1s)
-    panic("a bug that has nothing to do with the pool")
-  })) catch tasks.StopReport(_) {}
+  expect_a_try_for_each(List.filled(3, each(RunEnding.all)))
 }
 
 fn work_without_checkpoints() {
@@ -155,15 +148,17 @@ fn work_without_checkpoints() {
 }
 
 test "a job can't be called off once its worker has been stopped" {
+  sim.allow_panics(1)
   _ = Renders.submit([[:cutout]], night)
-  stop_after_a_second(work_without_checkpoints)
+  end_after(1s, :panic, work_without_checkpoints)
   expect not Renders.call_off([:cutout], "too slow")
 }
 
 test "a job can't be called off once the only task that waited for it has been stopped" {
+  sim.allow_panics(1)
   sofa = Renders.submit([[:cutout]], night)
   tasks.cancel_when(() => {
-    stop_after_a_second(() => {
+    end_after(1s, :panic, () => {
       _ = workers.wait(Renders, sofa) catch _ {}
     })
 
