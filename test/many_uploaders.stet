@@ -6,6 +6,7 @@ import tasks
 import upstream { Request }
 import upstream/workers
 import ../tests/endings { Ending, end_after }
+import ../tests/recorders { History }
 
 const chains = 10_000
 
@@ -43,13 +44,7 @@ fn time_to_upload(uploaders: Int) -> Duration {
   time
 }
 
-locked port Taken = Receipts { add, sorted }
-
-type Receipts { indexes: List<Int> = [] }
-
-fn Receipts.add(edit self, index: Int) { @indexes.push(index) }
-
-fn Receipts.sorted(self) -> List<Int> { @indexes.sorted() }
+locked port Taken = History<Int> { add, all }
 
 fn upload_all(catalog: Request) {
   while workers.wait_for_next(Renders, catalog) is some((index, _)) { Taken.add(index) }
@@ -57,7 +52,7 @@ fn upload_all(catalog: Request) {
 
 // The uploaders have two threads, and the worker has a third.
 fn lose_half(ending: Ending) {
-  with Taken = Receipts {} {
+  with Taken = History {} {
     catalog = Renders.submit(List.filled_by(chains, product => [product]), 0)
     start = Clock.monotonic()
     cores.each(3, core => {
@@ -82,7 +77,7 @@ fn lose_half(ending: Ending) {
     })
 
     Console.print("With half of them ended by a {ending}, they took {Clock.monotonic() - start}.")
-    if Taken.sorted() != List.filled_by(chains, index => index) {
+    if Taken.all().sorted() != List.filled_by(chains, index => index) {
       panic("a result was lost or repeated")
     }
   }

@@ -4,25 +4,19 @@ import cores
 import tasks
 import upstream { Failure }
 import upstream/workers
+import ../tests/recorders { Counter }
 
 const rounds = 20
 const threads = 3
 const bad_step = 13
 
 locked port Renders = workers.SharedPool<Int, Int, Int>
-locked port Tries = Counter { next }
-
-type Counter { count: Int = 0 }
-
-fn Counter.next(edit self) -> Int {
-  @count += 1
-  @count
-}
+locked port Tries = Counter { add }
 
 // Only the last worker to try the first job finishes it, and none finishes the bad one.
 fn advance(step: Int, _input: Frozen<Int>?, edit _progress: Int?) -> Int? {
   _ = tasks.sleep(2ms)
-  if Tries.next() < threads or step == bad_step { panic("this worker is meant to stop") }
+  if Tries.add() < threads - 1 or step == bad_step { panic("this worker is meant to stop") }
   step
 }
 

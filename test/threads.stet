@@ -5,6 +5,7 @@ import tasks
 import upstream { ChainResult }
 import upstream/pictures { Step }
 import upstream/workers
+import ../tests/recorders { Counter }
 
 const products = 100_000
 const slices = 10
@@ -13,16 +14,10 @@ const visits = 500
 
 // A job's progress is the number of slices that it has done, and its output is its chain's total.
 locked port Renders = workers.SharedPool<Step, Int, Int>
-locked port Slices = Counter { add, total }
-
-type Counter { count: Int = 0 }
-
-fn Counter.add(edit self) { @count += 1 }
-
-fn Counter.total(self) -> Int { @count }
+locked port Slices = Counter { add, count }
 
 fn advance(_step: Step, input: Frozen<Int>?, edit progress: Int?) -> Int? {
-  Slices.add()
+  _ = Slices.add()
   progress = (progress else 0) + 1
   if progress == slices { (input?.value else 0) + slices } else { none }
 }
@@ -46,11 +41,11 @@ fn ask() {
   start = Clock.monotonic()
   catalog = Renders.submit(List.filled_by(products, product => sofa(product)), 0)
   tasks.each_index(editors, editor => edit_sofas(editor))
-  Console.print("The editors were done after {Slices.total()} slices.")
+  Console.print("The editors were done after {Slices.count()} slices.")
   results = workers.wait(Renders, catalog)
-  Console.print("The catalog took {Slices.total()} slices, in {Clock.monotonic() - start}.")
+  Console.print("The catalog took {Slices.count()} slices, in {Clock.monotonic() - start}.")
   if not results.all(is_finished) { panic("a picture is unfinished") }
-  if Slices.total() != products * 3 * slices { panic("work was repeated or skipped") }
+  if Slices.count() != products * 3 * slices { panic("work was repeated or skipped") }
   if Renders.job_count() != 0 { panic("jobs were left behind") }
   tasks.cancel_siblings()
 }

@@ -9,27 +9,27 @@ const products = 20_000
 const slices = 10
 
 locked port Renders = workers.SharedPool<Int, Attempt, Int>
-locked port Runs = Diary { begin, latest_product, note_call_off, call_offs }
+locked port Runs = RunsByProduct { begin, latest_product, note_call_off, call_offs }
 
 data Attempt { number: Int, slices_done: Int = 0 }
 
-type Diary {
+type RunsByProduct {
   begun: List<Int> = List.filled(products, 0),
   called_off: List<Int> = List.filled(products, 0),
   latest: Int = 0,
 }
 
-fn Diary.begin(edit self, product: Int) -> Attempt {
+fn RunsByProduct.begin(edit self, product: Int) -> Attempt {
   @latest = product
   @begun[product] += 1
   Attempt { number: @begun[product] }
 }
 
-fn Diary.latest_product(self) -> Int { @latest }
+fn RunsByProduct.latest_product(self) -> Int { @latest }
 
-fn Diary.note_call_off(edit self, product: Int) { @called_off[product] += 1 }
+fn RunsByProduct.note_call_off(edit self, product: Int) { @called_off[product] += 1 }
 
-fn Diary.call_offs(self) -> List<Int> { @called_off }
+fn RunsByProduct.call_offs(self) -> List<Int> { @called_off }
 
 fn advance(product: Int, _input: Frozen<Int>?, edit progress: Attempt?) -> Int? {
   var attempt = progress else Runs.begin(product)
@@ -52,7 +52,7 @@ fn ask() -> List<ChainResult<Int, Int>> {
 }
 
 fn main() {
-  with Renders = workers.new(), Runs = Diary {} {
+  with Renders = workers.new(), Runs = RunsByProduct {} {
     (_, results) = tasks.all(
       () => cores.each(4, core => if core < 2 { workers.work(Renders, advance) } else { watch() }),
       ask,

@@ -5,18 +5,14 @@ import upstream { ChainResult, Failure, Reason }
 import upstream/workers
 import ./endings { interrupt_after, interruptions }
 import ./helpers { night, output_of }
+import ./recorders { Counters }
 
 locked port Renders = workers.SharedPool<Int, Int, Int>
-locked port Events = Tally { add, count }
+locked port Events = Counters<Event> { add, count }
 
 type Event = bad_try | work_ended | stop
-type Tally { counts: Map<Event, Int> = Map() }
 
-fn Tally.add(edit self, event: Event) { @counts.increment(event) }
-
-fn Tally.count(self, event: Event) -> Int { @counts.get(event) else 0 }
-
-with Renders = workers.new(), Events = Tally {}
+with Renders = workers.new(), Events = Counters {}
 
 type Trouble = unreadable | interrupted
 
@@ -40,7 +36,7 @@ fn expect_all_but_the_bad_one(reason: Reason) {
 fn read_photograph(product: Int) -> Int {
   _ = tasks.sleep(10ms)
   if product != bad_product { return product }
-  Events.add(:bad_try)
+  _ = Events.add(:bad_try)
   fail Trouble.unreadable
 }
 
@@ -48,7 +44,7 @@ test "a photograph that can't be read costs one picture, and no workers" {
   _ = tasks.all(
     () => tasks.each_index(3, _ => {
       workers.work(Renders, (product, _, _) => read_photograph(product))
-      Events.add(:work_ended)
+      _ = Events.add(:work_ended)
     }),
     () => {
       expect_all_but_the_bad_one(:error("unreadable"))
@@ -73,7 +69,7 @@ test "a photograph that causes a panic costs one picture, and three restarts" {
         tasks.isolated(
           () => workers.work(Renders, (product, _, _) => read_or_panic(product))
         ) catch tasks.StopReport(_) {
-          Events.add(:stop)
+          _ = Events.add(:stop)
         }
       }
     },

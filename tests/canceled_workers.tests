@@ -5,28 +5,24 @@ import upstream { Failure, Request, Stage, Wait }
 import upstream/workers
 import ./endings { Interruption, interrupt_after, interruptions }
 import ./helpers { night, output_of }
+import ./recorders { History }
 
 type Step = draw | pass_on
 
 // A picture is its number of rows.
 locked port Renders = workers.SharedPool<Step, Int, Int>
-locked port Runs = Diary { note, all }
 
 // Each run's step, and the rows that it was given.
-type Diary { runs: List<(Step, Int)> = [] }
+locked port Runs = History<(Step, Int)> { add, all }
 
-fn Diary.note(edit self, step: Step, rows: Int) { @runs.push((step, rows)) }
-
-fn Diary.all(self) -> List<(Step, Int)> { @runs }
-
-with Renders = workers.new(), Runs = Diary {}
+with Renders = workers.new(), Runs = History {}
 
 const height = 100
 
 // Returns what it has if a wait is cut short.
 fn advance(step: Step, input: Frozen<Int>?, edit _progress: Int?) -> Int? {
   var rows = input?.value else 0
-  Runs.note(step, rows)
+  Runs.add((step, rows))
   while rows < height and step is :draw and tasks.sleep(1ms) is :woke { rows += 1 }
   rows
 }
@@ -74,7 +70,7 @@ test "a picture is kept if its job computed past the deadline, and never saw it"
   start = Clock.monotonic()
   sofa = Renders.submit([[:draw]], night)
   interrupt_after(10ms, :deadline, () => workers.work(Renders, (step, _, _) => {
-    Runs.note(step, 0)
+    Runs.add((step, 0))
     Sim.delay(30)
     expect Clock.monotonic() - start == 30ms
     height
@@ -89,7 +85,7 @@ test "a picture is kept if its job ran into a time limit of its own" {
   results = tasks.cancel_when(
     () => workers.wait(Renders, sofa),
     () => workers.work(Renders, (step, _, _) => {
-      Runs.note(step, 0)
+      Runs.add((step, 0))
       expect tasks.limit_waits(10ms, () => tasks.sleep(1h)) is :timed_out
       height
     }),

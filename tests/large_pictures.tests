@@ -3,21 +3,16 @@ import sim
 import tasks
 import upstream/workers
 import ./helpers { editor, night, output_of }
+import ./recorders { History }
 
 type Pixels = List<u8>
 
 locked port Renders = workers.SharedPool<Pixels, Pixels, Pixels>
 
 // Each row that was drawn, by its product and its number.
-locked port Rows = Diary { note, all }
+locked port Rows = History<(u8, Int)> { add, all }
 
-type Diary { rows: List<(u8, Int)> = [] }
-
-fn Diary.note(edit self, product: u8, row: Int) { @rows.push((product, row)) }
-
-fn Diary.all(self) -> List<(u8, Int)> { @rows }
-
-with Renders = workers.new(), Rows = Diary {}
+with Renders = workers.new(), Rows = History {}
 
 type Kind = plain | restarting
 
@@ -36,7 +31,7 @@ const height = 4000
 fn draw_a_row(step: Pixels, _input: Frozen<Pixels>?, edit progress: Pixels?) -> Pixels? {
   var drawn = progress.take() else []
   drawn.push(step[0])
-  Rows.note(step[0], drawn.size)
+  Rows.add((step[0], drawn.size))
   if step[0] == 1 and drawn.size == 1000 {
     _ = Renders.submit([[[2]]], editor) catch _ { panic("the chain has a step") }
   }

@@ -5,6 +5,7 @@ import tasks
 import upstream { Reason }
 import upstream/workers
 import ./helpers { Chain, Step, TestResult, failed, made }
+import ./recorders { Counters }
 
 // A cancel makes `advance` fail too, but doesn't count.
 type Mishap = error | panic | cpu_limit | cancel
@@ -23,16 +24,11 @@ const jobs: List<Chain> = [
 type Plan = [Mishaps; 5]
 
 locked port Renders = workers.SharedPool<Step, Int, Chain>
-locked port Runs = Tally { begin, count }
 
-type Tally { counts: [Int; 5] = [0; 5] }
+// How many runs each job has had, by its index in `jobs`.
+locked port Runs = Counters<Int> { add, count }
 
-// Returns how many runs of this job came before.
-fn Tally.begin(edit self, job: Int) -> Int { replace(edit @counts[job], @counts[job] + 1) }
-
-fn Tally.count(self, job: Int) -> Int { @counts[job] }
-
-with Renders = workers.new(), Runs = Tally {}
+with Renders = workers.new(), Runs = Counters {}
 
 data Trouble { run: Int }
 
@@ -41,7 +37,7 @@ fn index_of(job: [Step]) -> Int {
 }
 
 fn attempt(plan: Plan, job: Chain, shut_down: tasks.Notify) -> Chain {
-  run = Runs.begin(index_of(job))
+  run = Runs.add(index_of(job))
   _ = tasks.sleep(10ms)
   mishap = plan[index_of(job)].get(run) else return job
   match mishap {

@@ -7,6 +7,7 @@ import upstream { Request }
 import upstream/workers
 import ./endings { Ending, end_after }
 import ./helpers { Chain, Step, TestResult, editor, failed, made, night, output_of }
+import ./recorders { History }
 
 locked port Renders = workers.SharedPool<Step, Int, Chain>
 
@@ -22,16 +23,16 @@ fn Owners.enter(edit self, job: Chain) -> Bool {
 fn Owners.leave(edit self, job: Chain) { @units.swap_remove(job) }
 
 // How often each job has started from the beginning, and whether it reached its end.
-locked port Starts = Diary { begin, end, expected_result }
+locked port Starts = JobStarts { begin, end, expected_result }
 
-type Diary { begun: Map<Chain, Int> = Map(), ended: Set<Chain> = Set() }
+type JobStarts { begun: Map<Chain, Int> = Map(), ended: Set<Chain> = Set() }
 
-fn Diary.begin(edit self, job: Chain) { @begun.increment(job) }
+fn JobStarts.begin(edit self, job: Chain) { @begun.increment(job) }
 
-fn Diary.end(edit self, job: Chain) { @ended.add(job) }
+fn JobStarts.end(edit self, job: Chain) { @ended.add(job) }
 
 // Only a stop makes a job start again, so one may be left unfinished only after three starts.
-fn Diary.expected_result(self, chain: Chain) -> TestResult {
+fn JobStarts.expected_result(self, chain: Chain) -> TestResult {
   for position, step in chain {
     job = chain[..position + 1]
     if @begun.get(job) == 3 and not @ended.has(job) { return failed(step, :worker_stopped) }
@@ -40,7 +41,7 @@ fn Diary.expected_result(self, chain: Chain) -> TestResult {
   made(chain)
 }
 
-with Renders = workers.new(), Slices = Owners {}, Starts = Diary {}
+with Renders = workers.new(), Slices = Owners {}, Starts = JobStarts {}
 
 fn wait(request: Request) {
   _ = workers.wait(Renders, request) catch _ {}
@@ -327,15 +328,9 @@ test "uploaders get the failure of a job that stopped the last worker, even if o
 }
 
 // The indexes that uploaders have taken.
-locked port Taken = Receipts { add, sorted }
+locked port Taken = History<Int> { add, all }
 
-type Receipts { indexes: List<Int> = [] }
-
-fn Receipts.add(edit self, index: Int) { @indexes.push(index) }
-
-fn Receipts.sorted(self) -> List<Int> { @indexes.sorted() }
-
-with Taken = Receipts {}
+with Taken = History {}
 
 fn take_one(request: Request) {
   next = workers.wait_for_next(Renders, request) catch _ { none }
@@ -361,9 +356,9 @@ fn expect_prompt_uploads(leavers: [(Ending, Bool)]) {
       }),
       () => {
         _ = tasks.sleep(31ms)
-        expect Taken.sorted() == [0, 1]
+        expect Taken.all().sorted() == [0, 1]
         _ = tasks.sleep(30ms)
-        expect Taken.sorted() == [0, 1, 2]
+        expect Taken.all().sorted() == [0, 1, 2]
       },
     )
   })
@@ -403,7 +398,7 @@ test "an uploader that's stopped after its wake passes it on, whoever notices th
     () => {
       _ = tasks.sleep(1ms)
       tasks.limit_waits(10ms, () => take_one(catalog))
-      expect Taken.sorted() == [0]
+      expect Taken.all().sorted() == [0]
     },
   )
 }

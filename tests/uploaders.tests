@@ -4,6 +4,7 @@ import sim
 import tasks
 import upstream { ChainResult, Request }
 import upstream/workers { NoOutputs, NoResult, wait_for_next }
+import ./recorders { History }
 
 locked port Renders = workers.SharedPool<Int, Int, Int>
 
@@ -122,15 +123,9 @@ type Caller =
 
 type Callers = List<Caller> where it.size <= 3
 
-locked port Departures = Register { add, sorted }
+locked port Departures = History<Int> { add, all }
 
-type Register { indexes: List<Int> = [] }
-
-fn Register.add(edit self, index: Int) { @indexes.push(index) }
-
-fn Register.sorted(self) -> List<Int> { @indexes.sorted() }
-
-with Departures = Register {}
+with Departures = History {}
 
 fn save(products: Products, taken: (Size, ChainResult<Int, Int>)) {
   expect taken.1 == made(products[taken.0])
@@ -178,7 +173,7 @@ test "whoever competes for them, each chain leaves exactly once" (
     ),
   )
 
-  expect Departures.sorted() == List.filled_by(products.size, index => index)
+  expect Departures.all().sorted() == List.filled_by(products.size, index => index)
   expect Renders.job_count() == 0
   expect Renders.cancel(catalog)
 }
@@ -192,7 +187,7 @@ test "when one job settles several chains, no uploader sleeps on" {
     () => tasks.limit_waits(10s, work),
   )
 
-  expect Departures.sorted() == [0, 1, 2]
+  expect Departures.all().sorted() == [0, 1, 2]
 }
 
 expect not "{NoResult.interrupted}".contains("cancel")

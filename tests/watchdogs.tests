@@ -5,18 +5,12 @@ import tasks
 import upstream/workers
 import ./endings { end_after }
 import ./helpers { Chain, Step, failed, made, night }
+import ./recorders { Counter }
 
 locked port Renders = workers.SharedPool<Step, Int, Chain>
-locked port Runs = Tally { begin, count }
+locked port Runs = Counter { add, count }
 
-type Tally { begun: Int = 0 }
-
-// Returns how many runs came before.
-fn Tally.begin(edit self) -> Int { replace(edit @begun, @begun + 1) }
-
-fn Tally.count(self) -> Int { @begun }
-
-with Renders = workers.new(), Runs = Tally {}
+with Renders = workers.new(), Runs = Counter {}
 
 // Keeps calling off the cutout for a minute, and returns how many of those calls succeeded.
 fn watch_the_cutout() -> Int {
@@ -68,7 +62,7 @@ data Unreadable {}
 fn misbehave(endings: RunEndings, shut_down: tasks.Notify, edit progress: Int?) -> Chain? {
   expect progress is none
   progress = 1
-  run = Runs.begin()
+  run = Runs.add()
   ending = endings.get(run) else return [:cutout]
 
   // Just one of several watchdogs succeeds, and no idle worker starts the job in the meantime.

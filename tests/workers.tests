@@ -11,20 +11,20 @@ const slice_time = 10ms
 locked port Renders = workers.SharedPool<Step, Int, Chain>
 
 // What the workers really did, as they saw it themselves.
-locked port Witness = Record { enter, leave, finished }
+locked port Witness = SliceLog { enter, leave, finished }
 
-type Record { active: Set<Chain> = Set(), done: List<(Chain, Int)> = [] }
+type SliceLog { active: Set<Chain> = Set(), done: List<(Chain, Int)> = [] }
 
-fn Record.enter(edit self, job: Chain) -> Bool { @active.add(job) }
+fn SliceLog.enter(edit self, job: Chain) -> Bool { @active.add(job) }
 
-fn Record.leave(edit self, job: Chain, slice: Int) {
+fn SliceLog.leave(edit self, job: Chain, slice: Int) {
   @active.swap_remove(job)
   @done.push((job, slice))
 }
 
-fn Record.finished(self) -> List<(Chain, Int)> { @done }
+fn SliceLog.finished(self) -> List<(Chain, Int)> { @done }
 
-with Renders = workers.new(), Witness = Record {}
+with Renders = workers.new(), Witness = SliceLog {}
 
 fn advance(step: Step, input: Frozen<Chain>?, edit progress: Int?) -> Chain? {
   job: Chain = if input is some(before) { before.value + [step] } else { [step] }
