@@ -1,68 +1,8 @@
 // A try is called off in a plain Pool.
-import upstream { ChainResult, Failure, Pool, Run, Wait }
-import upstream/pictures { Effect, Picture, Progress, Step }
-import ./helpers { Outcome }
-
-type Studio = Pool<Step, Progress, Picture>
-type Render = Run<Step, Progress, Picture>
-
-const red = Effect.recolor(:red)
-
-fn cutout(product: Int, then: [Effect] = []) -> List<Step> {
-  pictures.chain(product, [Effect.cutout] + then)
-}
-
-// Starts the next job, which has to be this chain's last, with this many rows drawn.
-fn start(edit pool: Studio, chain: [Step], rows: Int? = none) -> Render {
-  run = pool.start() else panic("no job could start")
-  expect run.step == chain.last() and run.progress?.size == rows
-  run
-}
-
-fn draw_two_rows(edit run: Render) {
-  for _ in 0..2 {
-    expect pictures.advance(run.step, run.input, edit run.progress) is none
-  }
-}
-
-fn draw_the_rest(step: Step, input: Frozen<Picture>?, take drawn: Progress?) -> Picture {
-  var progress = drawn
-  loop {
-    if pictures.advance(step, input, edit progress) is some(picture) { return picture }
-  }
-}
-
-fn finish(edit pool: Studio, take run: Render) {
-  picture = draw_the_rest(run.step, run.input, run.progress)
-  pool.finish(run, picture)
-}
-
-// Runs the last job of each chain from its beginning. They have to come in this order.
-fn make(edit pool: Studio, chains: [List<Step>]) {
-  for chain in chains {
-    run = start(edit pool, chain)
-    finish(edit pool, run)
-  }
-}
-
-fn stop_at_checkpoint(edit pool: Studio, take run: Render) -> Outcome {
-  match pool.checkpoint(run) {
-    :carry_on(_) => panic("the run should have been told to stop")
-    :yielded => :yielded
-    :dropped => :dropped
-    :called_off => :called_off
-  }
-}
-
-// A chain's result, worked out without a pool.
-fn made(chain: [Step]) -> ChainResult<Step, Picture> {
-  var picture: Frozen<Picture>? = none
-  for step in chain { picture = Frozen.of(draw_the_rest(step, picture, none)) }
-  :output(picture else panic("the chain is empty"))
-}
-
-fn failed_cutout(product: Int, error: Str) -> ChainResult<Step, Picture> {
-  :failure(Failure { step: Step { product, effect: :cutout }, reason: :error(error) })
+import upstream { Wait }
+import ./studio {
+  Studio, cutout, draw_the_rest, draw_two_rows, failed_cutout, finish, made, make, red, start,
+  stop_at_checkpoint,
 }
 
 test "a run that's called off stops at its checkpoint, and starts again ahead of newer jobs" {

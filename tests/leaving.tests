@@ -1,33 +1,8 @@
 // Chains leave a plain Pool's requests one at a time.
-import upstream { ChainResult, Failure, Pool, Request, Run }
-import upstream/pictures { Effect, Step }
-
-// A job's progress is its count of rows, and its output is the list of steps that made it.
-type Chain = List<Step>
-type Studio = Pool<Step, Int, Chain>
-type StudioRun = Run<Step, Int, Chain>
-
-const red = Effect.recolor(:red)
-const blue = Effect.recolor(:blue)
-
-fn cutout(product: Int, then: [Effect] = []) -> Chain {
-  pictures.chain(product, [Effect.cutout] + then)
-}
-
-fn made(chain: Chain) -> ChainResult<Step, Chain> { :output(Frozen.of(chain)) }
-
-// Starts the next job, which has to be the one that ends this chain.
-fn start(edit pool: Studio, job: Chain) -> StudioRun {
-  run = pool.start() else panic("no job could start")
-  expect (run.input?.value else []) + [run.step] == job
-  run
-}
-
-fn make(edit pool: Studio, jobs: [Chain]) {
-  for job in jobs {
-    run = start(edit pool, job)
-    pool.finish(run, job)
-  }
+import upstream { Request }
+import upstream/pictures { Step }
+import ./studio {
+  Studio, blue, cutout, draw_two_rows, failed_cutout, made, make, red, start, stop_at_checkpoint,
 }
 
 fn expect_one_report(edit pool: Studio, request: Request) {
@@ -49,10 +24,7 @@ test "a withdrawal drops its chain's jobs, and can make the request done" {
 
   expect pool.collect(a) == [:left, made(cutout(2)), :left]
   expect pool.job_count() == 1
-  match pool.checkpoint(third) {
-    :dropped => {}
-    :carry_on(_) | :yielded | :called_off => panic("nobody needs the job")
-  }
+  expect stop_at_checkpoint(edit pool, third) == :dropped
 
   expect pool.job_count() == 0
   expect not pool.withdraw(a, 1)
@@ -123,11 +95,8 @@ test "a request lends its priority only to its remaining chains" {
   expect pool.priority_of(cutout(1)) == 10 and pool.priority_of(cutout(1, [red])) == 0
   expect pool.waiting_for(b) is some([wait]) and wait.chain == 1
 
-  run.progress = 2
-  match pool.checkpoint(run) {
-    :yielded => {}
-    :carry_on(_) | :dropped | :called_off => panic("blue is more urgent")
-  }
+  draw_two_rows(edit run)
+  expect stop_at_checkpoint(edit pool, run) == :yielded
 
   make(edit pool, [cutout(1, [blue])])
   expect take_all(edit pool, b) == [1]
@@ -136,15 +105,17 @@ test "a request lends its priority only to its remaining chains" {
   expect pool.priority_of(cutout(1)) == 0
 
   make(edit pool, [cutout(2)])
-  resumed = start(edit pool, cutout(1, [red]))
-  expect resumed.progress == 2
+  resumed = start(edit pool, cutout(1, [red]), rows: 2)
   pool.give_back(resumed)
 }
 
-fn fail_tries(edit pool: Studio, job: Chain, errors: [Str]) {
+// Each try draws two more rows before it fails. The job has to begin with `rows`.
+fn fail_tries(edit pool: Studio, job: [Step], errors: [Str], rows: Int? = none) {
+  var drawn = rows
   for error in errors {
-    var run = start(edit pool, job)
-    run.progress = 1
+    var run = start(edit pool, job, drawn)
+    draw_two_rows(edit run)
+    drawn = run.progress?.size
     pool.fail_try(run, :error(error))
   }
 }
@@ -153,7 +124,7 @@ test "a failed job stays until the last chain through it has been taken" {
   var pool = Studio.new(1)
   a = pool.submit([cutout(1, [red, :shadow]), cutout(1), cutout(1, [blue]), cutout(2)], 0)
   fail_tries(edit pool, cutout(1), ["a", "b", "c"])
-  failure: ChainResult<Step, Chain> = :failure(Failure { step: cutout(1)[0], reason: :error("c") })
+  failure = failed_cutout(1, "c")
   for index in 0..2 { expect pool.take_next(a) == (index, failure) }
   expect pool.job_count() == 3
 
@@ -169,6 +140,6 @@ test "a failed job stays until the last chain through it has been taken" {
   pool.give_back(fresh)
   fail_tries(edit pool, cutout(1), ["d", "e"])
   expect not pool.is_done(c)
-  fail_tries(edit pool, cutout(1), ["f"])
+  fail_tries(edit pool, cutout(1), ["f"], rows: 4)
   expect pool.is_done(c)
 }
