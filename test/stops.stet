@@ -1,5 +1,6 @@
-// Panics stop workers and editors on real threads, where tests/stops.tests has simulated ones. Each
-// worker's core then ends, so only an idle worker on another core can take its job over.
+// Panics stop workers and editors on real threads, where tests/stopped_workers.tests and
+// tests/stopped_editors.tests have simulated ones. Each worker's core then ends, so only an idle
+// worker on another core can take its job over.
 import cores
 import tasks
 import upstream { Failure }

@@ -1,5 +1,5 @@
-// A panic or a limit stops a whole unit of work, such as a request to a server, and none of its
-// code runs afterward. The shared pool has to go on without it.
+// A panic or a limit stops a worker, and none of its code runs afterward. The shared pool has to go
+// on without it.
 import cores
 import sim
 import tasks
@@ -8,114 +8,9 @@ import upstream/workers
 import ./endings { Ending, end_after }
 import ./helpers { Chain, Step, TestResult, editor, failed, made, night, output_of }
 import ./recorders { History }
-
-locked port Renders = workers.SharedPool<Step, Int, Chain>
-
-// The unit of work that's in the middle of a slice of each job.
-locked port Slices = Owners { enter, leave }
-
-type Owners { units: Map<Chain, tasks.UnitId> = Map() }
-
-fn Owners.enter(edit self, job: Chain) -> Bool {
-  @units.put(job, tasks.current_unit())?.has_ended() else true
-}
-
-fn Owners.leave(edit self, job: Chain) { @units.swap_remove(job) }
-
-// How often each job has started from the beginning, and whether it reached its end.
-locked port Starts = JobStarts { begin, end, expected_result }
-
-type JobStarts { begun: Map<Chain, Int> = Map(), ended: Set<Chain> = Set() }
-
-fn JobStarts.begin(edit self, job: Chain) { @begun.increment(job) }
-
-fn JobStarts.end(edit self, job: Chain) { @ended.add(job) }
-
-// Only a stop makes a job start again, so one may be left unfinished only after three starts.
-fn JobStarts.expected_result(self, chain: Chain) -> TestResult {
-  for position, step in chain {
-    job = chain[..position + 1]
-    if @begun.get(job) == 3 and not @ended.has(job) { return failed(step, :worker_stopped) }
-  }
-
-  made(chain)
-}
+import ./sliced_jobs { JobStarts, Owners, Renders, Slices, Starts, slice_time, slices, wait, work }
 
 with Renders = workers.new(), Slices = Owners {}, Starts = JobStarts {}
-
-fn wait(request: Request) {
-  _ = workers.wait(Renders, request) catch _ {}
-}
-
-test "an editor who is stopped while waiting takes the priority back" {
-  sim.allow_panics(1)
-  _ = Renders.submit([[:cutout]], night)
-  sofa = Renders.submit([[:cutout, :red]], editor)
-  end_after(1s, :panic, () => wait(sofa))
-  expect Renders.priority_of([:cutout]) == night
-  expect Renders.job_count() == 1
-}
-
-data Editor { step: Step, priority: Int, ending: Ending }
-type Editors = List<Editor> where it.size <= 6
-
-test "however editors end, a job has the highest priority of those who still wait" (all: Editors) {
-  sim.allow_panics(all.size)
-  sim.set_max_delay(0ms)
-  sofas = all.map(one => Renders.submit([[:cutout, one.step]], one.priority))
-  tasks.each_index(all.size, index => {
-    end_after(1s * (index + 1), all[index].ending, () => wait(sofas[index]))
-    expect Renders.priority_of([:cutout]) == all[index + 1..].map(one => one.priority).max()
-  })
-
-  expect Renders.job_count() == 0
-}
-
-type Call =
-  | set_priority
-  | cancel
-  | withdraw
-  | waiting_for
-  | priority_of
-  | job_count
-  | wait
-  | wait_for_next
-  | work
-
-test "however a wait ends, the very next call finds that its request has left" {
-  sim.allow_panics(1)
-  sofa = Renders.submit([[:red]], editor)
-  end_after(1s, each(Ending.all), () => wait(sofa))
-  match each(Call.all) {
-    :set_priority => expect not Renders.set_priority(sofa, night)
-    :cancel => expect not Renders.cancel(sofa)
-    :withdraw => expect not Renders.withdraw(sofa, 0)
-    :waiting_for => expect Renders.waiting_for(sofa) is none
-    :priority_of => expect Renders.priority_of([:red]) is none
-    :job_count => expect Renders.job_count() == 0
-    :wait => expect tasks.limit_waits(1s, () => workers.wait(Renders, sofa)) fails :request_left
-    :wait_for_next =>
-      expect tasks.limit_waits(1s, () => workers.wait_for_next(Renders, sofa)) fails :request_left
-    :work => tasks.limit_waits(1s, () => workers.work(Renders, (_, _, _) => panic("it's unwanted")))
-  }
-}
-
-const slices = 3
-const slice_time = 10ms
-
-fn advance(step: Step, input: Frozen<Chain>?, edit progress: Int?) -> Chain? {
-  job: Chain = (input?.value else []) + [step]
-  expect Slices.enter(job)
-  if progress is none { Starts.begin(job) }
-  _ = tasks.sleep(slice_time)
-  Slices.leave(job)
-  progress = (progress else 0) + 1
-  if progress != slices { return none }
-  Starts.end(job)
-  job
-}
-
-fn work() { workers.work(Renders, advance) }
 
 test "an idle worker takes over from one that panics" {
   sim.allow_panics(1)
@@ -152,22 +47,6 @@ test "a worker that was stopped while idle doesn't keep a job from yielding" {
   sim.allow_panics(1)
   end_after(1ms, :panic, work)
   expect_a_lone_worker_to_yield()
-}
-
-test "with no idle worker to notice, a stopped editor's job is dropped at its next checkpoint" {
-  sim.allow_panics(1)
-  sim.set_max_delay(0ms)
-  start = Clock.monotonic()
-  catalog = Renders.submit([[:blue]], night)
-  sofa = Renders.submit([[:red]], editor)
-  tasks.cancel_when(
-    () => wait(catalog),
-    () => {
-      _ = tasks.all(() => end_after(5ms, :panic, () => wait(sofa)), work)
-    },
-  )
-
-  expect Clock.monotonic() - start == slice_time * (1 + slices)
 }
 
 test "the jobs of workers that are stopped together start again at once" {
@@ -290,16 +169,6 @@ test "however a wait for the next result ends, it takes nothing and the request 
   expect Renders.priority_of([:red]) == editor
   tasks.limit_waits(1s, work)
   expect workers.wait_for_next(Renders, catalog) == (0, made([:red]))
-}
-
-test "nothing can be taken from a request whose waiter was stopped" {
-  sim.allow_panics(1)
-  sim.set_max_delay(0ms)
-  catalog = Renders.submit([[:red], [:blue]], night)
-  tasks.limit_waits(slice_time * slices + 1ms, work)
-  expect Renders.waiting_for(catalog)?.size == 1
-  end_after(1s, :panic, () => wait(catalog))
-  expect Renders.take_next(catalog) is none
 }
 
 test "uploaders get the failure of a job that stopped the last worker, even if one of them ends just then" {
