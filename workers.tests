@@ -74,34 +74,18 @@ test "nothing is kept for a request, however the waits for its next result end" 
   expect_nothing_kept()
 }
 
-fn upload(catalog: Request) -> List<(Size, ChainResult<Int, Int>)> {
-  var taken = List<(Size, ChainResult<Int, Int>)>()
-  while wait_for_next(Renders, catalog) is some(chain) { taken.push(chain) }
-  taken
-}
-
-test "four uploaders get each of a catalog's results once, and nothing is kept for it" {
+test "nothing is kept for a catalog that four uploaders have emptied" {
   catalog = Renders.submit(List.filled_by(1000, product => [product]), 0)
-  shares = tasks.cancel_when(
-    () => tasks.map_index(4, _ => upload(catalog)),
+  tasks.cancel_when(
+    () => tasks.each_index(4, _ => {
+      while wait_for_next(Renders, catalog) is not none {}
+    }),
     () => tasks.each_index(3, _ => work(Renders, (product, input, progress) => {
       if product == 10 { fail Unreadable {} }
       advance(product, input, edit progress)
     })),
   )
 
-  taken = shares.flat_map(share => share).sorted_by(chain => chain.0)
-  expect taken.size == 1000
-  for product, (index, chain) in taken {
-    expect index == product
-    if product == 10 {
-      expect chain is :failure(why) and why.step == 10
-    } else {
-      expect chain == :output(Frozen.of(product))
-    }
-  }
-
-  expect Renders.job_count() == 0
   expect Renders.cancel(catalog)
   expect_nothing_kept()
 }

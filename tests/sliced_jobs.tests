@@ -3,6 +3,7 @@
 import tasks
 import upstream { Request }
 import upstream/workers
+import ./endings { end_after }
 import ./helpers { Chain, Step, TestResult, failed, made }
 
 pub const slices = 3
@@ -17,6 +18,11 @@ pub locked port Slices = Owners { enter, leave }
 pub locked port Starts = JobStarts { begin, end, expected_result }
 
 pub fn work() { workers.work(Renders, advance) }
+
+// Each is stopped in its first slice, so the most urgent job fails for good after 15 ms.
+pub fn stop_three_workers() {
+  for _ in 0..3 { end_after(5ms, :panic, work) }
+}
 
 // Waits as an editor does, and ignores how that ends.
 pub fn wait(request: Request) {

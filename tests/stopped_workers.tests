@@ -3,12 +3,12 @@
 import cores
 import sim
 import tasks
-import upstream { Request }
 import upstream/workers
 import ./endings { Ending, end_after }
 import ./helpers { Chain, Step, TestResult, editor, failed, made, night, output_of }
-import ./recorders { History }
-import ./sliced_jobs { JobStarts, Owners, Renders, Slices, Starts, slice_time, slices, wait, work }
+import ./sliced_jobs {
+  JobStarts, Owners, Renders, Slices, Starts, slice_time, slices, stop_three_workers, wait, work,
+}
 
 with Renders = workers.new(), Slices = Owners {}, Starts = JobStarts {}
 
@@ -91,10 +91,6 @@ test "idle workers start every new job at once, even if the first to be woken en
   })
 }
 
-fn stop_three_workers() {
-  for _ in 0..3 { end_after(5ms, :panic, work) }
-}
-
 test "the third stop wakes all who wait for the job, even if no worker is left to notice" {
   sim.allow_panics(3)
   sim.set_max_delay(0ms)
@@ -156,120 +152,6 @@ test "a waiter that panics at its worker's third stop doesn't keep the news from
   })
 
   expect Clock.monotonic() - start == 15ms
-}
-
-fn wait_for_next(request: Request) {
-  _ = workers.wait_for_next(Renders, request) catch _ {}
-}
-
-test "however a wait for the next result ends, it takes nothing and the request stays live" {
-  sim.allow_panics(1)
-  catalog = Renders.submit([[:red]], editor)
-  end_after(1s, each(Ending.all), () => wait_for_next(catalog))
-  expect Renders.priority_of([:red]) == editor
-  tasks.limit_waits(1s, work)
-  expect workers.wait_for_next(Renders, catalog) == (0, made([:red]))
-}
-
-test "uploaders get the failure of a job that stopped the last worker, even if one of them ends just then" {
-  sim.allow_panics(4)
-  sim.set_max_delay(0ms)
-  ending = each(Ending.all)
-  start = Clock.monotonic()
-  sofas = Renders.submit([[:red], [:red, :shadow], [:blue]], editor)
-  catalog = Renders.submit([[:blue]], night)
-  simulate(only: [], () => {
-    _ = tasks.all(
-      () => end_after(15ms, ending, () => wait_for_next(catalog)),
-      stop_three_workers,
-      () => {
-        _ = tasks.sleep(1ms)
-        taken = tasks.limit_waits(
-          1h,
-          () => tasks.map_index(2, _ => workers.wait_for_next(Renders, sofas)),
-        )
-        for index in 0..2 { expect taken.has((index, failed(:red, :worker_stopped))) }
-      },
-    )
-  })
-
-  expect Clock.monotonic() - start == 15ms
-}
-
-// The indexes that uploaders have taken.
-locked port Taken = History<Int> { add, all }
-
-with Taken = History {}
-
-fn take_one(request: Request) {
-  next = workers.wait_for_next(Renders, request) catch _ { none }
-  if next is some((index, _)) { Taken.add(index) }
-}
-
-// Two results come at 30 ms and one at 60 ms. Some uploaders end at just those times, and three
-// stay for one result each. The request is never done, since that would wake them all.
-fn expect_prompt_uploads(leavers: [(Ending, Bool)]) {
-  sim.allow_panics(leavers.size)
-  sim.set_max_delay(0ms)
-  catalog = Renders.submit([[:red], [:red], [:blue], [:shadow]], night)
-  simulate(only: [], () => {
-    _ = tasks.all(
-      () => tasks.each_index(leavers.size, index => {
-        (ending, is_late) = leavers[index]
-        end_after(if is_late { 60ms } else { 30ms }, ending, () => take_one(catalog))
-      }),
-      () => tasks.limit_waits(65ms, work),
-      () => tasks.limit_waits(1s, () => {
-        _ = tasks.sleep(1ms)
-        tasks.each_index(3, _ => take_one(catalog))
-      }),
-      () => {
-        _ = tasks.sleep(31ms)
-        expect Taken.all().sorted() == [0, 1]
-        _ = tasks.sleep(30ms)
-        expect Taken.all().sorted() == [0, 1, 2]
-      },
-    )
-  })
-}
-
-type Leavers = List<(Ending, Bool)> where it.size <= 4
-
-test "an uploader that ends just as it's woken doesn't leave the others asleep" {
-  expect_prompt_uploads([(each(Ending.all), each(false, true))])
-}
-
-test "however uploaders end, each result is taken once, as soon as it's made" (leavers: Leavers) {
-  expect_prompt_uploads(leavers)
-}
-
-test "an uploader that's stopped after its wake passes it on, whoever notices the stop" {
-  sim.allow_panics(1)
-  sim.set_max_delay(0ms)
-  catalog = Renders.submit([[:red], [:blue]], night)
-  bystander = Renders.submit([[:blue]], night)
-  _ = tasks.all(
-    () => tasks.isolated(
-      () => tasks.cancel_when(
-        () => take_one(catalog),
-        () => {
-          // This worker makes one picture and leaves, without letting another task run.
-          tasks.limit_waits(5ms, () => workers.work(Renders, (step, _, _) => {
-            _ = as_cleanup(() => tasks.sleep(10ms))
-            [step]
-          }))
-
-          panic("a bug that has nothing to do with the pool")
-        },
-      )
-    ) catch tasks.StopReport(_) {},
-    () => tasks.limit_waits(1s, () => wait(bystander)),
-    () => {
-      _ = tasks.sleep(1ms)
-      tasks.limit_waits(10ms, () => take_one(catalog))
-      expect Taken.all().sorted() == [0]
-    },
-  )
 }
 
 type Trouble = unreadable | missing

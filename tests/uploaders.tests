@@ -1,25 +1,18 @@
-// Tasks wait for a shared pool's results one at a time.
+// What `wait_for_next` hands over, and what it leaves. See uploader_wakes.tests for when it's
+// woken.
 import cores
 import sim
 import tasks
 import upstream { ChainResult, Request }
 import upstream/workers { NoOutputs, NoResult, wait_for_next }
+import ./endings { Ending, end_after }
+import ./numbered_jobs { Renders, failed, made, work }
 import ./recorders { History }
 
-locked port Renders = workers.SharedPool<Int, Int, Int>
+// The indexes of the chains that have been taken or withdrawn.
+locked port Departures = History<Int> { add, all }
 
-with Renders = workers.new()
-
-// A job takes a second for each unit of its product's number.
-fn work() {
-  workers.work(Renders, (product, _, _) => if tasks.sleep(1s * product) is :woke {
-    product
-  } else {
-    none
-  })
-}
-
-fn made(product: Int) -> ChainResult<Int, Int> { :output(Frozen.of(product)) }
+with Renders = workers.new(), Departures = History {}
 
 test "each result is taken as soon as it's made, and then there are no more" {
   sim.set_max_delay(0ms)
@@ -52,6 +45,18 @@ test "a timeout leaves the request live, and a withdrawal wakes the task that wa
   expect wait_for_next(Renders, catalog) fails :request_left
 }
 
+test "however a wait for the next result ends, it takes nothing and the request stays live" {
+  sim.allow_panics(1)
+  catalog = Renders.submit([[1]], 9)
+  end_after(1s, each(Ending.all), () => {
+    _ = wait_for_next(Renders, catalog) catch _ {}
+  })
+
+  expect Renders.priority_of([1]) == 9
+  tasks.limit_waits(2s, work)
+  expect wait_for_next(Renders, catalog) == (0, made(1))
+}
+
 test "a task that's already canceled takes nothing, but still hears that there are no more" {
   catalog = Renders.submit([[1]], 0)
   tasks.limit_waits(2s, () => {
@@ -60,55 +65,6 @@ test "a task that's already canceled takes nothing, but still hears that there a
     expect Renders.take_next(catalog) == (0, made(1))
     expect wait_for_next(Renders, catalog) is none
   })
-}
-
-// Makes a change while three uploaders wait, which has to wake them all.
-fn expect_to_wake(uploader: concurrent fn(), change: concurrent fn()) {
-  simulate(only: [], () => cores.each(4, index => tasks.limit_waits(1h, () => {
-    if index == 0 {
-      _ = tasks.sleep(1m)
-      change()
-    } else {
-      uploader()
-    }
-
-    expect not tasks.is_canceled()
-  })))
-}
-
-fn expect_no_more(request: Request) {
-  next = wait_for_next(Renders, request) catch error { panic("{error}") }
-  expect next is none
-}
-
-test "all the uploaders hear that the last chain was withdrawn, even if the request then leaves" {
-  catalog = Renders.submit([[1]], 0)
-  then_leaves = each(false, true)
-  expect_to_wake(
-    () => expect_no_more(catalog),
-    () => {
-      expect Renders.withdraw(catalog, 0)
-      if then_leaves {
-        expect Renders.cancel(catalog)
-        expect wait_for_next(Renders, catalog) fails :request_left
-      }
-    },
-  )
-}
-
-test "all the uploaders fail if the request is canceled, or a wait for all of it runs out of time" {
-  catalog = Renders.submit([[1]], 0)
-  is_timeout = each(false, true)
-  expect_to_wake(
-    () => { expect wait_for_next(Renders, catalog) fails :request_left },
-    () => {
-      if is_timeout {
-        expect tasks.limit_waits(1s, () => workers.wait(Renders, catalog)) fails :interrupted
-      } else {
-        expect Renders.cancel(catalog)
-      }
-    },
-  )
 }
 
 type Product = Int where 0 <= it <= 3
@@ -122,10 +78,6 @@ type Caller =
   | withdraws_after(Seconds, Product)
 
 type Callers = List<Caller> where it.size <= 3
-
-locked port Departures = History<Int> { add, all }
-
-with Departures = History {}
 
 fn save(products: Products, taken: (Size, ChainResult<Int, Int>)) {
   expect taken.1 == made(products[taken.0])
@@ -178,16 +130,34 @@ test "whoever competes for them, each chain leaves exactly once" (
   expect Renders.cancel(catalog)
 }
 
-test "when one job settles several chains, no uploader sleeps on" {
-  catalog = Renders.submit([[1], [1], [1], [99]], 0)
-  expect_to_wake(
-    () => Departures.add(
-      (wait_for_next(Renders, catalog) catch _ { none })?.0 else panic("it got nothing")
-    ),
-    () => tasks.limit_waits(10s, work),
+type Trouble = unreadable | missing
+
+fn upload(catalog: Request) -> List<(Size, ChainResult<Int, Int>)> {
+  var taken = List<(Size, ChainResult<Int, Int>)>()
+  while wait_for_next(Renders, catalog) is some(chain) { taken.push(chain) }
+  taken
+}
+
+test "four uploaders get each of a catalog's results once" {
+  catalog = Renders.submit(List.filled_by(1000, product => [product]), 0)
+  shares = tasks.cancel_when(
+    () => tasks.map_index(4, _ => upload(catalog)),
+    () => tasks.each_index(3, _ => workers.work(Renders, (product, _, _) => {
+      if product == 10 { fail Trouble.unreadable }
+      _ = tasks.sleep(10ms)
+      product
+    })),
   )
 
-  expect Departures.all().sorted() == [0, 1, 2]
+  taken = shares.flat_map(share => share).sorted_by(chain => chain.0)
+  expect taken.size == 1000
+  for product, (index, chain) in taken {
+    expect index == product
+    expect chain == if product == 10 { failed(10, :error("unreadable")) } else { made(product) }
+  }
+
+  expect Renders.job_count() == 0
+  expect Renders.cancel(catalog)
 }
 
 expect not "{NoResult.interrupted}".contains("cancel")
