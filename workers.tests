@@ -1,5 +1,4 @@
 // These look at a shared pool's own fields, where no call would show that something was left.
-import cores
 import sim
 
 locked port Renders = SharedPool<Int, Int, Int>
@@ -88,47 +87,6 @@ test "nothing is kept for a catalog that four uploaders have emptied" {
 
   expect Renders.cancel(catalog)
   expect_nothing_kept()
-}
-
-// Three workers reach a checkpoint at the same moment, just after some urgent jobs have come. A run
-// is given back in a later call than its checkpoint, so the others' can come in between.
-fn meet_at_a_checkpoint(
-  priorities: [Int],
-  urgent_jobs: Size,
-  afterward: concurrent fn([Wait<Int>]),
-) {
-  sim.set_max_delay(0ms)
-  night = List.filled_by(3, product => Renders.submit([[product]], priorities[product]))
-  simulate(only: [], () => cores.each(4, core => tasks.limit_waits(19ms, () => {
-    if core > 0 {
-      return work(Renders, (_, _, _) => {
-        _ = tasks.sleep(10ms)
-        none
-      })
-    }
-
-    _ = tasks.sleep(5ms)
-    _ = Renders.submit(List.filled_by(urgent_jobs, job => [3 + job]), 9)
-    _ = tasks.sleep(10ms)
-    afterward(night.flat_map(request => Renders.waiting_for(request) else []))
-  })))
-}
-
-test "of equal runs that reach a checkpoint together, one yields for each urgent job" {
-  urgent_jobs = each(0..=3)
-  meet_at_a_checkpoint([0, 0, 0], urgent_jobs, waits => {
-    expect waits.count(job => job.stage is :queued) == urgent_jobs
-    expect Renders.give_back.calls.size == urgent_jobs
-  })
-}
-
-test "of unequal runs that reach a checkpoint together, the least urgent are left waiting" {
-  urgent_jobs = each(0..=3)
-  meet_at_a_checkpoint([2, 0, 1], urgent_jobs, waits => {
-    for job in waits {
-      expect (job.stage is :queued) == (job.priority < urgent_jobs)
-    }
-  })
 }
 
 test "nothing is kept for a worker that's stopped before it can give its run back" {

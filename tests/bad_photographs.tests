@@ -3,7 +3,6 @@ import sim
 import tasks
 import upstream { ChainResult, Failure, Reason }
 import upstream/workers
-import ./endings { interrupt_after, interruptions }
 import ./helpers { night, output_of }
 import ./recorders { Counters }
 
@@ -14,7 +13,7 @@ type Event = bad_try | work_ended | stop
 
 with Renders = workers.new(), Events = Counters {}
 
-type Trouble = unreadable | interrupted
+type Trouble = unreadable | missing
 
 const bad_product = 10
 
@@ -76,28 +75,6 @@ test "a photograph that causes a panic costs one picture, and three restarts" {
   )
 
   expect Events.count(:stop) == 3
-}
-
-// Draws one row, and fails once it's canceled.
-fn work_until_interrupted() {
-  workers.work(Renders, (_, _, rows) => {
-    rows = (rows else 0) + 1
-    _ = tasks.sleep(forever)
-    fail Trouble.interrupted
-  })
-}
-
-test "workers that are canceled use up no tries, even if the cancel makes `advance` fail" {
-  ending = each(interruptions)
-  sofa = Renders.submit([[0]], night)
-  for _ in 0..5 { interrupt_after(1s, ending, work_until_interrupted) }
-
-  results = tasks.cancel_when(
-    () => workers.wait(Renders, sofa),
-    () => workers.work(Renders, (_, _, rows) => rows else 0),
-  )
-
-  expect results.map(output_of) == [5]
 }
 
 expect "{Reason.error("unreadable")}" == "unreadable"

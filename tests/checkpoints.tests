@@ -1,4 +1,13 @@
+// Who yields at a checkpoint, and what becomes of the job and its progress.
+import cores
+import sim
+import tasks
+import upstream { Wait }
+import upstream/workers
 import ./helpers { TestPool, drain, editor, finish, last_checkpoint, night, start, submit }
+import ./numbered_jobs { Renders }
+
+with Renders = workers.new()
 
 test "a job yields to the editor, and then resumes from its checkpoint ahead of newer jobs" {
   var pool = TestPool.new(1)
@@ -88,4 +97,45 @@ test "when a worker is taken away, one job yields and doesn't restart" {
   expect last_checkpoint(edit pool, blue) == :yielded
   expect drain(edit pool).is_empty()
   expect last_checkpoint(edit pool, shadow) == :carried_on
+}
+
+// A shared pool's three workers reach a checkpoint at the same moment, just after some urgent jobs
+// have come. A run ends in a later call than its checkpoint, so the others' can come in between.
+fn meet_at_a_checkpoint(
+  priorities: [Int],
+  urgent_jobs: Size,
+  afterward: concurrent fn([Wait<Int>]),
+) {
+  sim.set_max_delay(0ms)
+  requests = List.filled_by(3, product => Renders.submit([[product]], priorities[product]))
+  simulate(only: [], () => cores.each(4, core => tasks.limit_waits(19ms, () => {
+    if core > 0 {
+      return workers.work(Renders, (_, _, _) => {
+        _ = tasks.sleep(10ms)
+        none
+      })
+    }
+
+    _ = tasks.sleep(5ms)
+    _ = Renders.submit(List.filled_by(urgent_jobs, job => [3 + job]), 9)
+    _ = tasks.sleep(10ms)
+    afterward(requests.flat_map(request => Renders.waiting_for(request) else []))
+  })))
+}
+
+test "of equal runs that reach a checkpoint together, one yields for each urgent job" {
+  urgent_jobs = each(0..=3)
+  meet_at_a_checkpoint([0, 0, 0], urgent_jobs, waits => {
+    expect waits.count(job => job.stage is :queued) == urgent_jobs
+    expect Renders.give_back.calls.size == urgent_jobs
+  })
+}
+
+test "of unequal runs that reach a checkpoint together, the least urgent are left waiting" {
+  urgent_jobs = each(0..=3)
+  meet_at_a_checkpoint([2, 0, 1], urgent_jobs, waits => {
+    for job in waits {
+      expect (job.stage is :queued) == (job.priority < urgent_jobs)
+    }
+  })
 }

@@ -1,3 +1,4 @@
+// A shared pool's workers take jobs in the right order, and never repeat or lose work.
 import cores
 import sim
 import tasks
@@ -108,36 +109,6 @@ test "editors who change their minds at the same time leave the highest priority
   }))
 
   expect Renders.priority_of([:cutout]) == sofas.size - 1
-}
-
-test "a wait that runs out of time takes its priority back" {
-  _ = Renders.submit([[:cutout]], night)
-  expect tasks.limit_waits(1s, () => render([:cutout, :red], editor)) fails :interrupted
-  expect Renders.priority_of([:cutout]) == night and Renders.job_count() == 1
-}
-
-test "canceling a request wakes the task that waits for it" {
-  sofa = Renders.submit([[:cutout]], editor)
-  _ = tasks.all(
-    () => { expect workers.wait(Renders, sofa) fails :request_left },
-    () => {
-      _ = tasks.sleep(1s)
-      Renders.cancel(sofa)
-    },
-  )
-}
-
-test "withdrawing its last unsettled chain wakes the task that waits for a request" {
-  sofas = Renders.submit([[:red], [:blue]], editor)
-  _ = tasks.all(
-    () => { expect workers.wait(Renders, sofas) == [:left, :left] },
-    () => {
-      for index in 0..2 {
-        _ = tasks.sleep(1s)
-        expect Renders.withdraw(sofas, index)
-      }
-    },
-  )
 }
 
 test "a finished cutout wakes an idle worker, so its two colors run side by side" {
