@@ -1,8 +1,10 @@
 // What `wait` returns, and when it's woken. See stopped_editors.tests for one that's stopped.
+import cores
 import tasks
+import upstream { ChainResult }
 import upstream/workers
 import ./helpers { editor, night }
-import ./numbered_jobs { Renders }
+import ./numbered_jobs { Renders, made, work }
 
 with Renders = workers.new()
 
@@ -35,4 +37,29 @@ test "withdrawing its last unsettled chain wakes the task that waits for a reque
       }
     },
   )
+}
+
+test "of two tasks that wait for one request, one collects it and the other hears that it has left" {
+  sofa = Renders.submit([[1]], editor)
+  simulate(only: [], () => {
+    (answers, _) = tasks.all(
+      () => cores.map([0, 1], _ => tasks.limit_waits(1h, () => {
+        results: List<ChainResult<Int, Int>> = workers.wait(Renders, sofa) catch error {
+          expect error == :request_left
+          []
+        }
+
+        expect not tasks.is_canceled()
+        results
+      })),
+      () => {
+        _ = tasks.sleep(1m)
+        tasks.limit_waits(1m, work)
+      },
+    )
+
+    expect answers.flatten() == [made(1)]
+  })
+
+  expect Renders.job_count() == 0
 }

@@ -5,7 +5,7 @@ import sim
 import tasks
 import upstream/workers
 import ./endings { Ending, end_after }
-import ./helpers { Chain, Step, TestResult, editor, failed, made, night, output_of }
+import ./helpers { Chain, Step, editor, failed, night, output_of }
 import ./sliced_jobs {
   JobStarts, Owners, Renders, Slices, Starts, slice_time, slices, stop_three_workers, wait, work,
 }

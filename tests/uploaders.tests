@@ -67,6 +67,51 @@ test "a task that's already canceled takes nothing, but still hears that there a
   })
 }
 
+test "a task that's past its deadline can't take a result, but can still collect it" {
+  catalog = Renders.submit([[1]], 0)
+  tasks.limit_waits(2s, () => {
+    work()
+    expect wait_for_next(Renders, catalog) fails :interrupted
+    expect workers.wait(Renders, catalog) == [made(1)]
+  })
+
+  expect Renders.job_count() == 0
+}
+
+test "a wait for the whole request collects the results that an uploader hasn't reached" {
+  catalog = Renders.submit([[1], [2], [3]], 0)
+  tasks.limit_waits(1m, work)
+  expect wait_for_next(Renders, catalog) == (0, made(1))
+  expect workers.wait(Renders, catalog) == [:left, made(2), made(3)]
+  expect wait_for_next(Renders, catalog) fails :request_left
+}
+
+fn error_from_wait(request: Request) -> Text {
+  _ = tasks.limit_waits(1s, () => workers.wait(Renders, request)) catch NoOutputs(error) {
+    return "{error}"
+  }
+
+  panic("the wait didn't fail")
+}
+
+fn error_from_wait_for_next(request: Request) -> Text {
+  _ = tasks.limit_waits(1s, () => wait_for_next(Renders, request)) catch NoResult(error) {
+    return "{error}"
+  }
+
+  panic("the wait didn't fail")
+}
+
+test "each wait's error says what became of the request" {
+  catalog = Renders.submit([[1]], 0)
+  expect error_from_wait_for_next(catalog)
+    == "the wait was interrupted and took nothing, but the request is still live"
+  expect error_from_wait(catalog) == "the wait was interrupted, so the request was canceled"
+  for error in [error_from_wait_for_next(catalog), error_from_wait(catalog)] {
+    expect error == "the request was canceled or already collected, or is from another pool"
+  }
+}
+
 type Product = Int where 0 <= it <= 3
 type Products = List<Product> where it.size <= 6
 type Seconds = Int where 1 <= it <= 4

@@ -194,3 +194,12 @@ test "with workers on several cores, editors who come and go never repeat the ca
 
   expect Renders.job_count() == 0
 }
+
+test "a request with an empty chain is refused, and the error says which" {
+  _ = Renders.submit([[:cutout], []], night) catch error {
+    expect "{error}" == "chain 1 of the request has no steps"
+    return
+  }
+
+  panic("the request was accepted")
+}
