@@ -141,7 +141,7 @@ fn Book.stop_waiting<Step: Key + Copy + Owned, Progress: Owned, Output: Owned>(
 }
 
 // Notes that the chains which were waiting for a job are done.
-fn Book.finish_chains(edit self, waiters: Ring<Targets>) {
+inline fn Book.finish_chains(edit self, waiters: Ring<Targets>) {
   proved require @is_valid()
   claim @is_valid() and @has_orders_of(old self, none) and @has_blames_of(old self)
 

@@ -445,7 +445,7 @@ internal fn Forest.has_more_above(self, priority: Int, count: Int) -> Bool {
 }
 
 // Stores a running job's output, which makes its followers ready.
-internal fn Forest.finish(edit self, slot: JobSlot, take output: Output) {
+internal inline fn Forest.finish(edit self, slot: JobSlot, take output: Output) {
   proved require @is_valid() and @is_running(slot)
   claim @is_valid() and @has_demands_of(old self, none) and @descends_from(old self, slot)
   claim @has_tries_of(old self, none)

@@ -52,6 +52,15 @@ pub type Verdict<Step: Key + Copy + Owned, Progress: Owned, Output: Owned> =
   | dropped
   | called_off
 
+// Why a checkpoint ends a run.
+internal type EndCause = unneeded | called_off | outranked
+
+// What a run leaves for its job when it ends.
+type RunEnd<Progress: Owned, Output: Owned> =
+  | unfinished(Progress?)
+  | failed(Progress?, Reason)
+  | finished(Output)
+
 // What became of one of a request's chains.
 pub type ChainResult<Step: Key + Copy + Owned, Output: Owned> =
   | output(Frozen<Output>)
@@ -474,32 +483,39 @@ pub fn Pool.checkpoint(
   // `more_urgent_than` counts each of the ready jobs once.
   proof @forest.lists_ready_jobs()
   proof @job_has_highest(run.job)
-  if @can_carry_on(run.job, []) { return :carry_on(run) }
-  is_needed = @forest.job(run.job).priority() is not none
-  is_called_off = @forest.job(run.job).call_off_reason() is not none
-  @give_back(run)
-  if not is_needed { :dropped } else if is_called_off { :called_off } else { :yielded }
+  cause = @cause_to_end(run.job, []) else return :carry_on(run)
+  Run { job, progress, .. } = take run
+  @end_run(job, :unfinished(progress))
+  match cause {
+    :unneeded => :dropped
+    :called_off => :called_off
+    :outranked => :yielded
+  }
 }
 
-// Decides a checkpoint without being given the run, and as if the `ending` jobs' runs had been
-// given back already.
-internal fn Pool.can_carry_on(self, job: JobSlot, ending: [JobSlot]) -> Bool {
+// Decides a checkpoint, and returns none if the job's run may carry on. It takes the `ending` jobs'
+// runs to have ended already.
+internal fn Pool.cause_to_end(self, job: JobSlot, ending: [JobSlot]) -> EndCause? {
+  spec lent = @forest.get(job)?.priority()
+  claim (result == :unneeded) == (lent is none)
+  claim (result == :called_off) == (lent is not none and @forest.is_called_off(job))
   claim if ending.is_empty() {
-    result
-      == (@forest.get(job)?.priority() is some(priority)
+    (result is none)
+      == (lent is some(priority)
         and not @forest.is_called_off(job)
         and @forest.more_urgent_than(priority) <= @workers - @running)
   }
 
-  priority = @forest.job(job).priority() else return false
-  if @forest.job(job).call_off_reason() is not none { return false }
+  priority = @forest.job(job).priority() else return :unneeded
+  if @forest.job(job).call_off_reason() is not none { return :called_off }
 
-  // Each of those frees a worker, but one that's more urgent than this job needs a worker too.
+  // Each ending run frees a worker, but one that's more urgent than this job needs a worker too.
   freed = ending.count(other => not (@forest.job(other).priority() is some(its) and its > priority))
-  not @forest.has_more_above(priority, @workers - @running + freed)
+  if @forest.has_more_above(priority, @workers - @running + freed) { :outranked } else { none }
 }
 
-// Yields without being asked to, as a worker does when it shuts down.
+// Ends a run without being asked to, as a worker does when it shuts down. The job goes back in line
+// with the run's progress, as if it had yielded, or is dropped if no live request needs it.
 pub fn Pool.give_back(edit self, take run: Run<Step, Progress, Output>) {
   require run.key == @book.key
 
@@ -516,15 +532,8 @@ pub fn Pool.give_back(edit self, take run: Run<Step, Progress, Output>) {
   claim (old @forest).is_called_off(old run.job) or @forest.has_tries_of(old @forest, none)
   claim @running == old @running - 1 and @book.keeps_work(old @forest, @forest, old run.job)
 
-  proof @job_has_highest(run.job)
   Run { job, progress, .. } = take run
-  if @end_if_called_off(job) { return }
-  @forest.expect_running(job)
-  @running -= 1
-  @runs = proof_only(@runs.without(job))
-  @forest.suspend(job, progress)
-  proof @book.keeps_blames(@forest, old self, job)
-  proof @keeps_needed_work(old self, job)
+  @end_run(job, :unfinished(progress))
 }
 
 // Fails a try whose run was lost with its worker. Its progress was lost too.
@@ -537,15 +546,7 @@ internal fn Pool.fail_lost_try(edit self, job: JobSlot) {
 
   claim @running == old @running - 1 and @book.keeps_work(old @forest, @forest, job)
 
-  run = Run<Step, Progress, Output> {
-    key: @book.key,
-    job,
-    step: @forest.job(job).step,
-    input: none,
-    progress: none,
-  }
-
-  @fail_try(run, :worker_stopped)
+  @end_run(job, :failed(none, :worker_stopped))
 }
 
 // Ends a run that went wrong. After its first two failed tries, the job goes back in line with the
@@ -561,36 +562,7 @@ pub fn Pool.fail_try(edit self, take run: Run<Step, Progress, Output>, take reas
   claim @running == old @running - 1 and @book.keeps_work(old @forest, @forest, old run.job)
 
   Run { job, progress, .. } = take run
-  if @end_if_called_off(job) { return }
-  @count_failed_try(job, progress, reason)
-}
-
-// Every way to end a run begins with this. It's given nothing that the worker handed in, so none of
-// that can be kept.
-fn Pool.end_if_called_off(edit self, job: JobSlot) -> Bool {
-  claim result == (old @forest).is_called_off(job)
-  claim if result {
-    @has_ended_called_off_run(old self, job) and @has_ended_only(old self, job)
-  } else {
-    identical(self, old self)
-  }
-
-  reason = @forest.job(job).call_off_reason() else return false
-  @count_failed_try(job, none, reason)
-  true
-}
-
-fn Pool.count_failed_try(edit self, job: JobSlot, take progress: Progress?, take reason: Reason) {
-  claim @has_failed_a_try(old self, job, progress, reason) and @has_ended_only(old self, job)
-
-  proof @job_has_highest(job)
-  @forest.expect_running(job)
-  @running -= 1
-  @runs = proof_only(@runs.without(job))
-  has_failed = @forest.fail_try(job, progress, reason)
-  proof @book.keeps_blames(@forest, old self, job)
-  if has_failed { @book.fail_chains(edit @forest, job) }
-  proof @keeps_needed_work(old self, job)
+  @end_run(job, :failed(progress, reason))
 }
 
 // Ends a run. Its output is kept for as long as a live request needs the job.
@@ -610,16 +582,52 @@ pub fn Pool.finish(edit self, take run: Run<Step, Progress, Output>, take output
   claim (old @forest).is_called_off(old run.job) or @forest.has_tries_of(old @forest, none)
   claim @running == old @running - 1 and @book.keeps_work(old @forest, @forest, old run.job)
 
-  proof @job_has_highest(run.job)
   Run { job, .. } = take run
-  if @end_if_called_off(job) { return }
+  @end_run(job, :finished(output))
+}
+
+// Every run ends here. It's inline, as are the two calls that finish a job, so that each caller
+// pays only for its own case.
+inline fn Pool.end_run(edit self, job: JobSlot, take end: RunEnd<Progress, Output>) {
+  claim @has_ended_only(old self, job)
+  claim (old @forest).get(job) is some(was)
+    and if @book.is_needed(was.chain) {
+      @forest.holds(job, was.chain)
+    } else {
+      @forest.get(job) is none
+    }
+
+  claim if (old @forest).is_called_off(job) {
+    @has_ended_called_off_run(old self, job)
+  } else {
+    @has_ended_as(old self, job, old end)
+  }
+
+  proof @job_has_highest(job)
   @forest.expect_running(job)
   @running -= 1
   @runs = proof_only(@runs.without(job))
-  @book.finish_chains(@forest.job(job).waiters)
-  @forest.set_waiters(job, Ring())
-  @forest.finish(job, output)
-  proof @book.keeps_blames(@forest, old self, job)
+
+  // A run that was called off keeps nothing that its worker reported.
+  if @forest.job(job).call_off_reason() is some(reason) { end = :failed(none, reason) }
+  match take end {
+    :unfinished(progress) => {
+      @forest.suspend(job, progress)
+      proof @book.keeps_blames(@forest, old self, job)
+    }
+    :failed(progress, reason) => {
+      has_failed = @forest.fail_try(job, progress, reason)
+      proof @book.keeps_blames(@forest, old self, job)
+      if has_failed { @book.fail_chains(edit @forest, job) }
+    }
+    :finished(output) => {
+      @book.finish_chains(@forest.job(job).waiters)
+      @forest.set_waiters(job, Ring())
+      @forest.finish(job, output)
+      proof @book.keeps_blames(@forest, old self, job)
+    }
+  }
+
   proof @keeps_needed_work(old self, job)
 }
 

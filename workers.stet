@@ -281,7 +281,7 @@ internal fn SharedPool.start(edit self, worker: Worker) -> Run<Step, Progress, O
 // runs count on that in the meantime, so that they don't all yield to one urgent job.
 internal fn SharedPool.checkpoint(edit self, job: JobSlot) -> Bool uses tasks {
   @clean_up_stops()
-  if @pool.can_carry_on(job, @ending) { return true }
+  if @pool.cause_to_end(job, @ending) is none { return true }
   @ending.push(job)
   false
 }

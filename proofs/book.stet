@@ -130,6 +130,22 @@ spec fn Pool.has_ended_only(self, before: Pool<Step, Progress, Output>, job: Job
     and @book.has_orders_of(before.book, none)
 }
 
+// If the job is still there, it has just what its run left. Only a failure has counted as a try.
+spec fn Pool.has_ended_as(
+  self,
+  before: Pool<Step, Progress, Output>,
+  job: JobSlot,
+  end: RunEnd<Progress, Output>,
+) -> Bool {
+  match end {
+    :unfinished(progress) => @forest.has_tries_of(before.forest, none)
+      and (@forest.get(job) is none or @forest.is_waiting_at(job, progress))
+    :failed(progress, reason) => @has_failed_a_try(before, job, progress, reason)
+    :finished(output) => @forest.has_tries_of(before.forest, none)
+      and (@forest.get(job) is none or @forest.is_done_with(job, output))
+  }
+}
+
 // A chain that has failed blames one of its own jobs.
 spec fn Book.blames_own_jobs<Step: Key + Copy + Owned, Progress: Owned, Output: Owned>(
   self,
