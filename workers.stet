@@ -21,7 +21,7 @@ pub port type SharedPool<Step: Key + Copy + Owned, Progress: Owned, Output: Owne
   feeds: Map<Request, Feed> = Map(),
   takers: Roster<Request> = Roster(),
   workers: Roster<JobSlot?> = Roster(),
-  ending: List<JobSlot> = [],  // A checkpoint has told these jobs' workers to give them back.
+  ending: List<JobSlot> = [],  // A checkpoint has told these jobs' workers to end their runs.
 }
 
 // A call of `wait`, with the request that it has to collect or cancel.
@@ -41,6 +41,9 @@ internal type Attempt<Step: Key + Copy + Owned, Output: Owned> =
 
 // A call of `work`, with the job that it's running, if any.
 internal type Worker = Member<JobSlot?>
+
+// What a worker hands in with a run that has ended.
+internal type Report<Output: Owned> = finished(Output) | failed(Text) | unfinished
 
 // Why a wait ended without outputs. Either the request isn't in this pool, as when another task has
 // canceled or collected it, or the waiting task was canceled or ran out of time, which cancels its
@@ -220,24 +223,29 @@ fn work_on<Step: Key + Copy + Owned, Progress: Owned, Output: Owned, E: Shown>(
 
   // A stretch that sees a cancel is always the run's last, so one `within` serves for them all.
   // Asking `is_canceled` afterward would also throw away an output that was merely late.
-  finished = tasks.within(forever, () => carry_on(pool, edit run, advance)) catch error {
-    if tasks.is_canceled() { return pool.give_back(worker, run) }
-    return pool.fail_try(worker, run, "{error}")
+  ended = tasks.within(forever, () => advance_to_end(pool, edit run, advance)) catch error {
+    return pool.end_run(
+      worker,
+      run,
+      if tasks.is_canceled() { :unfinished } else { :failed("{error}") },
+    )
   }
 
-  match take finished {
-    :whole(some(output)) => pool.finish(worker, run, output)
+  report: Report<Output> = match take ended {
+    :whole(some(output)) => :finished(output)
     :cut_short(some(_)) => {
       run.progress = none  // `advance` may have used it up to make the output.
-      pool.give_back(worker, run)
+      :unfinished
     }
-    :whole(none) | :cut_short(none) => pool.give_back(worker, run)
+    :whole(none) | :cut_short(none) => :unfinished
   }
+
+  pool.end_run(worker, run, report)
 }
 
 // Returns the job's output, or none if the run has to end first. The pool isn't given the run at a
 // checkpoint, since what an isolated worker passes to it is copied, progress and all.
-fn carry_on<Step: Key + Copy + Owned, Progress: Owned, Output: Owned, E>(
+fn advance_to_end<Step: Key + Copy + Owned, Progress: Owned, Output: Owned, E>(
   pool: port SharedPool<Step, Progress, Output>,
   edit run: Run<Step, Progress, Output>,
   advance: fn(Step, Frozen<Output>?, edit Progress?) -> Output? fails E,
@@ -277,7 +285,7 @@ internal fn SharedPool.start(edit self, worker: Worker) -> Run<Step, Progress, O
   run
 }
 
-// Says whether a job's run may carry on. If not, its worker's next call has to give it back. Other
+// Says whether a job's run may carry on. If not, its worker's next call has to end it. Other
 // runs count on that in the meantime, so that they don't all yield to one urgent job.
 internal fn SharedPool.checkpoint(edit self, job: JobSlot) -> Bool uses tasks {
   @clean_up_stops()
@@ -286,34 +294,30 @@ internal fn SharedPool.checkpoint(edit self, job: JobSlot) -> Bool uses tasks {
   false
 }
 
-internal fn SharedPool.give_back(edit self, worker: Worker, take run: Run<Step, Progress, Output>)
-    uses tasks {
-  @ending.retain(job => job != run.job)
-  @pool.give_back(run)
-  @workers.set_duty(worker, none)
-  @wake_after_run()  // If the run was called off, its job may have failed for good.
-}
-
-internal fn SharedPool.finish(
+internal fn SharedPool.end_run(
   edit self,
   worker: Worker,
   take run: Run<Step, Progress, Output>,
-  take output: Output,
+  take report: Report<Output>,
 ) uses tasks {
-  @pool.finish(run, output)
+  job = run.job
+  match take report {
+    :finished(output) => @pool.finish(run, output)
+    :failed(error) => @pool.fail_try(run, :error(error))
+    :unfinished => @pool.give_back(run)
+  }
+
   @workers.set_duty(worker, none)
-  @wake_after_run()
+  @after_run(job)
 }
 
-internal fn SharedPool.fail_try(
-  edit self,
-  worker: Worker,
-  take run: Run<Step, Progress, Output>,
-  take error: Text,
-) uses tasks {
-  @pool.fail_try(run, :error(error))
-  @workers.set_duty(worker, none)
-  @wake_after_run()
+// Follows the end of every run, including one that was lost with its worker. Even an unfinished run
+// may settle chains, since it's a failed try if it was called off.
+fn SharedPool.after_run(edit self, job: JobSlot) uses tasks {
+  @ending.retain(other => other != job)
+  @call_next_worker()
+  while @pool.next_done() is some(request) { @wake_requester(request) }
+  while @pool.next_news() is some(request) { @call_next_taker(request) }
 }
 
 // A waiter's own stop wakes another, in case it was the one that had been woken for a worker's.
@@ -408,12 +412,6 @@ fn SharedPool.call_next_worker(self) uses tasks {
   if @pool.can_start() { @work_added.wake_one() }
 }
 
-fn SharedPool.wake_after_run(edit self) uses tasks {
-  @call_next_worker()
-  while @pool.next_done() is some(request) { @wake_requester(request) }
-  while @pool.next_news() is some(request) { @call_next_taker(request) }
-}
-
 fn SharedPool.wake_requester(edit self, request: Request) uses tasks {
   if @awaited.swap_remove(request) is some(settled) { settled.wake_all() }
   if @feeds.get(request) is some(feed) { feed.changed.wake_all() }
@@ -432,8 +430,7 @@ fn SharedPool.clean_up_stops(edit self) uses tasks {
   for running in @workers.remove_stopped() {
     @pool.workers -= 1
     job = running else continue
-    @ending.retain(other => other != job)
     @pool.fail_lost_try(job)
-    @wake_after_run()
+    @after_run(job)
   }
 }

@@ -127,7 +127,7 @@ test "of equal runs that reach a checkpoint together, one yields for each urgent
   urgent_jobs = each(0..=3)
   meet_at_a_checkpoint([0, 0, 0], urgent_jobs, waits => {
     expect waits.count(job => job.stage is :queued) == urgent_jobs
-    expect Renders.give_back.calls.size == urgent_jobs
+    expect Renders.end_run.calls.size == urgent_jobs
   })
 }
 
