@@ -356,7 +356,7 @@ pub fn Pool.next_done(edit self) -> Request? {
 
 // Has `next_news` return a live request once, after the next of its chains settles. That's how a
 // shared pool knows whom to wake.
-internal fn Pool.watch(edit self, request: Request) {
+internal fn Pool.watch_for_result(edit self, request: Request) {
   @book.orders.at(request.slot).is_watched = true
 }
 

@@ -18,10 +18,8 @@ pub port type SharedPool<Step: Key + Copy + Owned, Progress: Owned, Output: Owne
   pool: Pool<Step, Progress, Output>,
   work_added: Notify,
   caller_stopped: Notify,
-  awaited: Map<Request, Notify> = Map(),  // Each has its own, so that an output wakes nobody else.
-  waiters: Roster<Request> = Roster(),
-  feeds: Map<Request, Feed> = Map(),
-  takers: Roster<Request> = Roster(),
+  waiters: Roster<(Request, Goal)> = Roster(),
+  rooms: Map<Request, Room> = Map(),  // Each has its own, so that its results wake nobody else.
   workers: Roster<JobSlot?> = Roster(),
   ending: List<JobSlot> = [],  // A checkpoint has told these jobs' workers to end their runs.
 }
@@ -77,7 +75,7 @@ pub fn SharedPool.submit(edit self, chains: [List<Step>], priority: Priority) ->
     fails EmptyChain uses tasks {
   @clean_up_stops()
   request = @pool.submit(chains, priority)
-  @call_next_worker()
+  @wake_idle_worker()
   request
 }
 
@@ -88,29 +86,28 @@ pub fn SharedPool.set_priority(edit self, request: Request, priority: Priority) 
 
 pub fn SharedPool.cancel(edit self, request: Request) -> Bool uses tasks {
   @clean_up_stops()
-  @wake_requester(request)
+  @wake_all_waiters(request)
   @pool.cancel(request)
 }
 
 pub fn SharedPool.collect(edit self, request: Request) -> List<ChainResult<Step, Output>>?
     uses tasks {
   @clean_up_stops()
-  @pool.collect(request)
+  @pool.collect(request)  // Its waiters were all woken when it became done.
 }
 
 pub fn SharedPool.take_next(edit self, request: Request) -> (Size, ChainResult<Step, Output>)?
     uses tasks {
   @clean_up_stops()
   taken = try @pool.take_next(request)
-  @wake_if_no_more(request)
+  if @pool.has_no_more(request) { @wake_all_waiters(request) }
   taken
 }
 
 pub fn SharedPool.withdraw(edit self, request: Request, index: Int) -> Bool uses tasks {
   @clean_up_stops()
   if not @pool.withdraw(request, index) { return false }
-  @wake_if_no_more(request)
-  if @pool.is_done(request) { @wake_requester(request) }
+  if @pool.is_done(request) { @wake_all_waiters(request) }
   true
 }
 
@@ -187,7 +184,7 @@ internal fn SharedPool.remove_worker(edit self, worker: Worker) uses tasks {
   @clean_up_stops()  // This may be the one worker that a stop woke.
   _ = @workers.remove(worker)
   @pool.workers -= 1
-  @call_next_worker()
+  @wake_idle_worker()
 }
 
 internal fn SharedPool.work_signal(self) -> Notify { @work_added }
@@ -201,7 +198,7 @@ internal fn SharedPool.start(edit self, worker: Worker) -> Run<Step, Progress, O
   @clean_up_stops()
   run = try @pool.start()
   @workers.set_duty(worker, run.job)
-  @call_next_worker()
+  @wake_idle_worker()
   run
 }
 
@@ -235,27 +232,29 @@ internal fn SharedPool.end_run(
 // may settle chains, since it's a failed try if it was called off.
 fn SharedPool.after_run(edit self, job: JobSlot) uses tasks {
   @ending.retain(other => other != job)
-  @call_next_worker()
-  while @pool.next_done() is some(request) { @wake_requester(request) }
-  while @pool.next_news() is some(request) { @call_next_taker(request) }
+  @wake_idle_worker()
+  while @pool.next_done() is some(request) { @wake_all_waiters(request) }
+  while @pool.next_news() is some(request) { @wake_for_result(request) }
 }
 
 // This wakes just one idle worker on each core, so a worker calls it again as it starts a job or
 // leaves. One that's stopped wakes another through the roster.
-fn SharedPool.call_next_worker(self) uses tasks {
+fn SharedPool.wake_idle_worker(self) uses tasks {
   if @pool.can_start() { @work_added.wake_one() }
 }
 
 // Does what callers would have done on their way out, if a panic or a limit hadn't stopped them. A
-// stop wakes an idle worker, and a waiter or a taker, to call this, but there may be neither, so
-// the other calls begin with it.
+// stop wakes an idle worker and a waiter to call this, but there may be neither, so the other calls
+// begin with it.
 fn SharedPool.clean_up_stops(edit self) uses tasks {
-  for request in @waiters.remove_stopped() {
-    @wake_requester(request)
-    _ = @pool.cancel(request)
+  for (request, goal) in @waiters.remove_stopped() {
+    @leave_room(request, goal)
+    if goal is :all_results {
+      @wake_all_waiters(request)
+      _ = @pool.cancel(request)
+    }
   }
 
-  for request in @takers.remove_stopped() { @leave_feed(request) }
   for running in @workers.remove_stopped() {
     @pool.workers -= 1
     job = running else continue

@@ -13,10 +13,8 @@ fn advance(product: Int, _input: Frozen<Int>?, edit _progress: Int?) -> Int? {
 fn expect_nothing_kept() {
   expect Renders.job_count() == 0
   expect Renders.pool.request_count() == 0
-  expect Renders.awaited.size == 0
   expect Renders.waiters.size() == 0
-  expect Renders.feeds.size == 0
-  expect Renders.takers.size() == 0
+  expect Renders.rooms.size == 0
   expect Renders.ending.is_empty()
 }
 
@@ -63,13 +61,29 @@ test "nothing is kept for a request, however it leaves and however many wait for
 test "nothing is kept for a request, however the waits for its next result end" {
   sim.allow_panics(1)
   departure = each(Departure.all)
-  takers = each(1, 2)
+  waiters = each(1, 2)
   request = Renders.submit([[7]], 0)
-  end_waits(departure, request, () => tasks.each_index(takers, _ => {
+  end_waits(departure, request, () => tasks.each_index(waiters, _ => {
     _ = wait_for_next(Renders, request) catch _ {}
   }))
 
   expect Renders.cancel(request) == (departure is not :canceled)
+  expect_nothing_kept()
+}
+
+test "nothing is kept for a request that both kinds of wait are waiting on" {
+  sim.allow_panics(1)
+  departure = each(Departure.all)
+  editor = each(0, 1)
+  request = Renders.submit([[7]], 0)
+  end_waits(departure, request, () => tasks.each_index(2, task => {
+    if task == editor {
+      _ = wait(Renders, request) catch _ {}
+    } else {
+      _ = wait_for_next(Renders, request) catch _ {}
+    }
+  }))
+
   expect_nothing_kept()
 }
 

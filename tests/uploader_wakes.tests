@@ -6,7 +6,7 @@ import tasks
 import upstream { Request }
 import upstream/workers { wait_for_next }
 import ./endings { Ending, end_after }
-import ./helpers { editor, failed, night }
+import ./helpers { editor, failed, made, night }
 import ./recorders { History }
 import ./sliced_jobs { JobStarts, Owners, Renders, Slices, Starts, stop_three_workers, wait, work }
 
@@ -80,6 +80,26 @@ test "when one job settles several chains, no uploader sleeps on" {
   )
 
   expect Taken.all().sorted() == [0, 1, 2]
+}
+
+test "a task that waits for the whole request doesn't use up an uploader's wake" {
+  sim.set_max_delay(0ms)
+  start = Clock.monotonic()
+  catalog = Renders.submit([[:red], [:blue]], night)
+  tasks.cancel_when(() => {
+    _ = tasks.all(
+      () => {
+        expect workers.wait(Renders, catalog) == [:left, made([:blue])]
+      },
+      () => {
+        _ = tasks.sleep(1ms)
+        expect wait_for_next(Renders, catalog) == (0, made([:red]))
+        expect Clock.monotonic() - start == 30ms
+      },
+    )
+  }, work)
+
+  expect Clock.monotonic() - start == 60ms
 }
 
 // Two results come at 30 ms and one at 60 ms. Some uploaders end at just those times, and three
