@@ -14,12 +14,11 @@ type Order<Step: Key + Copy + Owned> {
   chains: ProofOnly<List<List<Step>>> = proof_only([]),  // One that has left is empty.
 }
 
-// The last job of one of an order's chains, with that chain's index.
+// What the pool keeps for one of an order's remaining chains. `job` is that chain's last.
 type Target { job: JobSlot, order: Slot<Orders>, index: u32, status: Status = :waiting }
 
-// A target is among its job's waiters while it's waiting, and then among its order's settled
-// chains. It keeps the job that failed, so that taking it needn't search a long chain that others
-// still need.
+// A target is among its job's waiting chains at first, and then among its order's settled ones. It
+// keeps the job that failed, so that taking it needn't search a long chain that others still need.
 type Status = waiting | made | failed_at(JobSlot)
 
 type Book<Step: Key + Copy + Owned> {
@@ -117,7 +116,7 @@ fn Book.wait_for_job<Step: Key + Copy + Owned, Progress: Owned, Output: Owned>(
   job = forest.job(target.job)
   if job.state is :done(_) { return @settle(slot, :made) }
   if forest.failed_job_of(target.job) is some(failed) { return @settle(slot, :failed_at(failed)) }
-  forest.set_waiters(target.job, @targets.link(job.waiters, slot))
+  forest.set_waiting_chains(target.job, @targets.link(job.waiting_chains, slot))
   @orders.at(target.order).unfinished_chains += 1
 }
 
@@ -137,17 +136,21 @@ fn Book.stop_waiting<Step: Key + Copy + Owned, Progress: Owned, Output: Owned>(
 
   target = @targets.at(slot)
   if target.status is not :waiting { return }
-  forest.set_waiters(target.job, @targets.unlink(forest.job(target.job).waiters, slot))
+  forest.set_waiting_chains(
+    target.job,
+    @targets.unlink(forest.job(target.job).waiting_chains, slot),
+  )
 }
 
 // Notes that the chains which were waiting for a job are done.
-inline fn Book.finish_chains(edit self, waiters: Ring<Targets>) {
+inline fn Book.finish_chains(edit self, waiting_chains: Ring<Targets>) {
   proved require @is_valid()
   claim @is_valid() and @has_orders_of(old self, none) and @has_blames_of(old self)
 
-  var next = waiters.first
+  var next = waiting_chains.first
   while next is some(slot) {
-    next = @targets.after(waiters, slot)  // This comes first, since the target changes rings.
+    // This comes first, since the target changes rings.
+    next = @targets.after(waiting_chains, slot)
     @settle(slot, :made)
     @count_down(@targets.at(slot).order)
   }
@@ -173,16 +176,17 @@ fn Book.fail_chains<Step: Key + Copy + Owned, Progress: Owned, Output: Owned>(
       and forest.has_jobs_of(old forest)
       and forest.has_demands_of(old forest, none)
 
-    waiters = forest.job(job).waiters
-    forest.set_waiters(job, Ring())
-    var next = waiters.first
+    waiting_chains = forest.job(job).waiting_chains
+    forest.set_waiting_chains(job, Ring())
+    var next = waiting_chains.first
     while next is some(slot) {
       if @targets.at(slot).job != job { panic("a chain waits only for its own last job") }
       doomed.push(slot)
-      next = @targets.after(waiters, slot)
+      next = @targets.after(waiting_chains, slot)
     }
   }
 
+  // `sort_by_int` is stable, so the second sort leaves each order's chains sorted by index.
   doomed.sort_by_int(slot => @targets.at(slot).index)
   doomed.sort_by_int(slot => @orders.at(@targets.at(slot).order).serial)
   for slot in doomed {

@@ -12,7 +12,8 @@ import ./arena { Arena, Ring, Slot }
 import ./loans { Ledger, Loan, Loans }
 import ./ready_queue { Entry, ReadyQueue }
 
-// A job fails for good once this many of its tries have failed.
+// A job fails for good once this many of its tries have failed. The Pool's claims say 3 on purpose,
+// and not this name, so that a slip here fails a proof and doesn't change the rule.
 const max_tries = 3
 
 pub type Jobs {}
@@ -52,8 +53,8 @@ pub type Job<Step: Key + Copy + Owned, Progress: Owned, Output: Owned> {
   pub readonly step: Step,
   pub readonly input: JobSlot?,
   pub readonly state: State<Progress, Output> = :blocked,
-  pub readonly waiters: Ring<Targets> = Ring(),  // The chains that end here, until it's done.
-  pub readonly chain: ProofOnly<List<Step>>,     // These are the steps up to and including its own.
+  pub readonly waiting_chains: Ring<Targets> = Ring(),  // These end here, and haven't settled.
+  pub readonly chain: ProofOnly<List<Step>>,  // These are the steps up to and including its own.
   pub readonly serial: Int,
   pub readonly failed_tries: u8 = 0,
   is_indexed: Bool,
@@ -111,11 +112,11 @@ pub fn Forest.expect_running(self, slot: JobSlot) {
   if @job(slot).state is not :running(_) { panic("a run goes back to the pool that it came from") }
 }
 
-internal fn Forest.set_waiters(edit self, slot: JobSlot, waiters: Ring<Targets>) {
+internal fn Forest.set_waiting_chains(edit self, slot: JobSlot, waiting_chains: Ring<Targets>) {
   proved require @is_valid()
   claim @is_valid() and @has_jobs_of(old self) and @has_demands_of(old self, none)
 
-  @jobs.at(slot).waiters = waiters
+  @jobs.at(slot).waiting_chains = waiting_chains
   proof @keeps_shape(old self)
 }
 

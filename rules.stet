@@ -1,5 +1,5 @@
 // The pool's rules, in terms of its live requests. A job is named by its chain: the steps up to and
-// including its own.
+// including its own. They say 3 where the code says `max_tries`, so that they check that too.
 part of upstream
 
 // What a request still asks for. A chain that has left has no steps, and every other has some.

@@ -100,6 +100,7 @@ pub unique type Pool<Step: Key + Copy + Owned, Progress: Owned, Output: Owned> {
   claim @running == @runs.size()
     and every slot: JobSlot { @runs.has(slot) == @forest.is_running(slot) }
   // A job has failed for good exactly when three of its tries have, and nothing else counts as one.
+  // The Pool's claims don't say `max_tries`, since they're what checks it.
   claim every slot: JobSlot {
     if @forest.get(slot) is some(job) {
       if job.state is :failed(_) { job.failed_tries == 3 } else { job.failed_tries < 3 }
@@ -621,8 +622,8 @@ inline fn Pool.end_run(edit self, job: JobSlot, take end: RunEnd<Progress, Outpu
       if has_failed { @book.fail_chains(edit @forest, job) }
     }
     :finished(output) => {
-      @book.finish_chains(@forest.job(job).waiters)
-      @forest.set_waiters(job, Ring())
+      @book.finish_chains(@forest.job(job).waiting_chains)
+      @forest.set_waiting_chains(job, Ring())
       @forest.finish(job, output)
       proof @book.keeps_blames(@forest, old self, job)
     }

@@ -59,9 +59,12 @@ fn SharedPool.leave_room(edit self, request: Request, goal: Goal) uses tasks {
   }
 }
 
-// Why a wait ended without outputs. Either the request isn't in this pool, as when another task has
+// Why `wait` collected nothing. Either the request isn't in this pool, as when another task has
 // canceled or collected it, or the waiting task was canceled or ran out of time, which cancels its
 // request.
+//
+// Despite its name, this never means that chains failed, since a failure is a result too. The name
+// has to stay on the type itself, because an importer can't implement a trait for an alias.
 pub type NoOutputs = request_left | interrupted
 
 NoOutputs is Shown {

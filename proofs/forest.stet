@@ -73,7 +73,7 @@ spec fn Forest.has_index(self) -> Bool {
     }
 }
 
-// Only the jobs' states, loans and waiters differ.
+// Only the jobs' states, loans and waiting chains differ.
 spec fn Forest.has_shape_of(self, before: Forest<Step, Progress, Output>) -> Bool {
   identical(@index, before.index) and @next_serial == before.next_serial and every slot: JobSlot {
     @jobs.is_linked_as_in(before.jobs, slot) and match @get(slot) {
