@@ -16,16 +16,21 @@
 13. A checkpoint that says to carry on takes no longer for a large picture than for a small one, whether or not its worker is isolated.
 
 ## Other rules
-- Among jobs of equal priority the oldest starts first, and a job keeps its age through loans, yields and failed tries. A job never yields to an equal.
+### Whose turn it is
+- Any Int is a priority. Among equals the oldest job starts first, and a job keeps its age whenever it goes back in line. A job never yields to an equal.
 - There's no aging, so urgent work may hold up the night's work forever.
 - A job yields only if the more urgent ready jobs outnumber the idle workers, or `workers` was lowered. The first to reach a checkpoint yields, even if a less urgent one is running too.
-- If a job's last requester leaves while it runs, it has no priority, and it's dropped with its inputs when its worker next reports. A request that comes before then takes it over, with its progress and its failed tries. If the run was called off, it stays so.
-- While a called-off run lasts, `waiting_for` says that it's running. Its try is counted only when it ends, even if it's the third. Its checkpoint says `:called_off` even if it would have yielded, but `:dropped` if no live request needs the job by then.
-- A stop counts against whichever job the worker was running, even if another task caused it, or the worker had already been canceled.
-- If `advance` fails in a worker that has been canceled or is past its deadline, that doesn't count, whatever the error, unless the run was called off.
-- A request with no chains is done at once. Taking or withdrawing a chain of a request that's done doesn't change whether or when `next_done` reports it.
-- Of the requests that one failure or output settles, `next_done` reports the oldest first.
-- A `workers.wait` that's canceled, runs out of time, or is stopped by a panic or a limit cancels its request. A request that nobody is waiting for outlives the task that submitted it.
-- `wait_for_next` takes nothing in a task that's already canceled or past its deadline, even if a result is there, since that task couldn't save it. It still says if there are no more, or if the request has left.
+
+### How a run ends
+- If a job's last requester leaves while it runs, it has no priority, and it's dropped when its worker next reports. A request that takes it over before then gets its progress too.
+- A failed try keeps its progress, unless it was stopped or called off. While the pool holds a job that has failed for good, a new chain through it fails at once. Once it's dropped, a new request gets three fresh tries.
+- A stretch of work, which is one call of `advance`, sees its worker's cancel or deadline if that cuts a wait short, or if it asks. A time limit of its own doesn't count. An output from a stretch that didn't see it is kept, even if it's late.
+- `call_off` succeeds only if the job is running, is needed and isn't already called off. `waiting_for` says that it's running until the run ends, and only then is its try counted. Its checkpoint says `:called_off` even if it would have yielded, but `:dropped` if no live request needs the job by then.
+- A pool treats a Request with another key as one that has left. It panics if it's given a Run with another key, or is asked to end one whose job it isn't running. A shared pool always has a key.
+
+### Results and waits
+- A request with an empty chain is refused whole, and one with no chains is done at once.
+- Chains are taken in the order that they got an output or failed, and the lowest index first in a tie.
+- Of the requests that one failure or output makes done, `next_done` reports the oldest first. Taking or withdrawing a chain of a request that's done doesn't change whether or when it's reported.
+- `wait_for_next` takes nothing in a task that's already canceled or past its deadline, even if a result is there, since that task couldn't save it. It still says if there are no more, or if the request has left. A `wait` in such a task does collect a request that's done.
 - If a request loses its last chain during a `wait_for_next`, that wait says that there are no more, even if the request is collected or canceled before the task runs again.
-- A stopped worker's job may start again before the cleanups of that worker's own values have run.

@@ -1,5 +1,5 @@
-// Three of README.md's restarting workers draw six pictures of 96 MB. A job keeps its rows so far
-// as its progress, and has a checkpoint after each.
+// Three restarting workers, as in examples/bad_photographs.stet, draw six pictures of 96 MB. A job
+// keeps its rows so far as its progress, and has a checkpoint after each.
 import cores
 import tasks
 import upstream/workers
