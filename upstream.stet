@@ -321,6 +321,8 @@ pub fn Pool.collect(edit self, request: Request) -> List<ChainResult<Step, Outpu
   for chain in 0..order.targets.size() {
     // The results so far are those of the first chains.
     invariant results.size == chain
+
+    // Each is what the claim above says of its chain.
     invariant every index, each in results {
       @is_result_of(order.chains[index], each)
         and (each is :failure(_)) == @is_out_of_tries(order.chains[index])

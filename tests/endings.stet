@@ -31,7 +31,9 @@ fn run_until(time: Duration, ending: Ending, f: concurrent fn()) {
     :cancel | :panic | :cpu_limit => tasks.cancel_when(f, () => {
       if tasks.sleep(time) is not :woke { return }
       if ending is :panic { panic("a bug that has nothing to do with the pool") }
-      while ending is :cpu_limit {}
+      if ending is :cpu_limit {
+        loop {}
+      }
     })
   }
 }
